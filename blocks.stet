@@ -1,0 +1,69 @@
+// Works out any nine digits of a double, without the digits before them.
+//
+// Block k has the digits at positions 9k to 9k + 8. If the value is divided by 10^(9k + 9), those
+// are the first nine after the point, so only the fraction of that quotient matters:
+//
+//     fraction(mantissa × 2^exponent / 10^(9k + 9))
+//
+// The mantissa is whole, so the whole part of 2^exponent / 10^(9k + 9) can't affect that either.
+// What's left is a run of bits from the binary expansion of 1 / 10^(9k + 9), and the exponent only
+// says where the run starts. So the table has one such expansion for each block, and a block takes
+// 192 bits of it, times the mantissa, times 10^9.
+
+import u128 { U128, mul_wide }
+import ./double { Magnitude, max_exponent, min_exponent, scaled_power }
+
+pub const block_digits = 9
+pub const block_base = 1_000_000_000
+
+// No double has a nonzero digit outside these blocks.
+pub const lowest_block = -120
+pub const highest_block = 34
+
+pub type Block = u64 where it < block_base
+
+const window_bytes = 24
+
+// A window starts at a whole byte, so it serves eight exponents, and the mantissa is shifted to
+// make up the difference. The group of an exponent is an eighth of it, rounded down.
+const lowest_group = min_exponent >> 3
+const highest_group = max_exponent >> 3
+const row_bytes = highest_group - lowest_group + window_bytes
+
+// The window and the product are both rounded down, which loses under two units of the fraction's
+// last bit. That would turn an exact 5000… into 4999…, so two units are added back. The fraction is
+// then too large instead, but no double comes near enough to the next block's worth for it to show.
+const slack = 2
+
+// Each row is an expansion as a little-endian number, so the largest exponents come first.
+const expansions = build_expansions()
+
+pub fn block_of(position: Int) -> Int { position.floor_div(block_digits) }
+
+pub fn block(value: Magnitude, index: Int) -> Block {
+  require lowest_block <= index <= highest_block
+
+  at = (index - lowest_block) * row_bytes + (highest_group - (value.exponent >> 3))
+  window = expansions[at..at + window_bytes]
+  mantissa = value.mantissa << (value.exponent & 7)
+
+  // What overflows here is the whole part, which is the digits before the block.
+  top = U128 { high: mantissa *% window.load_le64(16), low: slack }
+  middle = mul_wide(mantissa, window.load_le64(8))
+  bottom = U128 { low: mantissa.mul_high(window.load_le64(0)) }
+  fraction = top.wrapping_add(middle).wrapping_add(bottom)
+
+  carried = U128 { low: fraction.low.mul_high(block_base) }
+  mul_wide(fraction.high, block_base).wrapping_add(carried).high
+}
+
+fn build_expansions() -> List<u8> {
+  var rows = List<u8>()
+  for index in lowest_block..=highest_block {
+    power = scaled_power(-block_digits * (index + 1), 8 * (highest_group + window_bytes))
+    row = power.low_bits(8 * row_bytes).padded_bytes(row_bytes) else panic("it was cut to fit")
+    rows.extend(row.reversed())
+  }
+
+  rows
+}

@@ -1,0 +1,87 @@
+// What can be read from a double's bits without working out any of its digits.
+//
+// A digit's *position* is its power of ten: 0 for the units, 2 for the hundreds, -1 for the tenths.
+
+import big { Nat }
+
+const fraction_bits = 52
+const sign_bit: u64 = 1 << 63
+const infinity_bits: u64 = 0x7ff << fraction_bits
+
+pub const min_exponent = -1074
+pub const max_exponent = 971
+
+// The positions of the leading digits of the smallest double and the largest.
+pub const min_leading = -324
+pub const max_leading = 308
+
+pub type Exponent = Int where min_exponent <= it <= max_exponent
+
+// A finite double without its sign. Its value is mantissa × 2^exponent.
+pub data Magnitude { mantissa: u64, exponent: Exponent } where mantissa < 1 << 53
+
+pub fn is_negative(bits: u64) -> Bool { bits & sign_bit != 0 }
+
+pub fn is_nan(bits: u64) -> Bool { bits & ~sign_bit > infinity_bits }
+
+// Returns none for an infinity or a NaN.
+pub fn magnitude_of(bits: u64) -> Magnitude? {
+  biased = Int((bits >> fraction_bits) & 0x7ff)
+  fraction = bits & ((1 << fraction_bits) - 1)
+  if biased == 0x7ff { return none }
+  if biased == 0 {
+    return Magnitude { mantissa: fraction, exponent: min_exponent }
+  }
+
+  Magnitude { mantissa: fraction + (1 << fraction_bits), exponent: min_exponent + biased - 1 }
+}
+
+// The position of the first nonzero digit. Zero counts as having a digit in the units.
+pub fn Magnitude.leading_position(self) -> Int {
+  if @mantissa == 0 { return 0 }
+
+  // Between two powers of two there's at most one power of ten. 78,913 / 2^18 is about log10(2).
+  estimate = ((@exponent + @mantissa.bit_width() - 1) * 78_913) >> 18
+  estimate + Int(@bits() >= thresholds[estimate - min_leading])
+}
+
+// Whether any digit to the right of the position is nonzero, which is to say that the value isn't
+// a multiple of 2^position × 5^position.
+pub fn Magnitude.has_digits_after(self, position: Int) -> Bool {
+  if @mantissa == 0 { return false }
+  if @exponent + @mantissa.trailing_zeros() < position { return true }
+  if position <= 0 { return false }
+  position >= powers_of_five.size or @mantissa % powers_of_five[position] != 0
+}
+
+// Doubles without a sign are in the same order as their bits.
+fn Magnitude.bits(self) -> u64 { (u64(@exponent - min_exponent) << fraction_bits) + @mantissa }
+
+// Every power of five that's small enough to divide a mantissa.
+const powers_of_five = List.filled_by(23, n => u64(5).pow(n))
+
+// For each leading position, the bits of the first double that has a higher one.
+const thresholds = List.filled_by(
+  max_leading - min_leading + 1,
+  index => first_bits_reaching(min_leading + index + 1),
+)
+
+fn first_bits_reaching(position: Int) -> u64 {
+  if position > max_leading { return infinity_bits }
+
+  // Counted in steps of the smallest double, the power is rounded up to 53 bits.
+  steps = scaled_power(position, -min_exponent)
+  excess = max(steps.bit_length() - 53, 0)
+  mantissa = steps.shr(excess).to_u64() else panic("53 bits fit in a word")
+  is_exact = position >= 0 and steps.low_bits(excess).is_zero()
+  (u64(excess) << fraction_bits) + mantissa + u64(not is_exact)
+}
+
+// Returns 10^tens × 2^twos, rounded down. This allocates, and is only for building tables.
+pub fn scaled_power(tens: Int, twos: Int) -> Nat {
+  ten = Nat.from_u64(10)
+  numerator = ten.pow(max(tens, 0)).shl(max(twos, 0))
+  denominator = ten.pow(max(-tens, 0)).shl(max(-twos, 0))
+  division = numerator.div_rem(denominator) else panic("a power isn't zero")
+  division.quotient
+}

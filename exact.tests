@@ -1,0 +1,51 @@
+// The slow and obvious way to get a double's digits, for tests to compare the package with. It
+// calls nothing of the package's.
+
+import big { Nat }
+
+// The digits of a whole number, and the position of the last of them.
+pub data Expansion { digits: Text, last: Int }
+
+// Writes out the whole of a finite double, without its sign.
+pub fn expand(bits: u64) -> Expansion {
+  biased = Int((bits >> 52) % 2048)
+  fraction = bits % (1 << 52)
+  mantissa = Nat.from_u64(if biased == 0 { fraction } else { fraction + (1 << 52) })
+  exponent = max(biased, 1) - 1075
+  if mantissa.is_zero() { return Expansion { digits: "0", last: 0 } }
+  if exponent >= 0 {
+    return Expansion { digits: mantissa.shl(exponent).decimal(), last: 0 }
+  }
+
+  // To halve a number is to multiply it by five and move the point.
+  Expansion { digits: mantissa.mul(Nat.from_u64(5).pow(-exponent)).decimal(), last: exponent }
+}
+
+pub fn Expansion.leading(self) -> Int { @last + @digits.size - 1 }
+
+pub fn Expansion.digit(self, position: Int) -> Int {
+  if @last <= position <= @leading() { Int(@digits[@leading() - position] - '0') } else { 0 }
+}
+
+pub fn Expansion.has_digits_after(self, position: Int) -> Bool {
+  for later in @last..min(position, @leading() + 1) {
+    if @digit(later) != 0 { return true }
+  }
+
+  false
+}
+
+// A finite double. Generated u64s lean toward small numbers, which would all be subnormal, so this
+// draws the fields apart, and scrambles the fraction. `zeros` clears its low bits, to make ties.
+pub data Sample { is_negative: Bool, biased: Biased, seed: u64, zeros: Zeros }
+
+pub type Biased = u64 where it < 2047
+pub type Zeros = Int where 0 <= it <= 52
+
+pub fn Sample.bits(self) -> u64 {
+  fraction = ((@seed *% 0x9e37_79b9_7f4a_7c15) >> 12 >> @zeros) << @zeros
+  (u64(@is_negative) << 63) | (@biased << 52) | fraction
+}
+
+// The bits of the double that's nearest to a number in text.
+pub fn bits_of(text: Str) -> u64 { (text.to_float() else panic("not a number")).bits() }
