@@ -17,6 +17,8 @@ pub const max_leading = 308
 
 pub type Exponent = Int where min_exponent <= it <= max_exponent
 
+pub const powers_of_ten = List.filled_by(20, n => u64(10).pow(n))
+
 // A finite double without its sign. Its value is mantissa × 2^exponent.
 pub data Magnitude { mantissa: u64, exponent: Exponent } where mantissa < 1 << 53
 
@@ -43,6 +45,11 @@ pub fn Magnitude.leading_position(self) -> Int {
   // Between two powers of two there's at most one power of ten. 78,913 / 2^18 is about log10(2).
   estimate = ((@exponent + @mantissa.bit_width() - 1) * 78_913) >> 18
   estimate + Int(@bits() >= thresholds[estimate - min_leading])
+}
+
+// The position of the last digit of the full expansion, which for a whole number is the units.
+pub fn Magnitude.final_position(self) -> Int {
+  if @mantissa == 0 { 0 } else { min(@exponent + @mantissa.trailing_zeros(), 0) }
 }
 
 // Whether any digit to the right of the position is nonzero, which is to say that the value isn't

@@ -35,6 +35,21 @@ pub fn Expansion.has_digits_after(self, position: Int) -> Bool {
   false
 }
 
+// Rounds as it's taught at school, to end at the position `last`, with a tie going to even.
+pub fn Expansion.round(self, last: Int) -> Expansion {
+  var kept = Nat.zero()
+  for position in reverse last..@leading() + 1 {
+    kept = kept.mul(Nat.from_u64(10)).add(Nat.from_u64(u64(@digit(position))))
+  }
+
+  next = @digit(last - 1)
+  if next > 5 or (next == 5 and (@has_digits_after(last - 1) or kept.is_odd())) {
+    kept = kept.add(Nat.from_u64(1))
+  }
+
+  Expansion { digits: kept.decimal(), last: if kept.is_zero() { 0 } else { last } }
+}
+
 // A finite double. Generated u64s lean toward small numbers, which would all be subnormal, so this
 // draws the fields apart, and scrambles the fraction. `zeros` clears its low bits, to make ties.
 pub data Sample { is_negative: Bool, biased: Biased, seed: u64, zeros: Zeros }

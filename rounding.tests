@@ -1,0 +1,60 @@
+import ./double { magnitude_of }
+import ./exact { Sample, bits_of, expand }
+
+fn round_bits(bits: u64, last: Int) -> Rounded {
+  value = magnitude_of(bits) else panic("not finite")
+  round(value, value.leading_position(), last)
+}
+
+fn Rounded.digit(self, position: Int) -> Int {
+  index = block_of(position)
+  if index < @last_index { 0 } else { Int(@block(index)) / Int(10).pow(position - 9 * index) % 10 }
+}
+
+// The digits from the leading position to the last.
+fn rounded_digits(number: Str, last: Int) -> Text {
+  rounded = round_bits(bits_of(number), last)
+  var digits = ""
+  for position in reverse last..rounded.leading + 1 { digits.add_int(rounded.digit(position)) }
+  digits
+}
+
+test "a true tie goes to the even digit" {
+  expect rounded_digits("0.5", 0) == "0"
+  expect rounded_digits("1.5", 0) == "2"
+  expect rounded_digits("2.5", 0) == "2"
+  expect rounded_digits("0.125", -2) == "12"
+  expect rounded_digits("0.375", -2) == "38"
+  expect rounded_digits("2500000000", 9) == "2"
+  expect rounded_digits("3500000000", 9) == "4"
+  expect rounded_digits("2.5e21", 21) == "2"
+}
+
+test "what only looks like a tie goes to the nearer side" {
+  expect rounded_digits("2.675", -2) == "267"  // It's stored as 2.67499999…
+  expect rounded_digits("0.45", -1) == "5"     // It's stored as 0.45000000000000001…
+  expect rounded_digits("2.5000000000000004", 0) == "3"
+  expect rounded_digits("2500000000000001", 15) == "3"
+}
+
+test "a carry crosses blocks, and moves the leading position" {
+  expect rounded_digits("9.996", -2) == "1000"
+  expect rounded_digits("999999999.5", 0) == "1000000000"
+  expect rounded_digits("1999999999.99999", -3) == "2000000000000"
+  expect rounded_digits("0.006", -2) == "1"
+  expect rounded_digits("1e23", 10) == "10000000000000"
+}
+
+test "rounding matches the full expansion's, near both of its ends" (sample: Sample) {
+  expansion = expand(sample.bits())
+  final = round_bits(sample.bits(), -2000).value.final_position()
+  near_start = List.filled_by(22, n => expansion.leading() + 2 - n)
+  for last in near_start + [final - 1, final, final + 1, final + 2] {
+    rounded = round_bits(sample.bits(), last)
+    expected = expansion.round(last)
+    expect rounded.leading == expected.leading()
+    for position in last - 10..=expansion.leading() + 3 {
+      expect rounded.digit(position) == expected.digit(position)
+    }
+  }
+}
