@@ -27,6 +27,12 @@ pub fn Expansion.digit(self, position: Int) -> Int {
   if @last <= position <= @leading() { Int(@digits[@leading() - position] - '0') } else { 0 }
 }
 
+pub fn Expansion.between(self, first: Int, last: Int) -> Text {
+  var digits = ""
+  for position in reverse last..first + 1 { digits.add_int(@digit(position)) }
+  digits
+}
+
 pub fn Expansion.has_digits_after(self, position: Int) -> Bool {
   for later in @last..min(position, @leading() + 1) {
     if @digit(later) != 0 { return true }

@@ -1,13 +1,15 @@
-// Rounds a double to a decimal position, before any of it is written.
+// Rounds a double to a decimal position. That comes before any of it is written, so that its size
+// is known in time, and a carry never has to go back over the caller's buffer.
 
 import ./blocks { Block, block, block_base, block_digits, block_of }
+import ./digits { write_number }
 import ./double { Magnitude, powers_of_ten }
 
 // Rounding changes one block and clears those after it, so that block is all that has to be kept.
 // The ones before it are still the double's own.
 pub type Rounded {
   value: Magnitude,
-  pub readonly last_index: Int,
+  last_index: Int,
   last_block: Block,
   pub readonly leading: Int,  // The position of the first digit, after any carry.
 }
@@ -47,10 +49,31 @@ pub fn round(value: Magnitude, leading: Int, last: Int) -> Rounded {
   Rounded { value, last_index: index, last_block: digits, leading: new_leading }
 }
 
-pub fn Rounded.block(self, index: Int) -> Block {
-  require index >= @last_index
+// Fills `out` with the digits from the position `first` downward, and works out no other blocks.
+pub fn Rounded.write_digits(self, first: Int, edit out: [u8]) {
+  var at = min(max(first - @leading, 0), out.size)
+  if at > 0 { out[..at].fill('0') }
 
-  if index == @last_index { @last_block } else { block(@value, index) }
+  start = first - at
+  var index = block_of(start), left = start - block_digits * index + 1
+  while at < out.size and index >= @last_index {
+    decreases index - @last_index
+
+    var digits: u64 = if index == @last_index { @last_block } else { block(@value, index) }
+    count = min(left, out.size - at)
+    if count == block_digits {
+      write_number(digits, edit out[at..at + block_digits])
+    } else {
+      if left < block_digits { digits %= powers_of_ten[left] }
+      write_number(digits / powers_of_ten[left - count], edit out[at..at + count])
+    }
+
+    at += count
+    index -= 1
+    left = block_digits
+  }
+
+  if at < out.size { out[at..].fill('0') }
 }
 
 fn is_odd_at(value: Magnitude, position: Int) -> Bool {

@@ -6,17 +6,16 @@ fn round_bits(bits: u64, last: Int) -> Rounded {
   round(value, value.leading_position(), last)
 }
 
-fn Rounded.digit(self, position: Int) -> Int {
-  index = block_of(position)
-  if index < @last_index { 0 } else { Int(@block(index)) / Int(10).pow(position - 9 * index) % 10 }
+fn Rounded.digits(self, first: Int, last: Int) -> Text {
+  var out = List.filled(first - last + 1, u8('?'))
+  @write_digits(first, edit out)
+  out.utf8_lossy()
 }
 
 // The digits from the leading position to the last.
 fn rounded_digits(number: Str, last: Int) -> Text {
   rounded = round_bits(bits_of(number), last)
-  var digits = ""
-  for position in reverse last..rounded.leading + 1 { digits.add_int(rounded.digit(position)) }
-  digits
+  rounded.digits(rounded.leading, last)
 }
 
 test "a true tie goes to the even digit" {
@@ -53,8 +52,17 @@ test "rounding matches the full expansion's, near both of its ends" (sample: Sam
     rounded = round_bits(sample.bits(), last)
     expected = expansion.round(last)
     expect rounded.leading == expected.leading()
-    for position in last - 10..=expansion.leading() + 3 {
-      expect rounded.digit(position) == expected.digit(position)
+    first = expansion.leading() + 3
+    expect rounded.digits(first, last - 10) == expected.between(first, last - 10)
+  }
+}
+
+test "any run of digits can be written alone" {
+  bits = bits_of("1234567890123.456")
+  for first in -45..=25 {
+    for last in first - 20..=first + 1 {
+      expect round_bits(bits, -30).digits(first, last)
+        == expand(bits).round(-30).between(first, last)
     }
   }
 }
