@@ -1,0 +1,128 @@
+import ./exact { Sample, bits_of }
+import ./model
+
+fn printed_bits(bits: u64, format: Format) -> Text {
+  var buffer = [u8(0); 2048]
+  size = write_bits(bits, format, edit buffer) catch e { panic("{e}") }
+  buffer[..size].utf8_lossy()
+}
+
+fn plain(value: F64, precision: Precision) -> Text {
+  printed_bits(value.bits(), Format { precision })
+}
+
+test "plain notation, to a number of places" {
+  expect plain(1234.5678, :places(2)) == "1234.57"
+  expect plain(-1234.5678, :places(0)) == "-1235"
+  expect plain(0.000123, :places(5)) == "0.00012"
+  expect plain(1.5, :places(12)) == "1.500000000000"
+  expect plain(0.1, :places(30)) == "0.100000000000000005551115123126"
+  expect plain(1e23, :places(1)) == "99999999999999991611392.0"
+}
+
+test "plain notation, to a number of significant digits" {
+  expect plain(1234.5678, :significant(6)) == "1234.57"
+  expect plain(1234.5678, :significant(4)) == "1235"
+  expect plain(1234.5678, :significant(2)) == "1200"
+  expect plain(0.000123, :significant(2)) == "0.00012"
+  expect plain(1e23, :significant(15)) == "100000000000000000000000"
+}
+
+test "a value is rounded once, and only a true tie goes to even" {
+  expect plain(0.125, :places(2)) == "0.12" and plain(0.375, :places(2)) == "0.38"
+  expect plain(0.5, :places(0)) == "0" and plain(-1.5, :places(0)) == "-2"
+  expect plain(250.0, :significant(1)) == "200" and plain(350.0, :significant(1)) == "400"
+  expect plain(0.12500000000000003, :places(2)) == "0.13"
+  expect plain(2.675, :places(2)) == "2.67"
+  expect plain(0.1499, :places(1)) == "0.1"
+}
+
+test "a carry keeps the precision" {
+  expect plain(9.99, :places(1)) == "10.0"
+  expect plain(9.996, :significant(3)) == "10.0"
+  expect plain(99.96, :significant(3)) == "100"
+  expect plain(0.09996, :significant(3)) == "0.100"
+}
+
+test "zeros, infinities and NaNs" {
+  expect plain(0.0, :places(2)) == "0.00" and plain(0.0, :significant(2)) == "0.0"
+  expect plain(-0.0, :places(0)) == "-0" and plain(-0.001, :places(2)) == "-0.00"
+  expect plain(F64.infinity(), :places(2)) == "inf" and plain(-F64.infinity(), :places(2)) == "-inf"
+  expect printed_bits(0xfff0_0000_0000_0001, Format { precision: :places(2) }) == "nan"
+}
+
+test "a short buffer is told the size, however many places were asked for" {
+  var buffer = [u8('?'); 4]
+  expect write(9.996, Format { precision: :places(2) }, edit buffer) fails ShortBuffer { needed: 5 }
+  expect write(-0.1, Format { precision: :places(1 << 56) }, edit buffer) fails ShortBuffer {
+    needed: 72_057_594_037_927_939,
+  }
+
+  expect buffer.utf8_lossy() == "????"
+  expect "{ShortBuffer { needed: 5 }}" == "the number needs a buffer of 5 bytes"
+}
+
+// Compares the text with the model's, in a buffer that's too short, one that just fits, and one
+// with room to spare.
+fn check(bits: u64, format: Format) {
+  expected = model.print(bits, format)
+  for room in [0, expected.size - 1, expected.size, expected.size + 32] {
+    var buffer = List.filled(room, u8('?'))
+    if room < expected.size {
+      needed = write_bits(bits, format, edit buffer) catch e { -e.needed }
+      expect needed == -expected.size and buffer.utf8_lossy() == "?".repeat(room)
+    } else {
+      expect write_bits(bits, format, edit buffer) == expected.size
+      expect buffer.utf8_lossy() == expected.pad_end(room, '?')
+    }
+  }
+}
+
+fn check_formats(bits: u64, count: Size) {
+  for precision in [Precision.places(count), :significant(count + 1)] {
+    check(bits, Format { precision })
+  }
+}
+
+type Few = Int where 0 <= it <= 24
+type Many = Int where 0 <= it <= 1100
+
+test "any double matches the model" (sample: Sample, few: Few, many: Many) {
+  check_formats(sample.bits(), few)
+  check_formats(sample.bits(), many)
+}
+
+test "doubles of everyday sizes match the model" (sample: Sample) {
+  everyday = Sample { ..sample, biased: 1023 - 70 + sample.biased % 140 }
+  for count in 0..=24 { check_formats(everyday.bits(), count) }
+}
+
+test "the extremes match the model" {
+  bits = each(u64(0), 1, (1 << 52) - 1, 1 << 52, (0x7ff << 52) - 1, 0x7ff << 52, (0x7ff << 52) + 1)
+  for count in [0, 1, 16, 17, 18, 308, 323, 324, 749, 750, 765, 766, 1073, 1074, 1075] {
+    check_formats(bits, count)
+    check_formats(bits | (1 << 63), count)
+  }
+}
+
+test "the nines below every power of ten match the model" {
+  set_time_limit(120s)
+  position = each(-323..309)
+  nearest = bits_of("1e{position}")
+  for count in [0, 2, 14, 15, 16, 17] {
+    check_formats(nearest - 1, count)
+    check_formats(nearest, count)
+  }
+}
+
+// An odd number of 2^-n ends in a 5 at its nth place, so it's a tie one place sooner.
+test "ties, and the doubles on either side of them, match the model" {
+  halvings = each(1..41)
+  for odd in [1, 3, 5, 7, 1999, 123_456_789, (1 << 53) - 1] {
+    tie = (F64(odd) / F64(1 << halvings)).bits()
+    for bits in tie - 1..=tie + 1 {
+      check_formats(bits, halvings - 1)
+      check_formats(bits, max(exact.expand(tie).digits.trim_chars("0").size - 2, 0))
+    }
+  }
+}
