@@ -4,14 +4,15 @@
 
 pub module
 
+import ./digits { write_number }
 import ./double
 import ./layout { Layout }
 import ./rounding { Rounded }
 
-pub type DigitCount = layout.DigitCount
-
 pub type Format = layout.Format
+pub type Notation = layout.Notation
 pub type Precision = layout.Precision
+pub type DigitCount = layout.DigitCount
 
 // The number would take `needed` bytes. None of it has been written.
 pub data ShortBuffer { needed: Int }
@@ -33,8 +34,11 @@ pub fn write_bits(bits: u64, format: Format, edit buffer: [u8]) -> Size fails Sh
   parts = layout.arrange(format, rounded.leading)
 
   start = start_field(double.is_negative(bits), parts.size(), edit buffer)
-  write_rounded(rounded, parts, edit buffer[start..start + parts.size()])
-  start + parts.size()
+  digits_end = start + parts.digits_size()
+  end = digits_end + parts.suffix
+  write_rounded(rounded, parts, edit buffer[start..digits_end])
+  if parts.suffix > 0 { write_exponent(parts.exponent, edit buffer[digits_end..end]) }
+  end
 }
 
 // Checks that there's room for a sign and `size` more bytes, writes the sign, and returns where the
@@ -49,11 +53,17 @@ fn start_field(is_negative: Bool, size: Int, edit buffer: [u8]) -> Size fails Sh
 }
 
 fn write_rounded(rounded: Rounded, parts: Layout, edit out: [u8]) {
-  rounded.write_digits(parts.whole - 1, edit out[..parts.whole])
+  rounded.write_digits(parts.exponent + parts.whole - 1, edit out[..parts.whole])
   if parts.fraction > 0 {
     out[parts.whole] = '.'
-    rounded.write_digits(-1, edit out[parts.whole + 1..])
+    rounded.write_digits(parts.exponent - 1, edit out[parts.whole + 1..])
   }
+}
+
+fn write_exponent(exponent: Int, edit out: [u8]) {
+  out[0] = 'e'
+  out[1] = if exponent < 0 { '-' } else { '+' }
+  write_number(u64(exponent.abs()), edit out[2..])
 }
 
 fn write_not_finite(bits: u64, edit buffer: [u8]) -> Size fails ShortBuffer {

@@ -11,6 +11,14 @@ fn plain(value: F64, precision: Precision) -> Text {
   printed_bits(value.bits(), Format { precision })
 }
 
+fn scientific(value: F64, precision: Precision) -> Text {
+  printed_bits(value.bits(), Format { notation: :scientific, precision })
+}
+
+fn engineering(value: F64, precision: Precision) -> Text {
+  printed_bits(value.bits(), Format { notation: :engineering, precision })
+}
+
 test "plain notation, to a number of places" {
   expect plain(1234.5678, :places(2)) == "1234.57"
   expect plain(-1234.5678, :places(0)) == "-1235"
@@ -28,6 +36,22 @@ test "plain notation, to a number of significant digits" {
   expect plain(1e23, :significant(15)) == "100000000000000000000000"
 }
 
+test "scientific notation" {
+  expect scientific(1234.5678, :places(2)) == "1.23e+03"
+  expect scientific(-0.000123, :significant(1)) == "-1e-04"
+  expect scientific(0.0, :places(2)) == "0.00e+00"
+  expect scientific(F64.max_value(), :significant(17)) == "1.7976931348623157e+308"
+  expect scientific(F64.from_bits(1), :places(20)) == "4.94065645841246544177e-324"
+}
+
+test "engineering notation" {
+  expect engineering(12_345.678, :places(2)) == "12.35e+03"
+  expect engineering(0.000123, :significant(4)) == "123.0e-06"
+  expect engineering(470_000.0, :significant(1)) == "500e+03"
+  expect engineering(0.0, :significant(3)) == "0.00e+00"
+  expect engineering(1e100, :places(0)) == "10e+99"
+}
+
 test "a value is rounded once, and only a true tie goes to even" {
   expect plain(0.125, :places(2)) == "0.12" and plain(0.375, :places(2)) == "0.38"
   expect plain(0.5, :places(0)) == "0" and plain(-1.5, :places(0)) == "-2"
@@ -42,6 +66,17 @@ test "a carry keeps the precision" {
   expect plain(9.996, :significant(3)) == "10.0"
   expect plain(99.96, :significant(3)) == "100"
   expect plain(0.09996, :significant(3)) == "0.100"
+}
+
+test "a carry corrects the exponent" {
+  expect scientific(9.99, :places(1)) == "1.0e+01"
+  expect scientific(9.99e99, :significant(2)) == "1.0e+100"
+  expect scientific(9.99e-100, :significant(2)) == "1.0e-99"
+  expect scientific(0.999, :places(0)) == "1e+00"
+  expect engineering(99.99, :places(1)) == "100.0e+00"
+  expect engineering(99.99, :significant(3)) == "100e+00"
+  expect engineering(999.99, :places(1)) == "1.0e+03"
+  expect engineering(999.99, :significant(3)) == "1.00e+03"
 }
 
 test "zeros, infinities and NaNs" {
@@ -80,7 +115,7 @@ fn check(bits: u64, format: Format) {
 
 fn check_formats(bits: u64, count: Size) {
   for precision in [Precision.places(count), :significant(count + 1)] {
-    check(bits, Format { precision })
+    for notation in Notation.all { check(bits, Format { notation, precision }) }
   }
 }
 

@@ -5,23 +5,43 @@ pub type DigitCount = Size where it >= 1
 // How many digits come after the point, or how many there are from the first that isn't zero.
 pub type Precision = places(Size) | significant(DigitCount)
 
-pub data Format { precision: Precision }
+// These give 12345.6, 1.23456e+04 and 12.3456e+03.
+pub type Notation = plain | scientific | engineering
+
+pub data Format { notation: Notation = :plain, precision: Precision }
 
 // The position to round at, for a number whose first digit is at `leading`.
 pub fn last_position(format: Format, leading: Int) -> Int {
   match format.precision {
-    :places(count) => -count
+    :places(count) => exponent_for(format.notation, leading) - count
     :significant(count) => leading + 1 - count
   }
 }
 
-// The sizes of a number's parts.
-pub data Layout { whole: Int, fraction: Int }
+// The exponent, which is the position of the digit before the point, and the sizes of the parts.
+pub data Layout { exponent: Int, whole: Int, fraction: Int, suffix: Int }
 
 // Give this the leading position from after rounding, since a carry changes the layout.
 pub fn arrange(format: Format, leading: Int) -> Layout {
-  Layout { whole: max(leading, 0) + 1, fraction: max(-last_position(format, leading), 0) }
+  exponent = exponent_for(format.notation, leading)
+  Layout {
+    exponent,
+    whole: max(leading - exponent, 0) + 1,
+    fraction: max(exponent - last_position(format, leading), 0),
+    suffix: if format.notation is :plain { 0 } else { "e+00".size + Int(exponent.abs() >= 100) },
+  }
 }
 
 // The size of the digits and the point.
-pub fn Layout.size(self) -> Int { @whole + Int(@fraction > 0) + @fraction }
+pub fn Layout.digits_size(self) -> Int { @whole + Int(@fraction > 0) + @fraction }
+
+// The size of everything after the sign.
+pub fn Layout.size(self) -> Int { @digits_size() + @suffix }
+
+fn exponent_for(notation: Notation, leading: Int) -> Int {
+  match notation {
+    :plain => 0
+    :scientific => leading
+    :engineering => leading - leading.floor_mod(3)
+  }
+}

@@ -1,8 +1,8 @@
 // What the package should print, worked out slowly from the full expansion. It uses only the
 // package's types.
 
-import ./exact { expand }
-import ./layout { Format }
+import ./exact { Expansion, expand }
+import ./layout { Format, Notation, Precision }
 
 pub fn print(bits: u64, format: Format) -> Text {
   value = F64.from_bits(bits)
@@ -14,14 +14,28 @@ pub fn print(bits: u64, format: Format) -> Text {
 fn print_magnitude(bits: u64, format: Format) -> Text {
   full = expand(bits)
   rounded = full.round(match format.precision {
-    :places(count) => -count
+    :places(count) => exponent_of(full, format.notation) - count
     :significant(count) => full.leading() - count + 1
   })
 
-  // Digits are added after the point until there are as many as were asked for.
+  exponent = exponent_of(rounded, format.notation)
+  text = print_plain(Expansion { ..rounded, last: rounded.last - exponent }, format.precision)
+  if format.notation is :plain { return text }
+  "{text}e{if exponent < 0 { "-" } else { "+" }}{exponent.abs().zero_pad(2)}"
+}
+
+fn exponent_of(number: Expansion, notation: Notation) -> Int {
+  if notation is :plain { return 0 }
+  var exponent = number.leading()
+  while notation is :engineering and exponent % 3 != 0 { exponent -= 1 }
+  exponent
+}
+
+// Digits are added after the point until there are as many as were asked for.
+fn print_plain(rounded: Expansion, precision: Precision) -> Text {
   var text = rounded.between(max(rounded.leading(), 0), 0), position = -1
   loop {
-    is_enough = match format.precision {
+    is_enough = match precision {
       :places(count) => -position > count
       :significant(count) => rounded.leading() - position >= count
     }
