@@ -13,6 +13,7 @@ pub type Format = layout.Format
 pub type Notation = layout.Notation
 pub type Precision = layout.Precision
 pub type DigitCount = layout.DigitCount
+pub type Padding = layout.Padding
 
 // The number would take `needed` bytes. None of it has been written.
 pub data ShortBuffer { needed: Int }
@@ -28,28 +29,48 @@ pub fn write(value: F64, format: Format, edit buffer: [u8]) -> Size fails ShortB
 
 // The same as `write`, for a double that's given as its IEEE 754 bits.
 pub fn write_bits(bits: u64, format: Format, edit buffer: [u8]) -> Size fails ShortBuffer {
-  value = double.magnitude_of(bits) else return write_not_finite(bits, edit buffer)
+  value = double.magnitude_of(bits) else return write_not_finite(bits, format, edit buffer)
   leading = value.leading_position()
   rounded = rounding.round(value, leading, layout.last_position(format, leading))
   parts = layout.arrange(format, rounded.leading)
 
-  start = start_field(double.is_negative(bits), parts.size(), edit buffer)
+  (start, size) = write_frame(double.is_negative(bits), parts.size(), format, edit buffer)
   digits_end = start + parts.digits_size()
   end = digits_end + parts.suffix
   write_rounded(rounded, parts, edit buffer[start..digits_end])
   if parts.suffix > 0 { write_exponent(parts.exponent, edit buffer[digits_end..end]) }
-  end
+  size
 }
 
-// Checks that there's room for a sign and `size` more bytes, writes the sign, and returns where the
-// rest goes.
-fn start_field(is_negative: Bool, size: Int, edit buffer: [u8]) -> Size fails ShortBuffer {
+// Checks that there's room, and writes the sign and the padding around a gap of `gap` bytes.
+// Returns where the gap starts, and the size of the whole.
+fn write_frame(is_negative: Bool, gap: Int, format: Format, edit buffer: [u8]) -> (Size, Size)
+    fails ShortBuffer {
   sign_size = Int(is_negative)
-  if sign_size + size > buffer.size { fail ShortBuffer { needed: sign_size + size } }
+  size = max(sign_size + gap, format.width)
+  if size > buffer.size { fail ShortBuffer { needed: size } }
 
-  // Signs are hard to predict, so a positive number gets one too, and then writes over it.
-  buffer[0] = '-'
-  sign_size
+  var sign_at = 0, start = sign_size
+  spare = size - sign_size - gap
+  if spare > 0 {
+    match format.padding {
+      :spaces_before => {
+        buffer[..spare].fill(' ')
+        sign_at = spare
+        start += spare
+      }
+      :spaces_after => buffer[size - spare..size].fill(' ')
+      :zeros => {
+        buffer[sign_size..sign_size + spare].fill('0')
+        sign_at = if is_negative { 0 } else { spare }
+        start += spare
+      }
+    }
+  }
+
+  // Signs are hard to predict, so a positive number gets one too, in the gap, and writes over it.
+  buffer[sign_at] = '-'
+  (start, size)
 }
 
 fn write_rounded(rounded: Rounded, parts: Layout, edit out: [u8]) {
@@ -66,10 +87,14 @@ fn write_exponent(exponent: Int, edit out: [u8]) {
   write_number(u64(exponent.abs()), edit out[2..])
 }
 
-fn write_not_finite(bits: u64, edit buffer: [u8]) -> Size fails ShortBuffer {
+fn write_not_finite(bits: u64, format: Format, edit buffer: [u8]) -> Size fails ShortBuffer {
   is_nan = double.is_nan(bits)
   word = if is_nan { "nan" } else { "inf" }
-  start = start_field(double.is_negative(bits) and not is_nan, word.size, edit buffer)
+  is_negative = double.is_negative(bits) and not is_nan
+
+  // "000inf" wouldn't read back.
+  padding: Padding = if format.padding is :zeros { :spaces_before } else { format.padding }
+  (start, size) = write_frame(is_negative, word.size, Format { ..format, padding }, edit buffer)
   buffer[start..start + word.size].copy_from(word)
-  start + word.size
+  size
 }

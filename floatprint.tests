@@ -86,6 +86,24 @@ test "zeros, infinities and NaNs" {
   expect printed_bits(0xfff0_0000_0000_0001, Format { precision: :places(2) }) == "nan"
 }
 
+fn padded(value: F64, padding: Padding) -> Text {
+  printed_bits(value.bits(), Format { precision: :places(1), width: 6, padding })
+}
+
+test "padding fills out the width" {
+  expect padded(-1.5, :spaces_before) == "  -1.5"
+  expect padded(-1.5, :spaces_after) == "-1.5  "
+  expect padded(-1.5, :zeros) == "-001.5" and padded(1.5, :zeros) == "0001.5"
+  expect padded(-F64.infinity(), :zeros) == "  -inf"
+  expect padded(1_234_567.0, :spaces_before) == "1234567.0"
+}
+
+test "a carry corrects the padding" {
+  expect padded(9.94, :spaces_before) == "   9.9" and padded(9.99, :spaces_before) == "  10.0"
+  expect padded(-99.99, :zeros) == "-100.0"
+  expect padded(9.99, :spaces_after) == "10.0  "
+}
+
 test "a short buffer is told the size, however many places were asked for" {
   var buffer = [u8('?'); 4]
   expect write(9.996, Format { precision: :places(2) }, edit buffer) fails ShortBuffer { needed: 5 }
@@ -158,6 +176,15 @@ test "ties, and the doubles on either side of them, match the model" {
     for bits in tie - 1..=tie + 1 {
       check_formats(bits, halvings - 1)
       check_formats(bits, max(exact.expand(tie).digits.trim_chars("0").size - 2, 0))
+    }
+  }
+}
+
+test "every width and padding matches the model" (notation: Notation, few: Few) {
+  padding = each(Padding.all)
+  for value in [0.0, -0.0, 1.5, -99.9999, 9.9999e99, -1e-7, -F64.infinity(), 0.0 / 0.0] {
+    for width in 0..=32 {
+      check(value.bits(), Format { notation, precision: :places(few), width, padding })
     }
   }
 }

@@ -8,7 +8,15 @@ pub type Precision = places(Size) | significant(DigitCount)
 // These give 12345.6, 1.23456e+04 and 12.3456e+03.
 pub type Notation = plain | scientific | engineering
 
-pub data Format { notation: Notation = :plain, precision: Precision }
+// How a number is brought up to its width. These give "  -1.5", "-1.5  " and "-001.5".
+pub type Padding = spaces_before | spaces_after | zeros
+
+pub data Format {
+  notation: Notation = :plain,
+  precision: Precision,
+  width: Size = 0,  // The least size, with the sign and the exponent. A longer number isn't cut.
+  padding: Padding = :spaces_before,
+}
 
 // The position to round at, for a number whose first digit is at `leading`.
 pub fn last_position(format: Format, leading: Int) -> Int {

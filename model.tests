@@ -6,9 +6,14 @@ import ./layout { Format, Notation, Precision }
 
 pub fn print(bits: u64, format: Format) -> Text {
   value = F64.from_bits(bits)
-  if value.is_nan() { return "nan" }
-  sign = if bits >= 1 << 63 { "-" } else { "" }
-  sign + if value.is_finite() { print_magnitude(bits, format) } else { "inf" }
+  sign = if bits >= 1 << 63 and not value.is_nan() { "-" } else { "" }
+  word = if value.is_nan() { "nan" } else { "inf" }
+  body: Text = if value.is_finite() { print_magnitude(bits, format) } else { word }
+  match format.padding {
+    :zeros if value.is_finite() => sign + body.pad_start(max(format.width - sign.size, 0), '0')
+    :spaces_before | :zeros => (sign + body).pad_start(format.width)
+    :spaces_after => (sign + body).pad_end(format.width)
+  }
 }
 
 fn print_magnitude(bits: u64, format: Format) -> Text {
