@@ -4,10 +4,10 @@
 
 pub module
 
-import ./digits { write_number }
 import ./double
 import ./layout { Layout }
 import ./rounding { Rounded }
+import ./short
 
 pub type Format = layout.Format
 pub type Notation = layout.Notation
@@ -31,21 +31,42 @@ pub fn write(value: F64, format: Format, edit buffer: [u8]) -> Size fails ShortB
 pub fn write_bits(bits: u64, format: Format, edit buffer: [u8]) -> Size fails ShortBuffer {
   value = double.magnitude_of(bits) else return write_not_finite(bits, format, edit buffer)
   leading = value.leading_position()
-  rounded = rounding.round(value, leading, layout.last_position(format, leading))
-  parts = layout.arrange(format, rounded.leading)
+  last = layout.last_position(format, leading)
+  is_negative = double.is_negative(bits)
+  digits = short.round(value, leading, last)
+    else return write_blocks(is_negative, rounding.round(value, leading, last), format, edit buffer)
 
-  (start, size) = write_frame(double.is_negative(bits), parts.size(), format, edit buffer)
-  digits_end = start + parts.digits_size()
-  end = digits_end + parts.suffix
-  write_rounded(rounded, parts, edit buffer[start..digits_end])
-  if parts.suffix > 0 { write_exponent(parts.exponent, edit buffer[digits_end..end]) }
+  parts = layout.arrange(format, leading)
+  (start, size) = write_frame(is_negative, parts.size(), format, edit buffer)
+  edit out = buffer[start..start + parts.size()]
+  short.write(digits, last, parts, edit out[..parts.digits_size()])
+  write_exponent(parts, edit out[parts.digits_size()..])
+  size
+}
+
+fn write_blocks(is_negative: Bool, rounded: Rounded, format: Format, edit buffer: [u8]) -> Size
+    fails ShortBuffer {
+  parts = layout.arrange(format, rounded.leading)
+  (start, size) = write_frame(is_negative, parts.size(), format, edit buffer)
+  edit out = buffer[start..start + parts.size()]
+  rounded.write_digits(parts.exponent + parts.whole - 1, edit out[..parts.whole])
+  if parts.fraction > 0 {
+    out[parts.whole] = '.'
+    rounded.write_digits(parts.exponent - 1, edit out[parts.whole + 1..parts.digits_size()])
+  }
+
+  write_exponent(parts, edit out[parts.digits_size()..])
   size
 }
 
 // Checks that there's room, and writes the sign and the padding around a gap of `gap` bytes.
 // Returns where the gap starts, and the size of the whole.
-fn write_frame(is_negative: Bool, gap: Int, format: Format, edit buffer: [u8]) -> (Size, Size)
-    fails ShortBuffer {
+inline fn write_frame(
+  is_negative: Bool,
+  gap: Int,
+  format: Format,
+  edit buffer: [u8],
+) -> (Size, Size) fails ShortBuffer {
   sign_size = Int(is_negative)
   size = max(sign_size + gap, format.width)
   if size > buffer.size { fail ShortBuffer { needed: size } }
@@ -73,18 +94,16 @@ fn write_frame(is_negative: Bool, gap: Int, format: Format, edit buffer: [u8]) -
   (start, size)
 }
 
-fn write_rounded(rounded: Rounded, parts: Layout, edit out: [u8]) {
-  rounded.write_digits(parts.exponent + parts.whole - 1, edit out[..parts.whole])
-  if parts.fraction > 0 {
-    out[parts.whole] = '.'
-    rounded.write_digits(parts.exponent - 1, edit out[parts.whole + 1..])
-  }
-}
+inline fn write_exponent(parts: Layout, edit out: [u8]) {
+  if parts.suffix == 0 { return }
+  size = parts.exponent.abs()
 
-fn write_exponent(exponent: Int, edit out: [u8]) {
+  // If there's no hundreds digit, the exponent's sign goes over the zero that's written for it.
+  out[out.size - 3] = u8('0' + size / 100)
+  out[out.size - 2] = u8('0' + size / 10 % 10)
+  out[out.size - 1] = u8('0' + size % 10)
   out[0] = 'e'
-  out[1] = if exponent < 0 { '-' } else { '+' }
-  write_number(u64(exponent.abs()), edit out[2..])
+  out[1] = if parts.exponent < 0 { '-' } else { '+' }
 }
 
 fn write_not_finite(bits: u64, format: Format, edit buffer: [u8]) -> Size fails ShortBuffer {

@@ -61,6 +61,15 @@ test "a value is rounded once, and only a true tie goes to even" {
   expect plain(0.1499, :places(1)) == "0.1"
 }
 
+// A search by continued fractions found these. After their 18th digits come 5000… or 4999…, for
+// some twenty more.
+test "doubles that are very nearly ties" {
+  expect scientific(4.081560622683637e216, :significant(18)) == "4.08156062268363719e+216"
+  expect scientific(6.802601037806062e215, :significant(18)) == "6.80260103780606198e+215"
+  expect scientific(9.25031711960365e232, :significant(18)) == "9.25031711960365024e+232"
+  expect scientific(2.7851786509492733e-277, :significant(18)) == "2.78517865094927331e-277"
+}
+
 test "a carry keeps the precision" {
   expect plain(9.99, :places(1)) == "10.0"
   expect plain(9.996, :significant(3)) == "10.0"
