@@ -1,6 +1,14 @@
-// Turns whole numbers into ASCII digits, eight at a time.
+// Turns whole numbers into ASCII digits, three at a time.
+
+import arrays
 
 const eight_digits = 100_000_000
+
+type Triple = u32 where it < 1 << 24
+
+// The three digits of each number below 1,000, with the first in the lowest byte.
+pub const triples: [Triple; 1000] =
+  arrays.filled_by(n => u32(0x30_3030 + n / 100 + ((n / 10 % 10) << 8) + ((n % 10) << 16)))
 
 // Fills all of `out` with a number and its leading zeros. The number has to fit.
 //
@@ -17,7 +25,7 @@ pub inline fn write_number(number: u64, edit out: [u8]) {
     out.store_le32(0, u32.wrap(word >> (8 * (8 - size))))
     out.store_le32(size - 4, u32(word >> 32))
   } else if size >= 1 {
-    word = to_ascii(number) >> (8 * (8 - size))
+    word = triples[number] >> (8 * (3 - size))
     out[0] = u8.wrap(word)
     out[size / 2] = u8.wrap(word >> (8 * (size / 2)))
     out[size - 1] = u8.wrap(word >> (8 * (size - 1)))
@@ -35,17 +43,26 @@ fn write_long_number(number: u64, edit out: [u8]) {
   out.store_le64(out.size - 8, to_ascii(number % eight_digits))
 }
 
+// Writes a whole block.
+pub inline fn write_nine(number: u64, edit out: [u8]) {
+  require number < 1_000_000_000, out.size == 9
+
+  thousands = number / 1000
+  millions = number / 1_000_000
+  out.store_le32(0, triples[millions])
+  out.store_le32(3, triples[thousands - millions * 1000])
+  last = triples[number - thousands * 1000]
+  out.store_le16(6, u16.wrap(last))
+  out[8] = u8(last >> 16)
+}
+
 // Returns eight digits, with the first in the lowest byte.
-//
-// The word is split into two lanes of four digits, four of two, and eight of one. Each split
-// divides all of the lanes at once, by multiplying by a reciprocal.
 inline fn to_ascii(number: u64) -> u64 {
   require number < eight_digits
 
-  high = (number * 109_951_163) >> 40
-  fours = high | ((number -% high *% 10_000) <<% 32)
-  hundreds = ((fours *% 10_486) >> 20) & 0x0000_007f_0000_007f
-  pairs = hundreds | ((fours -% hundreds *% 100) <<% 16)
-  tens = ((pairs *% 103) >> 10) & 0x000f_000f_000f_000f
-  tens | ((pairs -% tens *% 10) <<% 8) | 0x3030_3030_3030_3030
+  thousands = number / 1000
+  millions = number / 1_000_000
+  (u64(triples[millions]) >> 8)
+    | (u64(triples[thousands - millions * 1000]) << 16)
+    | (u64(triples[number - thousands * 1000]) << 40)
 }

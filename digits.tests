@@ -16,11 +16,17 @@ test "every size matches the library's digits" (seed: u64) {
   }
 }
 
-// A reciprocal that's too coarse would fail first just below a multiple of its divisor.
 test "each half of a word takes every value, with the other at both extremes" {
   for half in 0..10_000 {
     for number in [half, half * 10_000, half * 10_000 + 9999, 99_990_000 + half] {
       expect written(u64(number), 8) == number.zero_pad(8)
     }
   }
+}
+
+test "a whole block matches the library's digits" (seed: u64) {
+  number = (seed *% 0x9e37_79b9_7f4a_7c15) % 1_000_000_000
+  var out = [u8('?'); 9]
+  write_nine(number, edit out)
+  expect out.utf8_lossy() == number.zero_pad(9)
 }

@@ -4,6 +4,7 @@
 
 pub module
 
+import ./digits { triples }
 import ./double
 import ./layout { Layout }
 import ./rounding { Rounded }
@@ -96,12 +97,9 @@ inline fn write_frame(
 
 inline fn write_exponent(parts: Layout, edit out: [u8]) {
   if parts.suffix == 0 { return }
-  size = parts.exponent.abs()
 
-  // If there's no hundreds digit, the exponent's sign goes over the zero that's written for it.
-  out[out.size - 3] = u8('0' + size / 100)
-  out[out.size - 2] = u8('0' + size / 10 % 10)
-  out[out.size - 1] = u8('0' + size % 10)
+  // The letter and the sign go over the front of this, which hides a hundreds digit that's zero.
+  out.store_le32(out.size - 4, triples[parts.exponent.abs()] << 8)
   out[0] = 'e'
   out[1] = if parts.exponent < 0 { '-' } else { '+' }
 }

@@ -2,7 +2,7 @@
 // is known in time, and a carry never has to go back over the caller's buffer.
 
 import ./blocks { Block, block, block_base, block_digits, block_of }
-import ./digits { write_number }
+import ./digits { write_nine, write_number }
 import ./double { Magnitude, powers_of_ten }
 
 // Rounding changes one block and clears those after it, so that block is all that has to be kept.
@@ -62,7 +62,7 @@ pub fn Rounded.write_digits(self, first: Int, edit out: [u8]) {
     var digits: u64 = if index == @last_index { @last_block } else { block(@value, index) }
     count = min(left, out.size - at)
     if count == block_digits {
-      write_number(digits, edit out[at..at + block_digits])
+      write_nine(digits, edit out[at..at + block_digits])
     } else {
       if left < block_digits { digits %= powers_of_ten[left] }
       write_number(digits / powers_of_ten[left - count], edit out[at..at + count])
