@@ -25,11 +25,23 @@ ShortBuffer is Shown {
 
 // Writes a number in ASCII at the start of the buffer, and returns its size.
 pub fn write(value: F64, format: Format, edit buffer: [u8]) -> Size fails ShortBuffer {
+  claim never allocates
+  claim terminates
+  claim if fails ShortBuffer(refusal) { refusal.needed > buffer.size and buffer == old buffer }
+  claim if succeeds { format.width <= result <= buffer.size }
+  claim if succeeds { buffer[result..] == (old buffer)[result..] }
+
   write_bits(value.bits(), format, edit buffer)
 }
 
 // The same as `write`, for a double that's given as its IEEE 754 bits.
 pub fn write_bits(bits: u64, format: Format, edit buffer: [u8]) -> Size fails ShortBuffer {
+  claim never allocates
+  claim terminates
+  claim if fails ShortBuffer(refusal) { refusal.needed > buffer.size and buffer == old buffer }
+  claim if succeeds { format.width <= result <= buffer.size }
+  claim if succeeds { buffer[result..] == (old buffer)[result..] }
+
   value = double.magnitude_of(bits) else return write_not_finite(bits, format, edit buffer)
   leading = value.leading_position()
   last = layout.last_position(format, leading)
