@@ -1,0 +1,37 @@
+// Prints a number for each line of its input, for test/against_python.py. A line is:
+//
+//     BITS NOTATION places|significant COUNT WIDTH PADDING
+
+import floatprint { DigitCount, Format, Notation, Padding }
+import io
+
+data BadLine { number: Int }
+
+fn parse(line: Str) -> (u64, Format)? {
+  [bits, notation, kind, count, width, padding] = line.words().list() else return none
+  format = Format {
+    notation: try Notation.from_name(notation),
+    precision: match kind {
+      "places" => :places(try Size.of(try count.to_int()))
+      "significant" => :significant(try DigitCount.of(try count.to_int()))
+      else => return none
+    },
+    width: try Size.of(try width.to_int()),
+    padding: try Padding.from_name(padding),
+  }
+
+  (try bits.to_u64(), format)
+}
+
+fn main() {
+  var buffer = List<u8>()
+  for index, line in io.read_stdin().utf8_lossy().lines() {
+    (bits, format) = parse(line) else fail BadLine { number: index + 1 }
+    size = floatprint.write_bits(bits, format, edit buffer) catch short {
+      buffer.grow_to(short.needed, 0)
+      floatprint.write_bits(bits, format, edit buffer)
+    }
+
+    Console.print(buffer[..size].utf8_lossy())
+  }
+}

@@ -1,0 +1,93 @@
+#!/usr/bin/env python3
+"""Compares an optimized build with Python's own float formatting and its decimal module, on a
+million numbers and on a few with 100 million places. An argument sets how many numbers to try."""
+
+import decimal
+import math
+import random
+import struct
+import subprocess
+import sys
+
+DRIVER = "tmp/driver"
+EXACT = decimal.Context(prec=decimal.MAX_PREC, rounding=decimal.ROUND_HALF_EVEN)
+
+
+def from_bits(bits):
+    return struct.unpack("<d", struct.pack("<Q", bits))[0]
+
+
+def to_bits(value):
+    return struct.unpack("<Q", struct.pack("<d", value))[0]
+
+
+def by_decimal(value, notation, kind, count):
+    """Covers the formats that Python's floats don't have."""
+
+    def exponent_of(number):
+        return number.adjusted() // 3 * 3 if notation == "engineering" and number else 0
+
+    def last_of(number):
+        if kind == "places":
+            return exponent_of(number) - count
+        return (number.adjusted() if number else 0) + 1 - count
+
+    exact = decimal.Decimal(value)
+    rounded = EXACT.quantize(exact, EXACT.scaleb(1, last_of(exact)))
+    exponent = exponent_of(rounded)
+    text = f"{EXACT.scaleb(rounded, -exponent):.{max(exponent - last_of(rounded), 0)}f}"
+    return f"{text}e{exponent:+03}" if notation == "engineering" else text
+
+
+def expected(value, notation, kind, count, width, padding):
+    if notation == "scientific" or not math.isfinite(value):
+        text = "%.*e" % (count if kind == "places" else count - 1, value)
+    elif (notation, kind) == ("plain", "places"):
+        text = "%.*f" % (count, value)
+    else:
+        text = by_decimal(value, notation, kind, count)
+
+    if padding == "zeros" and math.isfinite(value):
+        return text.zfill(width)
+    return text.ljust(width) if padding == "spaces_after" else text.rjust(width)
+
+
+def any_value(rng):
+    """Favors what random bits seldom give: ties, runs of nines, and their neighbors."""
+    value = rng.choice([
+        lambda: from_bits(rng.getrandbits(63)),
+        lambda: from_bits(rng.getrandbits(rng.randrange(53))),
+        lambda: rng.random() * 10 ** rng.randrange(-20, 25),
+        lambda: rng.getrandbits(rng.randrange(54)) / 2 ** rng.randrange(30),
+        lambda: float(f"{rng.randrange(10 ** rng.randrange(8))}5e{rng.randrange(-9, 23)}"),
+        lambda: float(f"{'9' * rng.randrange(1, 18)}{rng.randrange(10)}e{rng.randrange(-340, 300)}"),
+    ])()
+    if rng.random() < 0.2:
+        value = math.nextafter(value, rng.choice([0, math.inf]))
+    return rng.choice([value, -value])
+
+
+def any_case(rng):
+    kind = rng.choice(["places", "significant"])
+    count = rng.randrange(rng.choice([4, 10, 20, 20, 40, 1100])) + (kind == "significant")
+    notation = rng.choice(["plain", "scientific", "engineering"])
+    padding = rng.choice(["spaces_before", "spaces_after", "zeros"])
+    return any_value(rng), notation, kind, count, rng.choice([0, rng.randrange(40)]), padding
+
+
+def compare(cases):
+    lines = "".join(f"{to_bits(value)} {' '.join(map(str, rest))}\n" for value, *rest in cases)
+    run = subprocess.run([DRIVER], input=lines, stdout=subprocess.PIPE, text=True, check=True)
+    for case, printed in zip(cases, run.stdout.splitlines(), strict=True):
+        if printed != expected(*case):
+            sys.exit(f"{case}: printed {printed[:1500]!r}, not {expected(*case)[:1500]!r}")
+
+
+subprocess.run(["stet", "build", "support/driver.stet", "-o", DRIVER], check=True)
+rng = random.Random(1)
+total = int(sys.argv[1]) if len(sys.argv) > 1 else 1_000_000
+for done in range(0, total, 100_000):
+    compare([any_case(rng) for _ in range(min(100_000, total - done))])
+
+compare([(5e-324, "plain", "places", 100_000_000, 0, "zeros")])
+compare([(-sys.float_info.max, "scientific", "places", 100_000_000, 100_000_020, "zeros")])
