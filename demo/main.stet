@@ -1,0 +1,36 @@
+// Prints a small report, with each line built in one buffer on the stack.
+
+import floatprint { Format }
+
+const columns = [
+  Format { precision: :places(2), width: 16 },
+  Format { precision: :significant(3), width: 16 },
+  Format { notation: :scientific, precision: :places(2), width: 12 },
+  Format { notation: :engineering, precision: :significant(3), width: 12 },
+]
+
+fn print_row(value: F64) {
+  var line = [u8(0); 80], size = 0
+  for format in columns { size += floatprint.write(value, format, edit line[size..]) }
+  Console.print(line[..size].utf8_lossy())
+}
+
+// A buffer that's too short is told how long to be.
+fn print_in_full(value: F64, places: Size) {
+  format = Format { precision: :places(places) }
+  var buffer = List.filled(16, u8(0))
+  size = floatprint.write(value, format, edit buffer) catch short {
+    buffer.grow_to(short.needed, 0)
+    floatprint.write(value, format, edit buffer)
+  }
+
+  Console.print(buffer[..size].utf8_lossy())
+}
+
+fn main() {
+  Console.print("        2 places        3 digits  scientific engineering")
+  for value in [0.125, 0.375, 2.675, 9.996, -999.9, 0.000_047, 299_792_458.0] { print_row(value) }
+
+  Console.print("\nWhat 0.1 really is:")
+  print_in_full(0.1, 55)
+}
