@@ -1,14 +1,15 @@
 // Turns whole numbers into ASCII digits, three at a time.
 
-import arrays
-
 const eight_digits = 100_000_000
 
 type Triple = u32 where it < 1 << 24
 
 // The three digits of each number below 1,000, with the first in the lowest byte.
-pub const triples: [Triple; 1000] =
-  arrays.filled_by(n => u32(0x30_3030 + n / 100 + ((n / 10 % 10) << 8) + ((n % 10) << 16)))
+pub const triples: List<Triple> = List.filled_by(1000, triple_of)
+
+fn triple_of(n: Int) -> Triple {
+  u32(0x30_3030 + n / 100 + ((n / 10 % 10) << 8) + ((n % 10) << 16))
+}
 
 // Fills all of `out` with a number and its leading zeros. The number has to fit.
 //

@@ -1,7 +1,6 @@
 // Times the package on five million numbers for each of several kinds of report.
 
 import floatprint { Format }
-import hint
 import random
 
 const count = 5_000_000
@@ -9,7 +8,6 @@ const rounds = 3
 
 // Writes the values one after another, as a report would, and prints the best round's time.
 fn time(name: Str, values: [F64], format: Format) {
-  hint.no_inline()
   var page = List.filled(1 << 16, u8(0)), best = 24h, bytes = 0
   for _ in 0..rounds {
     var at = 0
