@@ -11,3 +11,8 @@
 4. If my buffer is too short, it's left as it was, and I'm told the exact size that will do.
 5. Nothing in my buffer changes beyond the number that was written.
 6. Printing a number never allocates, hangs or crashes, whatever its bits.
+
+## Other rules
+- An exponent always has its sign, and at least two digits.
+- Zero has the exponent `e+00`, and its first zero counts as a significant digit, so three digits give `0.00`.
+- An infinity or a NaN is padded with spaces before it where a number would get zeros.
