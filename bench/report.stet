@@ -1,0 +1,117 @@
+// Times a report of a million rows of ten doubles, written ten times over into one 64 KB page.
+//
+//     report [--print] [FORMAT × 10]
+//
+// A format is NOTATION:places|significant:COUNT:WIDTH. With --print, the report goes to standard
+// output, once, so that two builds can be compared.
+
+import floatprint { DigitCount, Format, Notation }
+import random { Rng }
+import system { Env, Stdout }
+
+const rows = 1_000_000
+const columns = 10
+const repeats = 10
+const page_size = 1 << 16
+const row_room = 1024  // A page is sent when it has less room than this.
+
+const usual_formats: List<Text> = [
+  "plain:places:2:14",
+  "plain:places:2:14",
+  "plain:places:2:14",
+  "plain:places:2:14",
+  "plain:places:6:0",
+  "plain:significant:6:0",
+  "engineering:significant:4:0",
+  "scientific:places:6:0",
+  "scientific:significant:17:0",
+  "plain:places:40:0",
+]
+
+data BadFormats {}
+
+fn parse_format(text: Str) -> Format? {
+  [notation, kind, count, width] = text.split(':').list() else return none
+  Format {
+    notation: try Notation.from_name(notation),
+    precision: match kind {
+      "places" => :places(try Size.of(try count.to_int()))
+      "significant" => :significant(try DigitCount.of(try count.to_int()))
+      else => return none
+    },
+    width: try Size.of(try width.to_int()),
+  }
+}
+
+// A number from 10^low to 10^high, with each power of ten as likely as the next.
+fn spread(edit rng: Rng, low: Int, high: Int) -> F64 {
+  (1.0 + 9.0 * rng.float()) * F64.from_decimal(1, low + rng.below(high - low))
+}
+
+fn either_sign(edit rng: Rng, value: F64) -> F64 {
+  if rng.chance(0.5) { -value } else { value }
+}
+
+// One amount in twenty is zero, and one in ten is whole. Half of the rest are in exact cents.
+fn amount(edit rng: Rng) -> F64 {
+  value = spread(edit rng, -2, 9)
+  match rng.below(20) {
+    0 => 0.0
+    1..=2 => either_sign(edit rng, value.ceil())
+    3..=11 => either_sign(edit rng, (value * 100.0).round() / 100.0)
+    else => either_sign(edit rng, value)
+  }
+}
+
+fn make_values() -> List<F64> {
+  var rng = random.new(1)
+  List.filled_by(rows * columns, index => match index % columns {
+    4 => rng.float()
+    5 => spread(edit rng, -3, 7)
+    6 => spread(edit rng, -12, 12)
+    7 | 8 => either_sign(edit rng, spread(edit rng, -300, 300))
+    else => amount(edit rng)
+  })
+}
+
+// Returns the size of the report.
+fn write_report(values: [F64], formats: [Format], edit page: [u8], should_print: Bool) -> Int {
+  var at = 0, sent = 0
+  for row in values.chunks(formats.size) {
+    if at > page.size - row_room {
+      if should_print { Stdout.write(page[..at]) }
+      sent += at
+      at = 0
+    }
+
+    for column, value in row {
+      at += floatprint.write(value, formats[column], edit page[at..])
+      page[at] = ' '
+      at += 1
+    }
+
+    page[at - 1] = '\n'
+  }
+
+  if should_print { Stdout.write(page[..at]) }
+  sent + at
+}
+
+fn main() {
+  args = Env.args().map(arg => "{arg}")
+  should_print = args.has("--print")
+  given = args.filter(arg => arg != "--print")
+  formats = (if given.is_empty() { usual_formats } else { given }).filter_map(parse_format)
+  if formats.size != columns { fail BadFormats {} }
+
+  values = make_values()
+  var page = List.filled(page_size, u8(0)), best = 24h, bytes = 0
+  for _ in 0..if should_print { 1 } else { repeats } {
+    start = Clock.monotonic()
+    bytes += write_report(values, formats, edit page, should_print)
+    best = min(best, Clock.monotonic() - start)
+  }
+
+  each_ns = best.float_seconds() * 1e9 / F64(values.size)
+  Log.line("{bytes} bytes, and {each_ns.to_fixed(2)} ns a number at best")
+}
