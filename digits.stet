@@ -1,15 +1,24 @@
 // Turns whole numbers into ASCII digits, three at a time.
 
+import ./tables { tables }
+
 const eight_digits = 100_000_000
 
 type Triple = u32 where it < 1 << 24
 
 // The three digits of each number below 1,000, with the first in the lowest byte.
-pub const triples: List<Triple> = List.filled_by(1000, triple_of)
+pub type Triples { all: [Triple; 1000] }
 
-fn triple_of(n: Int) -> Triple {
-  u32(0x30_3030 + n / 100 + ((n / 10 % 10) << 8) + ((n % 10) << 16))
+pub fn build_triples() -> Triples {
+  var all: [Triple; 1000] = [0; 1000]
+  for n in 0..1000 {
+    all[n] = u32(0x30_3030 + n / 100 + ((n / 10 % 10) << 8) + ((n % 10) << 16))
+  }
+
+  Triples { all }
 }
+
+pub inline fn Triples.of(self, number: u64) -> Triple { @all[number] }
 
 // Fills all of `out` with a number and its leading zeros. The number has to fit.
 //
@@ -26,7 +35,7 @@ pub inline fn write_number(number: u64, edit out: [u8]) {
     out.store_le32(0, u32.wrap(word >> (8 * (8 - size))))
     out.store_le32(size - 4, u32(word >> 32))
   } else if size >= 1 {
-    word = triples[number] >> (8 * (3 - size))
+    word = tables.triples.of(number) >> (8 * (3 - size))
     out[0] = u8.wrap(word)
     out[size / 2] = u8.wrap(word >> (8 * (size / 2)))
     out[size - 1] = u8.wrap(word >> (8 * (size - 1)))
@@ -50,9 +59,9 @@ pub inline fn write_nine(number: u64, edit out: [u8]) {
 
   thousands = number / 1000
   millions = number / 1_000_000
-  out.store_le32(0, triples[millions])
-  out.store_le32(3, triples[thousands - millions * 1000])
-  last = triples[number - thousands * 1000]
+  out.store_le32(0, tables.triples.of(millions))
+  out.store_le32(3, tables.triples.of(thousands - millions * 1000))
+  last = tables.triples.of(number - thousands * 1000)
   out.store_le16(6, u16.wrap(last))
   out[8] = u8(last >> 16)
 }
@@ -63,7 +72,7 @@ inline fn to_ascii(number: u64) -> u64 {
 
   thousands = number / 1000
   millions = number / 1_000_000
-  (u64(triples[millions]) >> 8)
-    | (u64(triples[thousands - millions * 1000]) << 16)
-    | (u64(triples[number - thousands * 1000]) << 40)
+  (u64(tables.triples.of(millions)) >> 8)
+    | (u64(tables.triples.of(thousands - millions * 1000)) << 16)
+    | (u64(tables.triples.of(number - thousands * 1000)) << 40)
 }

@@ -3,10 +3,11 @@
 // A digit's *position* is its power of ten: 0 for the units, 2 for the hundreds, -1 for the tenths.
 
 import big { Nat }
+import ./tables { tables }
 
-const fraction_bits = 52
+pub const fraction_bits = 52
 const sign_bit: u64 = 1 << 63
-const infinity_bits: u64 = 0x7ff << fraction_bits
+pub const infinity_bits: u64 = 0x7ff << fraction_bits
 
 pub const min_exponent = -1074
 pub const max_exponent = 971
@@ -41,10 +42,7 @@ pub fn magnitude_of(bits: u64) -> Magnitude? {
 // The position of the first nonzero digit. Zero counts as having a digit in the units.
 pub fn Magnitude.leading_position(self) -> Int {
   if @mantissa == 0 { return 0 }
-
-  // Between two powers of two there's at most one power of ten. 78,913 / 2^18 is about log10(2).
-  estimate = ((@exponent + @mantissa.bit_width() - 1) * 78_913) >> 18
-  estimate + Int(@bits() >= thresholds[estimate - min_leading])
+  tables.decades.leading_position(@bits(), @exponent + @mantissa.bit_width() - 1)
 }
 
 // The position of the last digit of the full expansion, which for a whole number is the units.
@@ -66,23 +64,6 @@ fn Magnitude.bits(self) -> u64 { (u64(@exponent - min_exponent) << fraction_bits
 
 // Every power of five that's small enough to divide a mantissa.
 const powers_of_five = List.filled_by(23, n => u64(5).pow(n))
-
-// For each leading position, the bits of the first double that has a higher one.
-const thresholds = List.filled_by(
-  max_leading - min_leading + 1,
-  index => first_bits_reaching(min_leading + index + 1),
-)
-
-fn first_bits_reaching(position: Int) -> u64 {
-  if position > max_leading { return infinity_bits }
-
-  // Counted in steps of the smallest double, the power is rounded up to 53 bits.
-  steps = scaled_power(position, -min_exponent)
-  excess = max(steps.bit_length() - 53, 0)
-  mantissa = steps.shr(excess).to_u64() else panic("53 bits fit in a word")
-  is_exact = position >= 0 and steps.low_bits(excess).is_zero()
-  (u64(excess) << fraction_bits) + mantissa + u64(not is_exact)
-}
 
 // Returns 10^tens × 2^twos, rounded down. This allocates, and is only for building tables.
 pub fn scaled_power(tens: Int, twos: Int) -> Nat {

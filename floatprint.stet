@@ -4,11 +4,11 @@
 
 pub module
 
-import ./digits { triples }
 import ./double
 import ./layout { Layout }
 import ./rounding { Rounded }
 import ./short
+import ./tables { tables }
 
 pub type Format = layout.Format
 pub type Notation = layout.Notation
@@ -27,9 +27,12 @@ ShortBuffer is Shown {
 pub fn write(value: F64, format: Format, edit buffer: [u8]) -> Size fails ShortBuffer {
   claim never allocates
   claim terminates
-  claim if fails ShortBuffer(refusal) { refusal.needed > buffer.size and buffer == old buffer }
-  claim if succeeds { format.width <= result <= buffer.size }
-  claim if succeeds { buffer[result..] == (old buffer)[result..] }
+  tested claim if fails ShortBuffer(refusal) {
+    refusal.needed > buffer.size and buffer == old buffer
+  }
+
+  tested claim if succeeds { format.width <= result <= buffer.size }
+  tested claim if succeeds { buffer[result..] == (old buffer)[result..] }
 
   write_bits(value.bits(), format, edit buffer)
 }
@@ -38,9 +41,12 @@ pub fn write(value: F64, format: Format, edit buffer: [u8]) -> Size fails ShortB
 pub fn write_bits(bits: u64, format: Format, edit buffer: [u8]) -> Size fails ShortBuffer {
   claim never allocates
   claim terminates
-  claim if fails ShortBuffer(refusal) { refusal.needed > buffer.size and buffer == old buffer }
-  claim if succeeds { format.width <= result <= buffer.size }
-  claim if succeeds { buffer[result..] == (old buffer)[result..] }
+  tested claim if fails ShortBuffer(refusal) {
+    refusal.needed > buffer.size and buffer == old buffer
+  }
+
+  tested claim if succeeds { format.width <= result <= buffer.size }
+  tested claim if succeeds { buffer[result..] == (old buffer)[result..] }
 
   value = double.magnitude_of(bits) else return write_not_finite(bits, format, edit buffer)
   leading = value.leading_position()
@@ -111,7 +117,7 @@ inline fn write_exponent(parts: Layout, edit out: [u8]) {
   if parts.suffix == 0 { return }
 
   // The letter and the sign go over the front of this, which hides a hundreds digit that's zero.
-  out.store_le32(out.size - 4, triples[parts.exponent.abs()] << 8)
+  out.store_le32(out.size - 4, tables.triples.of(u64(parts.exponent.abs())) << 8)
   out[0] = 'e'
   out[1] = if parts.exponent < 0 { '-' } else { '+' }
 }

@@ -10,7 +10,7 @@ pub fn size_needed_is_exact(
   edit first: [u8],
   edit second: [u8],
 ) -> Bool {
-  claim result
+  tested claim result
 
   size = write_bits(bits, format, edit first) catch refusal { refusal.needed }
   written = write_bits(bits, format, edit second) catch refusal {

@@ -2,9 +2,11 @@
 // fit in a word, so one multiplication by a power of ten gives all of them, and what follows them.
 
 import u128 { U128, mul_wide }
+import ./decades { first_bits, log2_of_power }
 import ./digits { write_number }
-import ./double { Magnitude, max_leading, min_leading, powers_of_ten, scaled_power }
+import ./double { Magnitude, max_leading, min_leading, powers_of_ten }
 import ./layout { Layout }
+import ./tables { tables }
 
 const max_digits = 18
 
@@ -12,8 +14,9 @@ const max_digits = 18
 const min_last = min_leading + 1 - max_digits
 const max_last = max_leading
 
-// For each of them, the first 128 bits of 10^-last.
-const scales = List.filled_by(max_last - min_last + 1, index => first_bits(-(min_last + index)))
+// For each of them, the 64 bits of 10^-last that come after those in the table of decades.
+const low_halves =
+  List.filled_by(max_last - min_last + 1, index => first_bits(-(min_last + index)).low)
 
 // The scale and the product are both rounded down, which loses under two units of the last bit.
 const slack = 2
@@ -31,7 +34,7 @@ pub inline fn round(value: Magnitude, leading: Int, last: Int) -> u64? {
 
   zeros = value.mantissa.leading_zeros()
   mantissa = value.mantissa <<% zeros
-  scale = scales[last - min_last]
+  scale = scale_for(last)
   product = mul_wide(mantissa, scale.high)
     .wrapping_add(U128 { low: mantissa.mul_high(scale.low) })
     .wrapping_add(U128 { low: slack })
@@ -67,11 +70,7 @@ pub inline fn write(digits: u64, last: Int, parts: Layout, edit out: [u8]) {
   if parts.fraction > 0 { out[parts.whole] = '.' }
 }
 
-// Returns log2(10^tens), rounded down. 1,741,647 / 2^19 is about log2(10).
-fn log2_of_power(tens: Int) -> Int { (tens * 1_741_647) >> 19 }
-
-fn first_bits(tens: Int) -> U128 {
-  power = scaled_power(tens, 127 - log2_of_power(tens))
-  if power.bit_length() != 128 { panic("log2_of_power is wrong for {tens}") }
-  U128 { high: power.limbs[1], low: power.limbs[0] }
+// The first 128 bits of 10^-last.
+inline fn scale_for(last: Int) -> U128 {
+  U128 { high: tables.decades.at(last - 1).scale, low: low_halves[last - min_last] }
 }

@@ -22,7 +22,7 @@ test "long numbers and carries into a new digit don't" {
 
 test "every scale is its power of ten, rounded down to 128 bits" {
   for last in min_last..=max_last {
-    scale = scales[last - min_last]
+    scale = scale_for(last)
     stored = Nat.from_limbs([scale.low, scale.high])
     twos = 127 - log2_of_power(-last)
     top = Nat.from_u64(10).pow(max(-last, 0)).shl(max(twos, 0))

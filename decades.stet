@@ -1,0 +1,58 @@
+// A *decade* is the numbers whose first digit is at one position, such as those from 100 up to
+// 1,000. This is the table of what each decade's doubles have in common.
+
+import u128 { U128 }
+import ./double { max_leading, min_leading, scaled_power }
+
+// These go beyond the doubles' own, to the last of 18 digits and to the bits of an infinity.
+pub const lowest = min_leading - 18
+pub const highest = max_leading + 1
+
+const count = highest - lowest + 1
+
+pub data Decade {
+  end: u64,    // The bits of the first double above the decade, shifted left by one.
+  scale: u64,  // The first 64 bits of 10^-(leading + 1), which takes the decade to 0.1 up to 1.
+}
+
+pub type Decades { all: [Decade; count] }
+
+pub inline fn Decades.at(self, leading: Int) -> read Decade { @all[leading - lowest] }
+
+// The position of the first digit of a double that's at least 2^twos, and less than twice that.
+pub inline fn Decades.leading_position(self, bits: u64, twos: Int) -> Int {
+  // Between two powers of two there's at most one power of ten. 78,913 / 2^18 is about log10(2).
+  estimate = (twos * 78_913) >> 18
+  estimate + Int(bits <<% 1 >= @at(estimate).end)
+}
+
+pub fn build() -> Decades {
+  var all = [decade_of(0); count]
+  for index in 0..count { all[index] = decade_of(lowest + index) }
+  Decades { all }
+}
+
+fn decade_of(leading: Int) -> Decade {
+  Decade { end: first_bits_reaching(leading + 1) << 1, scale: first_bits(-leading - 1).high }
+}
+
+// Returns log2(10^tens), rounded down. 1,741,647 / 2^19 is about log2(10).
+pub fn log2_of_power(tens: Int) -> Int { (tens * 1_741_647) >> 19 }
+
+// Returns the first 128 bits of 10^tens. This allocates, and is only for building tables.
+pub fn first_bits(tens: Int) -> U128 {
+  power = scaled_power(tens, 127 - log2_of_power(tens))
+  if power.bit_length() != 128 { panic("log2_of_power is wrong for {tens}") }
+  U128 { high: power.limbs[1], low: power.limbs[0] }
+}
+
+fn first_bits_reaching(position: Int) -> u64 {
+  if position > max_leading { return double.infinity_bits }
+
+  // Counted in steps of the smallest double, the power is rounded up to 53 bits.
+  steps = scaled_power(position, -double.min_exponent)
+  excess = max(steps.bit_length() - 53, 0)
+  mantissa = steps.shr(excess).to_u64() else panic("53 bits fit in a word")
+  is_exact = position >= 0 and steps.low_bits(excess).is_zero()
+  (u64(excess) << double.fraction_bits) + mantissa + u64(not is_exact)
+}

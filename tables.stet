@@ -1,0 +1,10 @@
+// The tables that nearly every number uses, which are built when the program is compiled.
+//
+// They're in one record so that a function that's passed it reaches them all from one register.
+
+import ./decades { Decades }
+import ./digits { Triples }
+
+pub data Tables { triples: Triples, decades: Decades }
+
+pub const tables = Tables { triples: digits.build_triples(), decades: decades.build() }
