@@ -11,9 +11,16 @@ pub const highest = max_leading + 1
 const count = highest - lowest + 1
 
 pub data Decade {
-  end: u64,    // The bits of the first double above the decade, shifted left by one.
-  scale: u64,  // The first 64 bits of 10^-(leading + 1), which takes the decade to 0.1 up to 1.
+  end: u64,          // The bits of the first double above the decade, shifted left by one.
+  scale: u64,        // The first 64 bits of 10^-(leading + 1), which takes it to 0.1 up to 1.
+  scale_shift: i16,  // `shift_for` that power, for a fraction of 63 bits.
+  suffix: u32,       // The last four bytes of an exponent such as "e+05" or "e-300".
+  suffix_size: SuffixSize,
+  engineering_digits: WholeDigits,  // How many digits engineering notation has before the point.
 }
+
+type SuffixSize = u8 where 4 <= it <= 5
+type WholeDigits = u8 where 1 <= it <= 3
 
 pub type Decades { all: [Decade; count] }
 
@@ -22,8 +29,8 @@ pub inline fn Decades.at(self, leading: Int) -> read Decade { @all[leading - low
 // The position of the first digit of a double that's at least 2^twos, and less than twice that.
 pub inline fn Decades.leading_position(self, bits: u64, twos: Int) -> Int {
   // Between two powers of two there's at most one power of ten. 78,913 / 2^18 is about log10(2).
-  estimate = (twos * 78_913) >> 18
-  estimate + Int(bits <<% 1 >= @at(estimate).end)
+  index = (twos * 78_913 - lowest * (1 << 18)) >> 18
+  index + Int(bits <<% 1 >= @all[index].end) + lowest
 }
 
 pub fn build() -> Decades {
@@ -33,7 +40,22 @@ pub fn build() -> Decades {
 }
 
 fn decade_of(leading: Int) -> Decade {
-  Decade { end: first_bits_reaching(leading + 1) << 1, scale: first_bits(-leading - 1).high }
+  suffix = "e{if leading < 0 { "-" } else { "+" }}{leading.abs().zero_pad(2)}"
+  Decade {
+    end: first_bits_reaching(leading + 1) << 1,
+    scale: first_bits(-leading - 1).high,
+    scale_shift: i16(shift_for(-leading - 1, 63)),
+    suffix: suffix.bytes.load_le32(suffix.size - 4),
+    suffix_size: u8(suffix.size),
+    engineering_digits: u8(leading.floor_mod(3) + 1),
+  }
+}
+
+// Multiply a top-aligned mantissa by the first 64 bits of 10^tens, and shift the product's high
+// half right by this less the biased exponent. That gives the double × 10^tens, with `point` bits
+// after the point, rounded down by under two units of the last.
+pub fn shift_for(tens: Int, point: Int) -> Int {
+  double.exponent_bias + 62 - point - log2_of_power(tens)
 }
 
 // Returns log2(10^tens), rounded down. 1,741,647 / 2^19 is about log2(10).

@@ -1,5 +1,6 @@
 // Turns whole numbers into ASCII digits, three at a time.
 
+import u128 { mul_wide }
 import ./tables { tables }
 
 const eight_digits = 100_000_000
@@ -7,7 +8,12 @@ const eight_digits = 100_000_000
 type Triple = u32 where it < 1 << 24
 
 // The three digits of each number below 1,000, with the first in the lowest byte.
-pub type Triples { all: [Triple; 1000] }
+//
+// `base` is always 1,000. If it were a constant, the compiler would work out each product's low
+// half by a second multiplication.
+pub type Triples { base: Base, all: [Triple; 1000] }
+
+type Base = u64 where it <= 1000
 
 pub fn build_triples() -> Triples {
   var all: [Triple; 1000] = [0; 1000]
@@ -15,10 +21,17 @@ pub fn build_triples() -> Triples {
     all[n] = u32(0x30_3030 + n / 100 + ((n / 10 % 10) << 8) + ((n % 10) << 16))
   }
 
-  Triples { all }
+  Triples { base: 1000, all }
 }
 
 pub inline fn Triples.of(self, number: u64) -> Triple { @all[number] }
+
+// Takes the first three digits off a fraction, which is in units of 2^-64.
+pub inline fn Triples.next(self, edit fraction: u64) -> Triple {
+  product = mul_wide(@base, fraction)
+  fraction = product.low
+  @all[product.high]
+}
 
 // Fills all of `out` with a number and its leading zeros. The number has to fit.
 //

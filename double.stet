@@ -9,6 +9,7 @@ pub const fraction_bits = 52
 const sign_bit: u64 = 1 << 63
 pub const infinity_bits: u64 = 0x7ff << fraction_bits
 
+pub const exponent_bias = 1023
 pub const min_exponent = -1074
 pub const max_exponent = 971
 
@@ -27,9 +28,15 @@ pub fn is_negative(bits: u64) -> Bool { bits & sign_bit != 0 }
 
 pub fn is_nan(bits: u64) -> Bool { bits & ~sign_bit > infinity_bits }
 
+// The exponent as it's stored.
+pub inline fn biased_exponent(bits: u64) -> Int { Int((bits <<% 1) >> (fraction_bits + 1)) }
+
+// A normal double's mantissa, with its leading one in the top bit.
+pub inline fn top_aligned_mantissa(bits: u64) -> u64 { (bits <<% (63 - fraction_bits)) | (1 << 63) }
+
 // Returns none for an infinity or a NaN.
 pub fn magnitude_of(bits: u64) -> Magnitude? {
-  biased = Int((bits >> fraction_bits) & 0x7ff)
+  biased = biased_exponent(bits)
   fraction = bits & ((1 << fraction_bits) - 1)
   if biased == 0x7ff { return none }
   if biased == 0 {

@@ -6,6 +6,7 @@ pub module
 
 import ./double
 import ./layout { Layout }
+import ./quick
 import ./rounding { Rounded }
 import ./short
 import ./tables { tables }
@@ -48,6 +49,14 @@ pub fn write_bits(bits: u64, format: Format, edit buffer: [u8]) -> Size fails Sh
   tested claim if succeeds { format.width <= result <= buffer.size }
   tested claim if succeeds { buffer[result..] == (old buffer)[result..] }
 
+  size = quick.write(bits, format, edit buffer)
+  if size == 0 { return write_general(bits, format, edit buffer) }
+  if size > buffer.size { fail ShortBuffer { needed: size } }
+  size
+}
+
+// Writes any double in any format.
+fn write_general(bits: u64, format: Format, edit buffer: [u8]) -> Size fails ShortBuffer {
   value = double.magnitude_of(bits) else return write_not_finite(bits, format, edit buffer)
   leading = value.leading_position()
   last = layout.last_position(format, leading)

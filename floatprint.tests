@@ -1,3 +1,4 @@
+import random
 import ./exact { Sample, bits_of }
 import ./model
 
@@ -194,6 +195,44 @@ test "every width and padding matches the model" (notation: Notation, few: Few) 
   for value in [0.0, -0.0, 1.5, -99.9999, 9.9999e99, -1e-7, -F64.infinity(), 0.0 / 0.0] {
     for width in 0..=32 {
       check(value.bits(), Format { notation, precision: :places(few), width, padding })
+    }
+  }
+}
+
+// The general way is far faster than the model, so these can try many more numbers against it.
+fn check_against_general(bits: u64, format: Format) {
+  var actual = [u8('?'); 160], expected = [u8('?'); 160]
+  size = write_bits(bits, format, edit actual) catch e { -e.needed }
+  expect size == (write_general(bits, format, edit expected) catch e { -e.needed })
+  expect actual == expected
+}
+
+test "the quick writers match the general way at every exponent" (sample: Sample) {
+  set_time_limit(120s)
+  for biased in sample.biased % 16..2047 by 16 {
+    for notation in Notation.all {
+      count = Int(biased / 16 + sample.seed % 19) % 19
+      bits = Sample { ..sample, biased }.bits()
+      check_against_general(bits, Format { notation, precision: :places(count) })
+      check_against_general(bits, Format { notation, precision: :significant(count + 1) })
+    }
+  }
+}
+
+// A decimal tie is seldom a double, but the nearest is so close that a small error would cross it.
+test "the quick writers match the general way beside decimal ties" (seed: u64) {
+  set_time_limit(120s)
+  var rng = random.new(seed)
+  for count in 1..=18 {
+    least = Int(10).pow(count - 1)
+    digits = [least, 10 * least - 1, rng.between(least, 10 * least - 1)][rng.below(3)]
+    last = if rng.chance(0.8) { rng.between(-20, 4) } else { rng.between(-300, 285) }
+    nearest = bits_of("{digits}5e{last - 1}") | (u64(rng.below(2)) << 63)
+    for bits in nearest - 1..=nearest + 1 {
+      check_against_general(bits, Format { precision: :places(max(-last, 0)) })
+      for notation in Notation.all {
+        check_against_general(bits, Format { notation, precision: :significant(count) })
+      }
     }
   }
 }

@@ -4,7 +4,12 @@
 
 import ./decades { Decades }
 import ./digits { Triples }
+import ./exponential { Counts }
 
-pub data Tables { triples: Triples, decades: Decades }
+pub data Tables { triples: Triples, decades: Decades, counts: Counts }
 
-pub const tables = Tables { triples: digits.build_triples(), decades: decades.build() }
+pub const tables = Tables {
+  triples: digits.build_triples(),
+  decades: decades.build(),
+  counts: exponential.build_counts(),
+}

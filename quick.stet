@@ -1,0 +1,30 @@
+// Picks a writer that's made for the format, if it's one of the usual ones.
+//
+// Each writer gets the digits from one wide multiplication, and takes no branch that depends on the
+// number, except to *decline* it. It declines what that multiplication can't settle, such as a tie,
+// and the number then goes the general way.
+//
+// The writers are `simd` so that each is a small function of its own, which uses the processor's
+// newer instructions whatever calls it.
+
+import ./exponential
+import ./layout { Format }
+import ./tables { tables }
+
+// Returns the number's size, and writes it if the buffer is that long. Returns 0, and writes
+// nothing, to decline it. What's returned never depends on the buffer.
+pub inline fn write(bits: u64, format: Format, edit buffer: [u8]) -> Size {
+  if format.width != 0 { return 0 }
+
+  match (format.notation, format.precision) {
+    (:scientific, :places(places)) if places < exponential.max_digits =>
+      exponential.write_scientific(tables, bits, places + 1, edit buffer)
+    (:scientific, :significant(count)) if count <= exponential.max_digits =>
+      exponential.write_scientific(tables, bits, count, edit buffer)
+    (:engineering, :places(places)) if places <= exponential.max_digits - 3 =>
+      exponential.write_engineering_places(tables, bits, places, edit buffer)
+    (:engineering, :significant(count)) if count <= exponential.max_digits =>
+      exponential.write_engineering(tables, bits, count, edit buffer)
+    else => 0
+  }
+}
