@@ -236,3 +236,22 @@ test "the quick writers match the general way beside decimal ties" (seed: u64) {
     }
   }
 }
+
+// A count of digits comes from an estimate for each power of two, and steps up near a power of ten.
+test "the quick writers match the general way wherever a number gets longer" {
+  set_time_limit(120s)
+  places = each(0..16)
+  var edges = List.filled_by(120, n => u64(1023 - 60 + n) << 52)
+  for position in -places..=16 {
+    edges.push(bits_of("1e{position}"))
+    edges.push((F64.from_decimal(1, position) - F64.from_decimal(5, -places - 1)).bits())
+  }
+
+  for edge in edges {
+    for bits in [edge - 1, edge, edge + 1, edge + (1 << 20), (edge + (1 << 20)) | (1 << 63)] {
+      check_against_general(bits, Format { precision: :places(places) })
+      check_against_general(bits, Format { precision: :places(places), width: 8 + Int(bits % 9) })
+      check_against_general(bits, Format { precision: :significant(places + 1) })
+    }
+  }
+}

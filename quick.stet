@@ -9,14 +9,27 @@
 
 import ./exponential
 import ./layout { Format }
+import ./narrow
 import ./tables { tables }
 
 // Returns the number's size, and writes it if the buffer is that long. Returns 0, and writes
 // nothing, to decline it. What's returned never depends on the buffer.
 pub inline fn write(bits: u64, format: Format, edit buffer: [u8]) -> Size {
-  if format.width != 0 { return 0 }
+  if format.width != 0 {
+    :places(places) = format.precision else return 0
+    is_column = format.notation is :plain
+      and format.padding is :spaces_before
+      and places <= narrow.max_places
+      and narrow.max_size / 2 <= format.width <= narrow.max_size
+    if not is_column { return 0 }
+    return narrow.write_column(tables, bits, places, format.width, edit buffer)
+  }
 
   match (format.notation, format.precision) {
+    (:plain, :places(places)) if places <= narrow.max_places =>
+      narrow.write_places(tables, bits, places, edit buffer)
+    (:plain, :significant(count)) if count <= narrow.max_significant =>
+      narrow.write_significant(tables, bits, count, edit buffer)
     (:scientific, :places(places)) if places < exponential.max_digits =>
       exponential.write_scientific(tables, bits, places + 1, edit buffer)
     (:scientific, :significant(count)) if count <= exponential.max_digits =>

@@ -5,11 +5,13 @@
 import ./decades { Decades }
 import ./digits { Triples }
 import ./exponential { Counts }
+import ./narrow { Layouts }
 
-pub data Tables { triples: Triples, decades: Decades, counts: Counts }
+pub data Tables { triples: Triples, decades: Decades, counts: Counts, layouts: Layouts }
 
 pub const tables = Tables {
   triples: digits.build_triples(),
   decades: decades.build(),
   counts: exponential.build_counts(),
+  layouts: narrow.build_layouts(),
 }

@@ -1,0 +1,246 @@
+// Plain notation, for numbers of up to 12 digits and 16 bytes.
+//
+// One multiplication turns a double into a 64-bit fraction whose twelfth digit is the last one
+// that's wanted. All twelve go into a vector, where shuffles put in the point and line the text up
+// for its stores. So a number's length and sign, which are hard to predict, cost no branch.
+
+import ./decades { first_bits, shift_for }
+import ./double { biased_exponent, exponent_bias, scaled_power, top_aligned_mantissa }
+import ./tables { Tables }
+
+const digits = 12
+pub const max_size = 16
+
+// With a sign, these fill the vector. Negative places are zeros that follow the digits.
+pub const max_places = max_size - "-0.".size
+const min_places = "-1".size - max_size
+
+// Twelve significant digits would need every bit of the fraction, and one more for the product.
+pub const max_significant = digits - 1
+
+// Half of the last digit, which rounds the fraction. That's rounded down by under one unit of the
+// last bit, and the fraction by under two, so three are added back. Their sum is then too large, by
+// less than 2^margin_bits once the digits have been taken off it.
+const half: u64 = (1 << 63) / 1_000_000_000_000 + 3
+const margin_bits = 42
+
+type Vector = [u8; max_size]
+type Lane = u8 where it < max_size
+type Shuffle = [Lane; max_size]  // For each byte of a new vector, where it comes from.
+
+// The digits start as four triples, and these go in the bytes between them.
+const marks: [u32; 4] = [u32('.') << 24, u32('0') << 24, 0, 0]
+const point_lane = 3
+const zero_lane = 7
+
+// What's needed to write a certain number of places.
+data Places {
+  order: Shuffle,           // Puts the digits and the point at the right-hand end.
+  lengths: [Length; 16],    // For each count of digits, the text's size without its sign.
+  scale: Scale,             // The first 64 bits of 10^(places - 12).
+  scale_shift: ScaleShift,  // `shift_for` that power.
+}
+
+type Length = u8 where 1 <= it < 2 * max_size
+type Scale = u64 where it <= u64.max_value() - half
+type ScaleShift = Int where 0 <= it <= 2 * exponent_bias
+
+// A fraction that was shifted by a certain amount has `count` digits, or one more from `edge` up.
+data Estimate { edge: u64, count: DigitCount }
+
+type DigitCount = u64 where it < digits
+
+pub type Layouts {
+  places: [Places; max_places - min_places + 1],
+  estimates: [Estimate; 64],
+  edges: [u64; digits],  // For each count of digits, the least fraction that has more.
+
+  // Each half has what goes before a number, and then bytes that are above any character. Taking
+  // the lesser of each pair of bytes turns leading zeros into spaces, and the last into a sign.
+  fronts: [u8; 4 * max_size],
+
+  // For each size, these gather the text into two or four stores, which overlap to cover it.
+  halves: [Shuffle; max_size + 1],
+  quarters: [Shuffle; max_size + 1],
+}
+
+// A number at the right-hand end of a vector, after spaces.
+data Aligned { text: Vector, size: Int } where 1 <= size <= max_size
+
+// These return a size, or 0 to decline the number, as quick.stet describes.
+pub simd fn write_places(tables: Tables, bits: u64, places: Size, edit buffer: [u8]) -> Size {
+  require places <= max_places
+
+  number = align_places(tables, bits, places) else return 0
+  store(tables, number, edit buffer)
+}
+
+pub simd fn write_significant(tables: Tables, bits: u64, count: Size, edit buffer: [u8]) -> Size {
+  require 1 <= count <= max_significant
+
+  // This also rules out zeros, subnormals, infinities and NaNs.
+  places = count - 1 - tables.decades.leading_position(bits, biased_exponent(bits) - exponent_bias)
+  if not (min_places <= places <= max_places) { return 0 }
+
+  layout = tables.layouts.places[places - min_places]
+  (fraction, _) = round(bits, layout) else return 0
+  if fraction >= tables.layouts.edges[count] { return 0 }
+  number = align(tables, bits, fraction, layout, count) else return 0
+  store(tables, number, edit buffer)
+}
+
+// Writes a number at the right of a column, and declines one that's too wide for it.
+pub simd fn write_column(
+  tables: Tables,
+  bits: u64,
+  places: Size,
+  width: Size,
+  edit buffer: [u8],
+) -> Size {
+  require places <= max_places, max_size / 2 <= width <= max_size
+
+  number = align_places(tables, bits, places) else return 0
+  if number.size > width { return 0 }
+  if width > buffer.size { return width }
+
+  halves = shuffle(number.text, tables.layouts.halves[width])
+  for k in 0..8 { buffer[k] = halves[k] }
+  for k in 0..8 { buffer[width - 8 + k] = halves[8 + k] }
+  width
+}
+
+inline fn align_places(tables: Tables, bits: u64, places: Size) -> Aligned? {
+  layout = tables.layouts.places[places - min_places]
+  (fraction, shift) = try round(bits, layout)
+  estimate = tables.layouts.estimates[shift]
+  align(tables, bits, fraction, layout, Int(estimate.count) + Int(fraction >= estimate.edge))
+}
+
+// Returns the rounded fraction, and how far it was shifted. Returns none if it might not be
+// below 1.
+inline fn round(bits: u64, layout: Places) -> (u64, Int)? {
+  wanted_shift = layout.scale_shift - biased_exponent(bits)
+  if wanted_shift < 0 { return none }
+
+  // Shifting by 63 already leaves a number that rounds to zero, as zeros and subnormals should.
+  shift = min(wanted_shift, 63)
+  ((top_aligned_mantissa(bits).mul_high(layout.scale) >> shift) + half, shift)
+}
+
+// Lays out a fraction that has `count` digits. Returns none if it's too long, or too near a tie.
+inline fn align(tables: Tables, bits: u64, fraction: u64, layout: Places, count: Int) -> Aligned? {
+  var rest = fraction
+  var words: [u32; 4] = [
+    tables.triples.next(edit rest),
+    tables.triples.next(edit rest),
+    tables.triples.next(edit rest),
+    tables.triples.next(edit rest),
+  ]
+
+  for k in 0..4 { words[k] |= marks[k] }
+  var characters: Vector = [0; max_size]
+  for k in 0..max_size { characters[k] = u8.wrap(words[k / 4] >> (8 * (k % 4))) }
+  var text = shuffle(characters, layout.order)
+  if rest >> margin_bits == 0 { return none }
+
+  length = Int(layout.lengths[count])
+  sign_size = Int(bits >> 63)
+  if length + sign_size > max_size { return none }
+  front = 2 * max_size * sign_size + length
+  for k in 0..max_size { text[k] = min(text[k], tables.layouts.fronts[front + k]) }
+  Aligned { text, size: length + sign_size }
+}
+
+inline fn store(tables: Tables, number: Aligned, edit buffer: [u8]) -> Size {
+  size = number.size
+  if size > buffer.size { return size }
+
+  quarters = shuffle(number.text, tables.layouts.quarters[size])
+  if size < 4 {
+    buffer[0] = quarters[0]
+    buffer[size / 2] = quarters[1]
+    buffer[size - 1] = quarters[2]
+    return size
+  }
+
+  inset = inset_for(size)
+  for k in 0..4 { buffer[k] = quarters[k] }
+  for k in 0..4 { buffer[inset + k] = quarters[4 + k] }
+  for k in 0..4 { buffer[size - 4 - inset + k] = quarters[8 + k] }
+  for k in 0..4 { buffer[size - 4 + k] = quarters[12 + k] }
+  size
+}
+
+// How far the middle two quarters are from the ends.
+inline fn inset_for(size: Int) -> Int { (size >> 3) << 2 }
+
+inline fn shuffle(from: Vector, order: Shuffle) -> Vector {
+  var to: Vector = [0; max_size]
+  for k in 0..max_size { to[k] = from[order[k]] }
+  to
+}
+
+pub fn build_layouts() -> Layouts {
+  var layouts = Layouts {
+    places: [places_of(0); max_places - min_places + 1],
+    estimates: [estimate_of(0); 64],
+    edges: [0; digits],
+    fronts: [0xff; 4 * max_size],
+    halves: [[0; max_size]; max_size + 1],
+    quarters: [[0; max_size]; max_size + 1],
+  }
+
+  for places in min_places..=max_places { layouts.places[places - min_places] = places_of(places) }
+  for shift in 0..64 { layouts.estimates[shift] = estimate_of(shift) }
+  for count in 0..digits { layouts.edges[count] = edge_of(count) }
+  layouts.fronts[..max_size].fill(' ')
+  layouts.fronts[2 * max_size..3 * max_size].copy_from("-".pad_start(max_size))
+  for size in 1..4 {
+    layouts.quarters[size] = gather(size, [0, size / 2, size - 1], 1)
+  }
+
+  for size in 4..=max_size {
+    inset = inset_for(size)
+    layouts.quarters[size] = gather(size, [0, inset, size - 4 - inset, size - 4], 4)
+    if size >= 8 { layouts.halves[size] = gather(size, [0, size - 8], 8) }
+  }
+
+  layouts
+}
+
+fn places_of(places: Int) -> Places {
+  var from_right = List.filled(max(-places, 0), zero_lane)
+  for digit in reverse 0..digits { from_right.push(digit + digit / 3) }
+  from_right.grow_by(max_size - digits, zero_lane)
+  if places > 0 { from_right.insert(places, point_lane) }
+
+  var order: Shuffle = [0; max_size], lengths: [Length; 16] = [1; 16]
+  for k in 0..max_size { order[k] = u8(from_right[max_size - 1 - k]) }
+  for count in 0..=digits {
+    lengths[count] = u8(max(count - places, 1) + if places > 0 { 1 + places } else { 0 })
+  }
+
+  tens = places - digits
+  Places { order, lengths, scale: first_bits(tens).high, scale_shift: shift_for(tens, 64) }
+}
+
+// Before the shift, a product has 63 or 64 bits. So it's within a factor of four of the least, and
+// there's room for one edge between them, even after rounding.
+fn estimate_of(shift: Int) -> Estimate {
+  least = (u64(1) << 62) >> shift
+  var count = 0
+  while count < digits - 1 and edge_of(count) <= least { count += 1 }
+  Estimate { edge: edge_of(count), count: u64(count) }
+}
+
+// 10^(count - 12) as a fraction, rounded up.
+fn edge_of(count: Int) -> u64 {
+  (scaled_power(count - digits, 64).to_u64() else panic("it's below 1")) + 1
+}
+
+// The shuffle that gathers the runs of `run` bytes at `starts`, in an aligned text of that size.
+fn gather(size: Int, starts: [Int], run: Int) -> Shuffle {
+  var order: Shuffle = [0; max_size]
+  for k in 0..starts.size * run { order[k] = u8(max_size - size + starts[k / run] + k % run) }
+  order
+}
