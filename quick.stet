@@ -9,6 +9,7 @@
 
 import ./exponential
 import ./layout { Format }
+import ./long
 import ./narrow
 import ./tables { tables }
 
@@ -28,6 +29,8 @@ pub inline fn write(bits: u64, format: Format, edit buffer: [u8]) -> Size {
   match (format.notation, format.precision) {
     (:plain, :places(places)) if places <= narrow.max_places =>
       narrow.write_places(tables, bits, places, edit buffer)
+    (:plain, :places(places)) if places <= long.max_places =>
+      long.write(tables, bits, places, edit buffer)
     (:plain, :significant(count)) if count <= narrow.max_significant =>
       narrow.write_significant(tables, bits, count, edit buffer)
     (:scientific, :places(places)) if places < exponential.max_digits =>

@@ -46,3 +46,17 @@ test "it declines ties, long numbers, and carries that move the point" {
     expect unpadded(value, :plain, :significant(3)) == ""
   }
 }
+
+test "plain notation to many places, with ties" {
+  expect unpadded(-0.1, :plain, :places(30)) == "-0.100000000000000005551115123126"
+  expect unpadded(0.0, :plain, :places(20)) == "0.00000000000000000000"
+  expect unpadded(2e15, :plain, :places(14)) == "2000000000000000.00000000000000"
+  expect unpadded(1.0 + 1.0 / 32_768.0, :plain, :places(14)) == "1.00003051757812"
+  expect unpadded(1.0 + 3.0 / 32_768.0, :plain, :places(14)) == "1.00009155273438"
+}
+
+test "it declines long carries, and numbers that are very large or very small" {
+  for value in [0.3, 5e15, 0.0002, F64.from_bits(1), F64.infinity()] {
+    expect unpadded(value, :plain, :places(14)) == ""
+  }
+}

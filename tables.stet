@@ -5,13 +5,21 @@
 import ./decades { Decades }
 import ./digits { Triples }
 import ./exponential { Counts }
+import ./long { Powers }
 import ./narrow { Layouts }
 
-pub data Tables { triples: Triples, decades: Decades, counts: Counts, layouts: Layouts }
+pub data Tables {
+  triples: Triples,
+  decades: Decades,
+  counts: Counts,
+  layouts: Layouts,
+  powers: Powers,
+}
 
 pub const tables = Tables {
   triples: digits.build_triples(),
   decades: decades.build(),
   counts: exponential.build_counts(),
   layouts: narrow.build_layouts(),
+  powers: long.build_powers(),
 }
