@@ -80,7 +80,8 @@ inline fn write(
 ) -> Size {
   decade = tables.decades.at(leading)
   shift = Int(decade.scale_shift) - biased_exponent(bits)
-  unrounded = (top_aligned_mantissa(bits).mul_high(decade.scale) >> shift) * 2
+  halved = top_aligned_mantissa(bits).mul_high(decade.scale) >> shift
+  unrounded = halved + halved  // This has a cheaper guard than `* 2`.
 
   // An overflow is a carry into a new digit. If no more than the slack follows the last digit, the
   // number is a tie or too near one to tell.

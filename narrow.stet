@@ -10,6 +10,7 @@ import ./tables { Tables }
 
 const digits = 12
 pub const max_size = 16
+pub const min_column = 8
 
 // With a sign, these fill the vector. Negative places are zeros that follow the digits.
 pub const max_places = max_size - "-0.".size
@@ -33,10 +34,10 @@ const marks: [u32; 4] = [u32('.') << 24, u32('0') << 24, 0, 0]
 const point_lane = 3
 const zero_lane = 7
 
-// What's needed to write a certain number of places.
+// What's needed to write a certain number of places. It's 64 bytes, so that a shift indexes it.
 data Places {
   order: Shuffle,           // Puts the digits and the point at the right-hand end.
-  lengths: [Length; 16],    // For each count of digits, the text's size without its sign.
+  lengths: [Length; 32],    // For each count of digits, the text's size without its sign.
   scale: Scale,             // The first 64 bits of 10^(places - 12).
   scale_shift: ScaleShift,  // `shift_for` that power.
 }
@@ -71,7 +72,7 @@ data Aligned { text: Vector, size: Int } where 1 <= size <= max_size
 pub simd fn write_places(tables: Tables, bits: u64, places: Size, edit buffer: [u8]) -> Size {
   require places <= max_places
 
-  number = align_places(tables, bits, places) else return 0
+  number = align_places(tables, bits, places, max_size) else return 0
   store(tables, number, edit buffer)
 }
 
@@ -85,7 +86,7 @@ pub simd fn write_significant(tables: Tables, bits: u64, count: Size, edit buffe
   layout = tables.layouts.places[places - min_places]
   (fraction, _) = round(bits, layout) else return 0
   if fraction >= tables.layouts.edges[count] { return 0 }
-  number = align(tables, bits, fraction, layout, count) else return 0
+  number = align(tables, bits, fraction, layout, count, max_size) else return 0
   store(tables, number, edit buffer)
 }
 
@@ -97,23 +98,24 @@ pub simd fn write_column(
   width: Size,
   edit buffer: [u8],
 ) -> Size {
-  require places <= max_places, max_size / 2 <= width <= max_size
+  require places <= max_places, min_column <= width <= max_size
 
-  number = align_places(tables, bits, places) else return 0
-  if number.size > width { return 0 }
-  if width > buffer.size { return width }
+  number = align_places(tables, bits, places, width) else return 0
+  if width <= buffer.size {
+    halves = shuffle(number.text, tables.layouts.halves[width])
+    for k in 0..8 { buffer[k] = halves[k] }
+    for k in 0..8 { buffer[width - 8 + k] = halves[8 + k] }
+  }
 
-  halves = shuffle(number.text, tables.layouts.halves[width])
-  for k in 0..8 { buffer[k] = halves[k] }
-  for k in 0..8 { buffer[width - 8 + k] = halves[8 + k] }
   width
 }
 
-inline fn align_places(tables: Tables, bits: u64, places: Size) -> Aligned? {
+inline fn align_places(tables: Tables, bits: u64, places: Size, room: Size) -> Aligned? {
   layout = tables.layouts.places[places - min_places]
   (fraction, shift) = try round(bits, layout)
   estimate = tables.layouts.estimates[shift]
-  align(tables, bits, fraction, layout, Int(estimate.count) + Int(fraction >= estimate.edge))
+  count = Int(estimate.count) + Int(fraction >= estimate.edge)
+  align(tables, bits, fraction, layout, count, room)
 }
 
 // Returns the rounded fraction, and how far it was shifted. Returns none if it might not be
@@ -127,8 +129,20 @@ inline fn round(bits: u64, layout: Places) -> (u64, Int)? {
   ((top_aligned_mantissa(bits).mul_high(layout.scale) >> shift) + half, shift)
 }
 
-// Lays out a fraction that has `count` digits. Returns none if it's too long, or too near a tie.
-inline fn align(tables: Tables, bits: u64, fraction: u64, layout: Places, count: Int) -> Aligned? {
+// Lays out a fraction that has `count` digits. Returns none if it needs more room, or is near a
+// tie.
+inline fn align(
+  tables: Tables,
+  bits: u64,
+  fraction: u64,
+  layout: Places,
+  count: Int,
+  room: Size,
+) -> Aligned? {
+  length = Int(layout.lengths[count])
+  sign_size = Int(bits >> 63)
+  if length + sign_size > room { return none }
+
   var rest = fraction
   var words: [u32; 4] = [
     tables.triples.next(edit rest),
@@ -143,9 +157,6 @@ inline fn align(tables: Tables, bits: u64, fraction: u64, layout: Places, count:
   var text = shuffle(characters, layout.order)
   if rest >> margin_bits == 0 { return none }
 
-  length = Int(layout.lengths[count])
-  sign_size = Int(bits >> 63)
-  if length + sign_size > max_size { return none }
   front = 2 * max_size * sign_size + length
   for k in 0..max_size { text[k] = min(text[k], tables.layouts.fronts[front + k]) }
   Aligned { text, size: length + sign_size }
@@ -156,18 +167,18 @@ inline fn store(tables: Tables, number: Aligned, edit buffer: [u8]) -> Size {
   if size > buffer.size { return size }
 
   quarters = shuffle(number.text, tables.layouts.quarters[size])
-  if size < 4 {
+  if size >= 4 {
+    inset = inset_for(size)
+    for k in 0..4 { buffer[k] = quarters[k] }
+    for k in 0..4 { buffer[inset + k] = quarters[4 + k] }
+    for k in 0..4 { buffer[size - 4 - inset + k] = quarters[8 + k] }
+    for k in 0..4 { buffer[size - 4 + k] = quarters[12 + k] }
+  } else {
     buffer[0] = quarters[0]
     buffer[size / 2] = quarters[1]
     buffer[size - 1] = quarters[2]
-    return size
   }
 
-  inset = inset_for(size)
-  for k in 0..4 { buffer[k] = quarters[k] }
-  for k in 0..4 { buffer[inset + k] = quarters[4 + k] }
-  for k in 0..4 { buffer[size - 4 - inset + k] = quarters[8 + k] }
-  for k in 0..4 { buffer[size - 4 + k] = quarters[12 + k] }
   size
 }
 
@@ -202,7 +213,7 @@ pub fn build_layouts() -> Layouts {
   for size in 4..=max_size {
     inset = inset_for(size)
     layouts.quarters[size] = gather(size, [0, inset, size - 4 - inset, size - 4], 4)
-    if size >= 8 { layouts.halves[size] = gather(size, [0, size - 8], 8) }
+    if size >= min_column { layouts.halves[size] = gather(size, [0, size - 8], 8) }
   }
 
   layouts
@@ -214,7 +225,7 @@ fn places_of(places: Int) -> Places {
   from_right.grow_by(max_size - digits, zero_lane)
   if places > 0 { from_right.insert(places, point_lane) }
 
-  var order: Shuffle = [0; max_size], lengths: [Length; 16] = [1; 16]
+  var order: Shuffle = [0; max_size], lengths: [Length; 32] = [1; 32]
   for k in 0..max_size { order[k] = u8(from_right[max_size - 1 - k]) }
   for count in 0..=digits {
     lengths[count] = u8(max(count - places, 1) + if places > 0 { 1 + places } else { 0 })

@@ -21,26 +21,41 @@ pub inline fn write(bits: u64, format: Format, edit buffer: [u8]) -> Size {
     is_column = format.notation is :plain
       and format.padding is :spaces_before
       and places <= narrow.max_places
-      and narrow.max_size / 2 <= format.width <= narrow.max_size
+      and narrow.min_column <= format.width <= narrow.max_size
     if not is_column { return 0 }
     return narrow.write_column(tables, bits, places, format.width, edit buffer)
   }
 
-  match (format.notation, format.precision) {
-    (:plain, :places(places)) if places <= narrow.max_places =>
-      narrow.write_places(tables, bits, places, edit buffer)
-    (:plain, :places(places)) if places <= long.max_places =>
-      long.write(tables, bits, places, edit buffer)
-    (:plain, :significant(count)) if count <= narrow.max_significant =>
-      narrow.write_significant(tables, bits, count, edit buffer)
-    (:scientific, :places(places)) if places < exponential.max_digits =>
-      exponential.write_scientific(tables, bits, places + 1, edit buffer)
-    (:scientific, :significant(count)) if count <= exponential.max_digits =>
-      exponential.write_scientific(tables, bits, count, edit buffer)
-    (:engineering, :places(places)) if places <= exponential.max_digits - 3 =>
-      exponential.write_engineering_places(tables, bits, places, edit buffer)
-    (:engineering, :significant(count)) if count <= exponential.max_digits =>
-      exponential.write_engineering(tables, bits, count, edit buffer)
-    else => 0
+  match format.notation {
+    :plain => match format.precision {
+      :places(places) => if places <= narrow.max_places {
+        return narrow.write_places(tables, bits, places, edit buffer)
+      } else if places <= long.max_places {
+        return long.write(tables, bits, places, edit buffer)
+      }
+      :significant(count) => if count <= narrow.max_significant {
+        return narrow.write_significant(tables, bits, count, edit buffer)
+      }
+    }
+    :scientific => {
+      count = match format.precision {
+        :places(places) => places + 1
+        :significant(digits) => digits
+      }
+
+      if count <= exponential.max_digits {
+        return exponential.write_scientific(tables, bits, count, edit buffer)
+      }
+    }
+    :engineering => match format.precision {
+      :places(places) => if places + 3 <= exponential.max_digits {
+        return exponential.write_engineering_places(tables, bits, places, edit buffer)
+      }
+      :significant(count) => if count <= exponential.max_digits {
+        return exponential.write_engineering(tables, bits, count, edit buffer)
+      }
+    }
   }
+
+  0
 }
