@@ -265,3 +265,12 @@ test "the quick writers match the general way to many places" (sample: Sample) {
     }
   }
 }
+
+test "the quick writers match the general way at every width" (sample: Sample, format: Format) {
+  bits = Sample { ..sample, biased: 1023 - 15 + sample.seed % 70 }.bits()
+  for precision in [Precision.places(Int(sample.biased % 66)), :places(2), :significant(4)] {
+    for width in 0..=66 {
+      check_against_general(bits, Format { ..format, precision, width })
+    }
+  }
+}

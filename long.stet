@@ -16,7 +16,7 @@ pub const max_places = 64
 // The least biased exponent whose mantissa has no bit below 2^-64.
 const min_biased = exponent_bias + fraction_bits - 64
 
-const max_whole_digits = 16
+pub const max_whole_digits = 16
 
 // For the doubles with one exponent: what takes a mantissa to 128 bits of fixed point, and the
 // position of the whole part's first digit, which is one higher from `edge` up.

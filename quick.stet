@@ -7,25 +7,56 @@
 // The writers are `simd` so that each is a small function of its own, which uses the processor's
 // newer instructions whatever calls it.
 
+import ./double
 import ./exponential
 import ./layout { Format }
 import ./long
 import ./narrow
 import ./tables { tables }
 
+// A number with more padding than this goes the general way.
+const max_width = 64
+
+// No writer here makes a longer number.
+const max_unpadded = "-.".size + long.max_whole_digits + long.max_places
+
 // Returns the number's size, and writes it if the buffer is that long. Returns 0, and writes
 // nothing, to decline it. What's returned never depends on the buffer.
 pub inline fn write(bits: u64, format: Format, edit buffer: [u8]) -> Size {
-  if format.width != 0 {
-    :places(places) = format.precision else return 0
-    is_column = format.notation is :plain
+  if format.width == 0 { return write_unpadded(bits, format, edit buffer) }
+  if format.notation is :plain
       and format.padding is :spaces_before
+      and format.precision is :places(places)
       and places <= narrow.max_places
-      and narrow.min_column <= format.width <= narrow.max_size
-    if not is_column { return 0 }
+      and narrow.min_column <= format.width <= narrow.max_size {
     return narrow.write_column(tables, bits, places, format.width, edit buffer)
   }
 
+  if format.width > max_width { return 0 }
+  write_padded(bits, format, edit buffer)
+}
+
+// Writes the number in the middle of a line of padding, and copies out the part that's wanted. The
+// size of that copy is nearly always the width, so it's easy to predict.
+simd fn write_padded(bits: u64, format: Format, edit buffer: [u8]) -> Size {
+  require format.width <= max_width
+
+  var line = [if format.padding is :zeros { u8('0') } else { ' ' }; max_width + max_unpadded]
+  unpadded = write_unpadded(bits, format, edit line[max_width..])
+  if unpadded == 0 { return 0 }
+  size = max(unpadded, format.width)
+  if size > buffer.size { return size }
+
+  start = if format.padding is :spaces_after { max_width } else { max_width + unpadded - size }
+  if format.padding is :zeros {
+    line.swap(max_width, if double.is_negative(bits) { start } else { max_width })
+  }
+
+  buffer[..size].copy_from(line[start..start + size])
+  size
+}
+
+inline fn write_unpadded(bits: u64, format: Format, edit buffer: [u8]) -> Size {
   match format.notation {
     :plain => match format.precision {
       :places(places) => if places <= narrow.max_places {

@@ -60,3 +60,12 @@ test "it declines long carries, and numbers that are very large or very small" {
     expect unpadded(value, :plain, :places(14)) == ""
   }
 }
+
+test "any of them can be padded" {
+  format = Format { notation: :scientific, precision: :places(1), width: 10 }
+  expect written(-1.5, format) == "  -1.5e+00"
+  expect written(-1.5, Format { ..format, padding: :spaces_after }) == "-1.5e+00  "
+  expect written(-1.5, Format { ..format, padding: :zeros }) == "-001.5e+00"
+  expect written(1.5, Format { ..format, padding: :zeros }) == "0001.5e+00"
+  expect written(-4e15, Format { precision: :places(64), width: 1 }).size == max_unpadded
+}

@@ -33,14 +33,24 @@ fn main() {
   var rng = random.new(1)
   amounts = List.filled_by(count, _ => (rng.float() - 0.5) * F64(10).powi(1 + rng.below(8)))
   eighths = List.filled_by(count, _ => F64(rng.below(80_000)) / 8.0)
+  cents = amounts.map(amount => (amount * 100.0).round() / 100.0)
   doubles = List.filled_by(count, _ => F64.from_bits(u64(rng.below(0x7ff << 52))))
 
   time("amounts, 2 places", amounts, Format { precision: :places(2) })
   time("amounts, 2 places, in a column", amounts, Format { precision: :places(2), width: 14 })
   time("amounts, 6 digits", amounts, Format { precision: :significant(6) })
+  time("amounts, 6 digits, in a column", amounts, Format { precision: :significant(6), width: 12 })
+  time("amounts, 2 places, after zeros", amounts, Format {
+    precision: :places(2),
+    width: 20,
+    padding: :zeros,
+  })
+
+  time("amounts, 10 places", amounts, Format { precision: :places(10) })
+  time("cents, 14 places (many carries)", cents, Format { precision: :places(14) })
   time("amounts, 30 places", amounts, Format { precision: :places(30) })
   time("eighths, 2 places (half are ties)", eighths, Format { precision: :places(2) })
-  for digits in [6, 17, 100] {
+  for digits in [6, 17, 18, 100] {
     format = Format { notation: :scientific, precision: :significant(digits) }
     time("any double, scientific, {digits} digits", doubles, format)
   }
@@ -50,5 +60,6 @@ fn main() {
     precision: :places(3),
   })
 
+  time("any double, 2 places", doubles, Format { precision: :places(2) })
   time("any double, 1,074 places", doubles, Format { precision: :places(1074) })
 }
