@@ -259,7 +259,7 @@ test "the quick writers match the general way wherever a number gets longer" {
 test "the quick writers match the general way to many places" (sample: Sample) {
   everyday = Sample { ..sample, biased: 1023 - 15 + sample.seed % 70 }.bits()
   power = F64.from_decimal(1, Int(sample.biased % 17))
-  for places in 12..=66 {
+  for places in 8..=66 {
     for bits in [everyday, power.bits(), power.bits() - 1, (power - 1.0).bits()] {
       check_against_general(bits, Format { precision: :places(places) })
     }

@@ -57,9 +57,10 @@ simd fn write_padded(bits: u64, format: Format, edit buffer: [u8]) -> Size {
 }
 
 inline fn write_unpadded(bits: u64, format: Format, edit buffer: [u8]) -> Size {
+  // From nine places, too many everyday numbers have more digits than narrow.stet takes.
   match format.notation {
     :plain => match format.precision {
-      :places(places) => if places <= narrow.max_places {
+      :places(places) => if places < long.min_places {
         return narrow.write_places(tables, bits, places, edit buffer)
       } else if places <= long.max_places {
         return long.write(tables, bits, places, edit buffer)

@@ -33,7 +33,8 @@ test "plain notation, to twelve digits" {
   expect unpadded(-1234.5678, :plain, :places(2)) == "-1234.57"
   expect unpadded(999_999_999.996, :plain, :places(2)) == "1000000000.00"
   expect unpadded(7.0, :plain, :places(0)) == "7" and unpadded(0.0, :plain, :places(1)) == "0.0"
-  expect unpadded(-F64.from_bits(1), :plain, :places(13)) == "-0.0000000000000"
+  expect written(-F64.from_bits(1), Format { precision: :places(13), width: 16 })
+    == "-0.0000000000000"
   expect unpadded(0.00123456789, :plain, :significant(6)) == "0.00123457"
   expect unpadded(-123_456_789_012_345.0, :plain, :significant(2)) == "-120000000000000"
   expect written(-0.5, Format { precision: :places(2), width: 14 }) == "         -0.50"

@@ -46,6 +46,8 @@ fn main() {
     padding: :zeros,
   })
 
+  time("amounts, 8 places", amounts, Format { precision: :places(8) })
+  time("cents, 8 places", cents, Format { precision: :places(8) })
   time("amounts, 10 places", amounts, Format { precision: :places(10) })
   time("cents, 14 places (many carries)", cents, Format { precision: :places(14) })
   time("amounts, 30 places", amounts, Format { precision: :places(30) })
