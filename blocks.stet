@@ -11,6 +11,7 @@
 // 192 bits of it, times the mantissa, times 10^9.
 
 import u128 { U128, mul_wide }
+import ./digits { write_fraction, write_nine }
 import ./double { Magnitude, max_exponent, min_exponent, scaled_power }
 
 pub const block_digits = 9
@@ -22,6 +23,7 @@ pub const highest_block = 34
 
 pub type Block = u64 where it < block_base
 
+const row_count = highest_block - lowest_block + 1
 const window_bytes = 24
 
 // A window starts at a whole byte, so it serves eight exponents, and the mantissa is shifted to
@@ -35,7 +37,14 @@ const row_bytes = highest_group - lowest_group + window_bytes
 // then too large instead, but no double comes near enough to the next block's worth for it to show.
 const slack = 2
 
-// Each row is an expansion as a little-endian number, so the largest exponents come first.
+// Each row is an expansion as a little-endian number, so the largest exponents come first. Most of
+// a row is the zeros at its two ends, so those are left out, apart from one window of them that it
+// shares with the next row.
+data Expansions { bytes: List<u8>, rows: [Row; row_count] }
+
+// Where group 0's window would start in the bytes, and the groups whose windows aren't all zeros.
+data Row { origin: i16, lowest: i16, highest: i16 }
+
 const expansions = build_expansions()
 
 pub fn block_of(position: Int) -> Int { position.floor_div(block_digits) }
@@ -43,8 +52,7 @@ pub fn block_of(position: Int) -> Int { position.floor_div(block_digits) }
 pub fn block(value: Magnitude, index: Int) -> Block {
   require lowest_block <= index <= highest_block
 
-  at = (index - lowest_block) * row_bytes + (highest_group - (value.exponent >> 3))
-  window = expansions[at..at + window_bytes]
+  window = window_for(index, value.exponent >> 3) else return 0
   mantissa = value.mantissa << (value.exponent & 7)
 
   // What overflows here is the whole part, which is the digits before the block.
@@ -57,13 +65,48 @@ pub fn block(value: Magnitude, index: Int) -> Block {
   mul_wide(fraction.high, block_base).wrapping_add(carried).high
 }
 
-fn build_expansions() -> List<u8> {
-  var rows = List<u8>()
-  for index in lowest_block..=highest_block {
-    power = scaled_power(-block_digits * (index + 1), 8 * (highest_group + window_bytes))
-    row = power.low_bits(8 * row_bytes).padded_bytes(row_bytes) else panic("it was cut to fit")
-    rows.extend(row.reversed())
+// Writes the digits that `block` returns, with fewer multiplications. The top word of the fraction
+// is too small by under two units, which only shows if nothing but nines follow the block.
+pub inline fn write_block(value: Magnitude, index: Int, edit out: [u8]) {
+  require lowest_block <= index <= highest_block, out.size == block_digits
+
+  if window_for(index, value.exponent >> 3) is some(window) {
+    mantissa = value.mantissa << (value.exponent & 7)
+    fraction = mantissa *% window.load_le64(16) +% mantissa.mul_high(window.load_le64(8))
+    rest = write_fraction(fraction, edit out)
+    if rest <= u64.max_value() - 2 * block_base { return }
   }
 
-  rows
+  write_nine(block(value, index), edit out)
+}
+
+// Returns none for a window that's all zeros.
+inline fn window_for(index: Int, group: Int) -> [u8]? {
+  row = expansions.rows[index - lowest_block]
+  if not (row.lowest <= group <= row.highest) { return none }
+  at = Int(row.origin) - group
+  expansions.bytes[at..at + window_bytes]
+}
+
+fn build_expansions() -> Expansions {
+  var bytes = List.filled(window_bytes, u8(0))
+  var rows = [Row { origin: 0, lowest: 0, highest: 0 }; row_count]
+  for index in lowest_block..=highest_block {
+    power = scaled_power(-block_digits * (index + 1), 8 * (highest_group + window_bytes))
+    padded = power.low_bits(8 * row_bytes).padded_bytes(row_bytes) else panic("it was cut to fit")
+    row = padded.reversed()
+    from = row.find_where(byte => byte != 0) else panic("every power has a bit in its row")
+    to = row.find_last_where(byte => byte != 0) else from
+
+    rows[index - lowest_block] = Row {
+      origin: i16(bytes.size - from + highest_group),
+      lowest: i16(highest_group - to),
+      highest: i16(highest_group - from + window_bytes - 1),
+    }
+
+    bytes.extend(row[from..to + 1])
+    bytes.grow_by(window_bytes, 0)
+  }
+
+  Expansions { bytes, rows }
 }

@@ -4,8 +4,16 @@ import ./exact { Sample, bits_of, expand }
 
 fn finite(bits: u64) -> Magnitude { magnitude_of(bits) else panic("not finite") }
 
+// Returns a block, and checks that `write_block` writes the same one.
+fn checked_block(value: Magnitude, index: Int) -> Block {
+  var out = [u8('?'); 9]
+  write_block(value, index, edit out)
+  expect out.utf8_lossy() == block(value, index).zero_pad(9)
+  block(value, index)
+}
+
 fn every_block(bits: u64) -> List<Int> {
-  List.filled_by(highest_block - lowest_block + 1, n => Int(block(finite(bits), lowest_block + n)))
+  List.filled_by(row_count, n => Int(checked_block(finite(bits), lowest_block + n)))
 }
 
 fn expected_blocks(bits: u64) -> List<Int> {
@@ -85,8 +93,7 @@ test "every window has the bits of its scaled power" {
   for index in lowest_block..=highest_block {
     for group in lowest_group..=highest_group {
       power = ratio(8 * group + 192, -9 * index - 9)
-      at = (index - lowest_block) * row_bytes + highest_group - group
-      stored = Nat.from_bytes(expansions[at..at + 24].reversed())
+      stored = Nat.from_bytes((window_for(index, group) else []).reversed())
       expect stored == divide(power.top, power.bottom).0.low_bits(192)
     }
   }
@@ -114,7 +121,7 @@ test "no double is near enough to a block's edge for the slack to push it over" 
       whole = divide(scale.top.mul(Nat.from_u64(hard.multiplier)), scale.bottom).0
       expected = divide(whole, Nat.from_u64(1_000_000_000)).1
       value = Magnitude { mantissa: hard.multiplier, exponent }
-      expect Nat.from_u64(block(value, index)) == expected
+      expect Nat.from_u64(checked_block(value, index)) == expected
     }
   }
 }

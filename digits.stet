@@ -5,6 +5,10 @@ import ./tables { tables }
 
 const eight_digits = 100_000_000
 
+// 10^-9 in units of 2^-64, rounded up. A block times this is too large by under 10^9 units, which
+// is far less than its last digit is worth.
+const billionth: u64 = u64.max_value() / 1_000_000_000 + 1
+
 type Triple = u32 where it < 1 << 24
 
 // The three digits of each number below 1,000, with the first in the lowest byte.
@@ -70,13 +74,20 @@ fn write_long_number(number: u64, edit out: [u8]) {
 pub inline fn write_nine(number: u64, edit out: [u8]) {
   require number < 1_000_000_000, out.size == 9
 
-  thousands = number / 1000
-  millions = number / 1_000_000
-  out.store_le32(0, tables.triples.of(millions))
-  out.store_le32(3, tables.triples.of(thousands - millions * 1000))
-  last = tables.triples.of(number - thousands * 1000)
+  _ = write_fraction(number * billionth, edit out)
+}
+
+// Writes the first nine digits of a fraction in units of 2^-64, and returns what follows them.
+pub inline fn write_fraction(fraction: u64, edit out: [u8]) -> u64 {
+  require out.size == 9
+
+  var rest = fraction
+  out.store_le32(0, tables.triples.next(edit rest))
+  out.store_le32(3, tables.triples.next(edit rest))
+  last = tables.triples.next(edit rest)
   out.store_le16(6, u16.wrap(last))
   out[8] = u8(last >> 16)
+  rest
 }
 
 // Returns eight digits, with the first in the lowest byte.

@@ -1,8 +1,8 @@
 // Rounds a double to a decimal position. That comes before any of it is written, so that its size
 // is known in time, and a carry never has to go back over the caller's buffer.
 
-import ./blocks { Block, block, block_base, block_digits, block_of }
-import ./digits { write_nine, write_number }
+import ./blocks { Block, block, block_base, block_digits, block_of, write_block }
+import ./digits { write_number }
 import ./double { Magnitude, powers_of_ten }
 
 // Rounding changes one block and clears those after it, so that block is all that has to be kept.
@@ -54,26 +54,32 @@ pub fn Rounded.write_digits(self, first: Int, edit out: [u8]) {
   var at = min(max(first - @leading, 0), out.size)
   if at > 0 { out[..at].fill('0') }
 
-  start = first - at
-  var index = block_of(start), left = start - block_digits * index + 1
-  while at < out.size and index >= @last_index {
+  // Only the first block and the last can be cut short or rounded.
+  var index = block_of(first - at)
+  at += @write_part(index, first - at - block_digits * index + 1, edit out[at..])
+  index -= 1
+  while at <= out.size - block_digits and index > @last_index {
     decreases index - @last_index
 
-    var digits: u64 = if index == @last_index { @last_block } else { block(@value, index) }
-    count = min(left, out.size - at)
-    if count == block_digits {
-      write_nine(digits, edit out[at..at + block_digits])
-    } else {
-      if left < block_digits { digits %= powers_of_ten[left] }
-      write_number(digits / powers_of_ten[left - count], edit out[at..at + count])
-    }
-
-    at += count
+    write_block(@value, index, edit out[at..at + block_digits])
+    at += block_digits
     index -= 1
-    left = block_digits
   }
 
+  at += @write_part(index, block_digits, edit out[at..])
   if at < out.size { out[at..].fill('0') }
+}
+
+// Writes as many of a block's last `left` digits as fit, and returns how many that is. A block that
+// rounding has cleared is left to the caller.
+inline fn Rounded.write_part(self, index: Int, left: Int, edit out: [u8]) -> Int {
+  count = min(left, out.size)
+  if count == 0 or index < @last_index { return 0 }
+
+  var digits: u64 = if index == @last_index { @last_block } else { block(@value, index) }
+  if left < block_digits { digits %= powers_of_ten[left] }
+  write_number(digits / powers_of_ten[left - count], edit out[..count])
+  count
 }
 
 fn is_odd_at(value: Magnitude, position: Int) -> Bool {
