@@ -28,12 +28,9 @@ ShortBuffer is Shown {
 pub fn write(value: F64, format: Format, edit buffer: [u8]) -> Size fails ShortBuffer {
   claim never allocates
   claim terminates
-  tested claim if fails ShortBuffer(refusal) {
-    refusal.needed > buffer.size and buffer == old buffer
-  }
-
-  tested claim if succeeds { format.width <= result <= buffer.size }
-  tested claim if succeeds { buffer[result..] == (old buffer)[result..] }
+  claim if fails ShortBuffer(refusal) { refusal.needed > buffer.size and buffer == old buffer }
+  claim if succeeds { format.width <= result <= buffer.size }
+  claim if succeeds { buffer[result..] == (old buffer)[result..] }
 
   write_bits(value.bits(), format, edit buffer)
 }
@@ -42,12 +39,9 @@ pub fn write(value: F64, format: Format, edit buffer: [u8]) -> Size fails ShortB
 pub fn write_bits(bits: u64, format: Format, edit buffer: [u8]) -> Size fails ShortBuffer {
   claim never allocates
   claim terminates
-  tested claim if fails ShortBuffer(refusal) {
-    refusal.needed > buffer.size and buffer == old buffer
-  }
-
-  tested claim if succeeds { format.width <= result <= buffer.size }
-  tested claim if succeeds { buffer[result..] == (old buffer)[result..] }
+  claim if fails ShortBuffer(refusal) { refusal.needed > buffer.size and buffer == old buffer }
+  claim if succeeds { format.width <= result <= buffer.size }
+  claim if succeeds { buffer[result..] == (old buffer)[result..] }
 
   size = quick.write(bits, format, edit buffer)
   if size == 0 { return write_general(bits, format, edit buffer) }
