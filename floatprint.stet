@@ -50,7 +50,8 @@ pub fn write_bits(bits: u64, format: Format, edit buffer: [u8]) -> Size fails Sh
 }
 
 // Writes any double in any format.
-simd fn write_general(bits: u64, format: Format, edit buffer: [u8]) -> Size fails ShortBuffer {
+internal simd fn write_general(bits: u64, format: Format, edit buffer: [u8]) -> Size
+    fails ShortBuffer {
   value = double.magnitude_of(bits) else return write_not_finite(bits, format, edit buffer)
   leading = value.leading_position()
   last = layout.last_position(format, leading)

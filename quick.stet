@@ -38,7 +38,7 @@ pub inline fn write(bits: u64, format: Format, edit buffer: [u8]) -> Size {
 
 // Writes the number in the middle of a line of padding, and copies out the part that's wanted. The
 // size of that copy is nearly always the width, so it's easy to predict.
-simd fn write_padded(bits: u64, format: Format, edit buffer: [u8]) -> Size {
+pub simd fn write_padded(bits: u64, format: Format, edit buffer: [u8]) -> Size {
   require format.width <= max_width
 
   var line = [if format.padding is :zeros { u8('0') } else { ' ' }; max_width + max_unpadded]
