@@ -30,17 +30,27 @@ It can also have a `width`, which is filled out as `padding` says: `:spaces_befo
 Infinities and NaNs are `inf`, `-inf` and `nan`. A negative number that rounds to zero keeps its sign, as in `-0.00`.
 
 ## How it works
-Any block of nine digits takes one wide multiplication against a table of scaled powers of ten, without the digits before it (blocks.stet). The last digit is settled first, by testing the mantissa's factors for anything nonzero that follows (rounding.stet), so the size is known before a byte is written. Up to 18 digits come from a single multiplication (short.stet). The tables take about 63 KB, and are built when the program is compiled.
+Any block of nine digits takes one wide multiplication against a table of scaled powers of ten, without the digits before it (blocks.stet). The last digit is settled first, by testing the mantissa's factors for anything nonzero that follows (rounding.stet), so the size is known before a byte is written. Up to 18 digits come from a single multiplication (short.stet).
 
-bench/main.stet times five million numbers of each kind. These are from one Xeon core, with glibc's `snprintf` timed separately on similar numbers:
+That's the general way, which can write anything. The usual formats first try a quick writer (quick.stet), which needs only one word of a scaled power:
+- narrow.stet writes plain numbers of up to 12 digits, laid out in a vector.
+- exponential.stet writes scientific and engineering notation, to 17 digits.
+- long.stet writes 9 to 64 places of a number between 2^-12 and 2^52.
+
+A quick writer declines what it can't settle, such as a near tie, and that number goes the general way. The tables take about 45 KB in all, and are built when the program is compiled.
+
+## Speed
+bench/report.stet writes a million rows of ten doubles into a 64 KB page, with each column's format chosen at run time. That takes about 11 ns a number.
+
+bench/main.stet times each kind of number alone. These are the best of many short runs on one core of a shared Xeon, where a busy spell can double them. glibc's `snprintf` was timed separately, on similar numbers.
 
 | Numbers | Format | floatprint | `snprintf` |
 |-|-|-:|-:|
-| Amounts of up to 8 whole digits | 2 places | 22 ns | 280 ns |
-| The same | 30 places | 66 ns | 680 ns |
-| Any double | scientific, 17 digits | 29 ns | 630 ns |
-| Any double | scientific, 100 digits | 124 ns | 2,000 ns |
-| Any double | 1,074 places | 230 ns | 9,200 ns |
+| Amounts of up to 8 whole digits | 2 places | 9 ns | 280 ns |
+| The same | 30 places | 15 ns | 680 ns |
+| Any double | scientific, 17 digits | 13 ns | 630 ns |
+| Any double | scientific, 100 digits | 126 ns | 2,000 ns |
+| Any double | 1,074 places | 212 ns | 9,200 ns |
 
 ## What's proved
 These hold for every double and format, in any call that doesn't panic.
@@ -52,7 +62,8 @@ These hold for every double and format, in any call that doesn't panic.
 ## What's only tested
 **Which characters are written isn't proved.** That covers the digits, ties, carries, exponents and padding.
 - They're compared with a slow model that writes out the whole value, on generated doubles, ties and their neighbors, the doubles at every power of ten, and the extremes.
+- The quick writers are also compared with the general way: at every exponent, beside decimal ties, wherever a number gets longer, and at each width that they take.
 - An optimized build is compared with Python on a million numbers, and on two with 100 million places.
-- The tables of scaled powers are checked entry by entry. For every exponent and block, a test shows by continued fractions that no mantissa needs more bits than the block table has.
+- The general way's tables of scaled powers are checked entry by entry. For every exponent and block, a test shows by continued fractions that no mantissa needs more bits than the block table has.
 
 **That no call panics isn't proved either.** Some indexes and sums are checked at run time.

@@ -1,10 +1,10 @@
 // Claims that are about more than one call.
 
-import ./floatprint { Format, write_bits }
-import ./quick
-import ./narrow
-import ./long
 import ./exponential
+import ./floatprint { Format, write_bits }
+import ./long
+import ./narrow
+import ./quick
 
 // A number has one size, whether it's written or refused, and any buffer of that size will do. So a
 // caller who tries again with `needed` bytes succeeds, and fills them.
