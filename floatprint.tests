@@ -237,6 +237,20 @@ test "the quick writers match the general way beside decimal ties" (seed: u64) {
   }
 }
 
+// A fraction's error is largest just below a power of ten, where an error bound that's one unit too
+// small would lose a true tie.
+test "true ties just below a power of ten go to even" {
+  expect engineering(997_679_500_000.0, :places(3)) == "997.680e+09"
+
+  zeros = each(0..9)
+  for kept in 997_000..998_000 {
+    tie = bits_of("{kept}5e{zeros}")
+    for notation in Notation.all {
+      check_against_general(tie, Format { notation, precision: :significant(6) })
+    }
+  }
+}
+
 // A count of digits comes from an estimate for each power of two, and steps up near a power of ten.
 test "the quick writers match the general way wherever a number gets longer" {
   set_time_limit(120s)
