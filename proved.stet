@@ -1,9 +1,11 @@
-// Claims that are about more than one call.
+// Claims that are about more than one call, and claims that meaning.stet means what it should.
 
 import ./exponential
 import ./floatprint { Format, write_bits }
 import ./long
+import ./meaning { factor, rounded, text }
 import ./narrow
+import ./proofs/scaling
 import ./quick
 
 // A number has one size, whether it's written or refused, and any buffer of that size will do. So a
@@ -35,4 +37,34 @@ pub fn size_needed_is_exact(
   }
 
   written == size
+}
+
+// A rounded number is never off by more than half of its last digit, and only an even one by that
+// much. The exact value, in units of that digit, is top / bottom.
+pub proof fn rounding_is_to_nearest(mantissa: Size, twos: Int, last: Int) {
+  spec top = mantissa * factor(twos, -last)
+  spec bottom = factor(-twos, last)
+  spec error = rounded(mantissa, twos, last) * bottom - top
+  claim -bottom <= 2 * error <= bottom
+  claim if 2 * error == bottom or 2 * error == -bottom { rounded(mantissa, twos, last) % 2 == 0 }
+
+  scaling.move_powers(mantissa, twos, -last, 1, 0)
+  unfold rounded(mantissa, twos, last)
+  unfold meaning.scaled(mantissa * 2, twos, -last)
+  unfold meaning.is_whole(mantissa * 2, twos, -last)
+  halves = 2 * top / bottom
+  prove 2 * top == halves * bottom + 2 * top % bottom
+  multiply_both_sides(halves, 2 * (halves / 2) + halves % 2, bottom)
+  cases halves % 2 == 1
+}
+
+// These are 9.99609375, -0.125, 999.5 and the smallest double.
+pub proof fn examples_are_as_worked_by_hand() {
+  claim text(0x4023_fe00_0000_0000, Format { precision: :places(2), width: 7 }) == "  10.00"
+  claim text(0x4023_fe00_0000_0000, Format { precision: :significant(3) }) == "10.0"
+  claim text(0xbfc0_0000_0000_0000, Format { precision: :places(2), width: 7, padding: :zeros })
+    == "-000.12"
+  claim text(0x408f_3c00_0000_0000, Format { notation: :engineering, precision: :places(0) })
+    == "1e+03"
+  claim text(1, Format { notation: :scientific, precision: :significant(3) }) == "4.94e-324"
 }
