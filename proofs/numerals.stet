@@ -1,0 +1,192 @@
+// Lemmas about the digits of whole numbers, and of fractions that are in units of 2^-64.
+
+import ../meaning { digit, digit_count }
+import ./scaling { divide_twice, has_more_digits }
+
+pub spec fn one() -> Int { 1 << 64 }
+
+// What's left of a fraction once `count` digits have been taken off it.
+pub spec fn after(fraction: Int, count: Int) -> Int {
+  opaque
+
+  claim if fraction >= 0 { 0 <= result < one() }
+
+  fraction * pow10(count) % one()
+}
+
+// A fraction's digit, counting from 0 for the tenths.
+pub spec fn nth(fraction: Int, index: Int) -> u8 {
+  opaque
+
+  claim '0' <= result <= '9'
+
+  digit(fraction * pow10(index + 1) / one(), 0)
+}
+
+// Three characters in a word, with the first in the lowest byte.
+pub spec fn packed(first: u8, second: u8, third: u8) -> Int {
+  first + 256 * second + 65_536 * third
+}
+
+// The last three digits of a number.
+pub spec fn triple(number: Int) -> Int {
+  packed(digit(number, 2), digit(number, 1), digit(number, 0))
+}
+
+pub proof fn triple_by_division(n: Int) {
+  require 0 <= n < 1000
+  claim triple(n) == 0x30_3030 + n / 100 + 256 * (n / 10 % 10) + 65_536 * (n % 10)
+
+  unfold digit(n, 0)
+  unfold digit(n, 1)
+  unfold digit(n, 2)
+}
+
+pub proof fn digit_of_quotient(number: Int, count: Int, position: Int) {
+  require number >= 0, count >= 0, position >= 0
+  claim digit(number / pow10(count), position) == digit(number, position + count)
+
+  pow10_of_sum(count, position)
+  divide_twice(number, pow10(count), pow10(position))
+  unfold digit(number / pow10(count), position)
+  unfold digit(number, position + count)
+}
+
+// The digits of two numbers that are written one after the other.
+pub proof fn digit_of_joined(high: Int, low: Int, count: Int, position: Int) {
+  require high >= 0, count >= 0, 0 <= low < pow10(count)
+  claim digit(high * pow10(count) + low, position)
+    == if position < count { digit(low, position) } else { digit(high, position - count) }
+
+  joined = high * pow10(count) + low
+  if position >= count {
+    index_splits(high, low, pow10(count))
+    digit_of_quotient(joined, count, position - count)
+  } else if position >= 0 {
+    unit = pow10(position)
+    above = high * pow10(count - position - 1)
+    pow10_of_sum(count - position - 1, position + 1)
+    multiply_both_sides(pow10(count), 10 * pow10(count - position - 1) * unit, high)
+    mul_nonnegative(high, pow10(count - position - 1))
+    division_is_unique(joined, unit, 10 * above + low / unit, low % unit)
+    unfold digit(joined, position)
+    unfold digit(low, position)
+  } else {
+    unfold digit(joined, position)
+    unfold digit(low, position)
+  }
+}
+
+pub proof fn digit_of_remainder(number: Int, count: Int, position: Int) {
+  require number >= 0, 0 <= position < count
+  claim digit(number % pow10(count), position) == digit(number, position)
+
+  digit_of_joined(number / pow10(count), number % pow10(count), count, position)
+}
+
+pub proof fn zeros_outside(number: Int, count: Int, position: Int) {
+  require 0 <= number < pow10(count), position < 0 or position >= count
+  claim digit(number, position) == '0'
+
+  if position >= 0 { pow10_grows(count, position) }
+  unfold digit(number, position)
+}
+
+pub proof fn has_digits(number: Int, count: Int) {
+  require count >= 1, pow10(count - 1) <= number < pow10(count)
+  claim digit_count(number) == count
+
+  has_more_digits(number, count)
+  has_more_digits(number, count - 1)
+}
+
+// A fraction's first digits are those of the whole number that they make.
+pub proof fn nth_is_digit(fraction: Int, count: Int, index: Int) {
+  require fraction >= 0, 0 <= index < count
+  claim nth(fraction, index) == digit(fraction * pow10(count) / one(), count - 1 - index)
+
+  later = count - 1 - index
+  part = fraction * pow10(index + 1)
+  pow10_of_sum(index + 1, later)
+  multiply_both_sides(pow10(count), pow10(index + 1) * pow10(later), fraction)
+  mul_nonnegative(fraction, pow10(index + 1))
+  divide_twice(part * pow10(later), one(), pow10(later))
+  divide_twice(part * pow10(later), pow10(later), one())
+  index_splits(part, 0, pow10(later))
+  digit_of_quotient(fraction * pow10(count) / one(), later, 0)
+  unfold nth(fraction, index)
+}
+
+// Taking off digits in two steps is the same as in one.
+pub proof fn take_more(fraction: Int, count: Int, more: Int) {
+  require fraction >= 0, count >= 0, more >= 0
+
+  spec taken = fraction * pow10(count) / one()
+  claim fraction * pow10(count + more)
+    == taken * pow10(more) * one() + after(fraction, count) * pow10(more)
+
+  pow10_of_sum(count, more)
+  multiply_both_sides(pow10(count + more), pow10(count) * pow10(more), fraction)
+  unfold after(fraction, count)
+  multiply_both_sides(fraction * pow10(count), taken * one() + after(fraction, count), pow10(more))
+}
+
+pub proof fn after_after(fraction: Int, count: Int, more: Int) {
+  require fraction >= 0, count >= 0, more >= 0
+
+  about after(after(fraction, count), more)
+  claim after(after(fraction, count), more) == after(fraction, count + more)
+
+  take_more(fraction, count, more)
+  unfold after(after(fraction, count), more)
+  unfold after(fraction, count + more)
+}
+
+pub proof fn nth_after(fraction: Int, count: Int, index: Int) {
+  require fraction >= 0, count >= 0, index >= 0
+
+  about nth(after(fraction, count), index)
+  claim nth(after(fraction, count), index) == nth(fraction, count + index)
+
+  take_more(fraction, count, index + 1)
+  taken = fraction * pow10(count) / one() * pow10(index)
+  next = after(fraction, count) * pow10(index + 1) / one()
+  prove fraction * pow10(count + index + 1) / one() == 10 * taken + next
+  unfold nth(after(fraction, count), index)
+  unfold nth(fraction, count + index)
+  unfold digit(next, 0)
+  unfold digit(10 * taken + next, 0)
+}
+
+pub proof fn next_three(fraction: u64, done: Size) {
+  spec rest = after(fraction, done)
+  claim nth(rest, 0) == nth(fraction, done)
+  claim nth(rest, 1) == nth(fraction, done + 1)
+  claim nth(rest, 2) == nth(fraction, done + 2)
+  claim after(rest, 3) == after(fraction, done + 3)
+}
+
+pub proof fn takes_three(fraction: u64) {
+  claim triple(fraction * 1000 / one())
+    == packed(nth(fraction, 0), nth(fraction, 1), nth(fraction, 2))
+  claim after(fraction, 3) == fraction * 1000 % one()
+
+  nth_is_digit(fraction, 3, 0)
+  nth_is_digit(fraction, 3, 1)
+  nth_is_digit(fraction, 3, 2)
+  unfold after(fraction, 3)
+}
+
+// The digits of a number are those of its quotient and its remainder.
+pub proof fn splits(number: Int, count: Int, most: Int) {
+  require number >= 0, count >= 0
+  claim every at in 0..count { digit(number % pow10(count), at) == digit(number, at) } by {
+    digit_of_remainder(number, count, at)
+  }
+
+  claim every at in 0..most {
+    digit(number / pow10(count), at) == digit(number, at + count)
+  } by {
+    digit_of_quotient(number, count, at)
+  }
+}
