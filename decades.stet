@@ -1,8 +1,12 @@
 // A *decade* is the numbers whose first digit is at one position, such as those from 100 up to
 // 1,000. This is the table of what each decade's doubles have in common.
 
+part proofs/decades
+
 import u128 { U128 }
 import ./double { max_leading, min_leading, scaled_power }
+import ./meaning { exponent, mantissa, scaled }
+import ./proofs/scaling
 
 // These go beyond the doubles' own, to the last of 18 digits and to the bits of an infinity.
 pub const lowest = min_leading - 18
@@ -24,13 +28,61 @@ type WholeDigits = u8 where 1 <= it <= 3
 
 pub type Decades { all: [Decade; count] }
 
-pub inline fn Decades.at(self, leading: Int) -> read Decade { @all[leading - lowest] }
+// tables.stet claims this of the table that's built.
+pub spec fn Decades.is_right(self) -> Bool {
+  opaque
+
+  every index in 0..count { @all[index].is_right(index + lowest) }
+}
+
+pub spec fn Decade.is_right(self, leading: Int) -> Bool {
+  opaque
+
+  first_above = @end / 2
+  text = meaning.suffix(:scientific, leading)
+  @end % 2 == 0
+    and 0 < first_above <= double.infinity_bits
+    and not is_above(first_above - 1, leading)
+    and (first_above == double.infinity_bits or is_above(first_above, leading))
+    and @scale == scaled(1, 63 - log2(-leading - 1), -leading - 1)
+    and @scale >= 1 << 63
+    and @scale_shift == 1022 - log2(-leading - 1)
+    and @suffix_size == text.size
+    and (every k in 0..4 { byte_of(@suffix, k) == text[text.size - 4 + k] })
+    and @engineering_digits == leading - meaning.shown_exponent(:engineering, leading) + 1
+}
+
+pub spec fn is_above(bits: u64, position: Int) -> Bool {
+  scaled(mantissa(bits), exponent(bits), -position - 1) > 0
+}
+
+// The two logarithms that this module estimates: of 10^tens in base 2, and of 2^twos in base 10.
+pub spec fn log2(tens: Int) -> Int { (tens * 1_741_647) >> 19 }
+pub spec fn log10(twos: Int) -> Int { (twos * 78_913) >> 18 }
+
+pub inline fn Decades.at(self, leading: Int) -> read Decade {
+  claim if @is_right() { result.is_right(leading) } by { unfold @is_right() }
+
+  @all[leading - lowest]
+}
 
 // The position of the first digit of a double that's at least 2^twos, and less than twice that.
 pub inline fn Decades.leading_position(self, bits: u64, twos: Int) -> Int {
+  claim log10(twos) <= result <= log10(twos) + 1
+  claim if @is_right() and has_top_bit(bits, twos) {
+    result == meaning.leading(mantissa(bits), exponent(bits))
+  }
+
+  proof if @is_right() and has_top_bit(bits, twos) { one_comparison_decides(self, bits, twos) }
+
   // Between two powers of two there's at most one power of ten. 78,913 / 2^18 is about log10(2).
   index = (twos * 78_913 - lowest * (1 << 18)) >> 18
   index + Int(bits <<% 1 >= @all[index].end) + lowest
+}
+
+pub spec fn has_top_bit(bits: u64, twos: Int) -> Bool {
+  top = twos - exponent(bits)
+  meaning.is_finite(bits) and 0 <= top <= 52 and pow2(top) <= mantissa(bits) < pow2(top + 1)
 }
 
 pub fn build() -> Decades {

@@ -3,6 +3,9 @@
 // A digit's *position* is its power of ten: 0 for the units, 2 for the hundreds, -1 for the tenths.
 
 import big { Nat }
+import ./decades
+import ./meaning
+import ./proofs/scaling
 import ./tables { tables }
 
 pub const fraction_bits = 52
@@ -24,18 +27,40 @@ pub const powers_of_ten = List.filled_by(20, n => u64(10).pow(n))
 // A finite double without its sign. Its value is mantissa × 2^exponent.
 pub data Magnitude { mantissa: u64, exponent: Exponent } where mantissa < 1 << 53
 
-pub fn is_negative(bits: u64) -> Bool { bits & sign_bit != 0 }
+// Only a subnormal, or zero, has a mantissa of under 53 bits.
+pub spec fn Magnitude.is_as_stored(self) -> Bool {
+  @mantissa >= 1 << fraction_bits or @exponent == min_exponent
+}
+
+pub fn is_negative(bits: u64) -> Bool {
+  claim result == (bits >= 1 << 63)
+
+  bits & sign_bit != 0
+}
 
 pub fn is_nan(bits: u64) -> Bool { bits & ~sign_bit > infinity_bits }
 
 // The exponent as it's stored.
-pub inline fn biased_exponent(bits: u64) -> Int { Int((bits <<% 1) >> (fraction_bits + 1)) }
+pub inline fn biased_exponent(bits: u64) -> Int {
+  claim result == meaning.stored_exponent(bits)
+
+  Int((bits <<% 1) >> (fraction_bits + 1))
+}
 
 // A normal double's mantissa, with its leading one in the top bit.
-pub inline fn top_aligned_mantissa(bits: u64) -> u64 { (bits <<% (63 - fraction_bits)) | (1 << 63) }
+pub inline fn top_aligned_mantissa(bits: u64) -> u64 {
+  claim result == 2048 * (bits % (1 << 52) + (1 << 52))
+
+  (bits <<% (63 - fraction_bits)) | (1 << 63)
+}
 
 // Returns none for an infinity or a NaN.
 pub fn magnitude_of(bits: u64) -> Magnitude? {
+  claim (result is not none) == meaning.is_finite(bits)
+  claim if result is some(value) {
+    value.mantissa == meaning.mantissa(bits) and value.exponent == meaning.exponent(bits)
+  }
+
   biased = biased_exponent(bits)
   fraction = bits & ((1 << fraction_bits) - 1)
   if biased == 0x7ff { return none }
@@ -48,7 +73,19 @@ pub fn magnitude_of(bits: u64) -> Magnitude? {
 
 // The position of the first nonzero digit. Zero counts as having a digit in the units.
 pub fn Magnitude.leading_position(self) -> Int {
+  claim if @is_as_stored() { result == meaning.leading(@mantissa, @exponent) }
+  claim min_leading <= result <= max_leading
+
+  proof scaling.zero_stays(@exponent, 0)
   if @mantissa == 0 { return 0 }
+  prove if @is_as_stored() {
+    meaning.mantissa(@bits()) == @mantissa and meaning.exponent(@bits()) == @exponent
+  }
+
+  prove if @is_as_stored() {
+    decades.has_top_bit(@bits(), @exponent + @mantissa.bit_width() - 1)
+  }
+
   tables.decades.leading_position(@bits(), @exponent + @mantissa.bit_width() - 1)
 }
 

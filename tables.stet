@@ -8,17 +8,21 @@ import ./exponential { Counts }
 import ./long { Powers }
 import ./narrow { Layouts }
 
-pub data Tables {
-  triples: Triples,
-  decades: Decades,
-  counts: Counts,
-  layouts: Layouts,
-  powers: Powers,
+pub type Tables {
+  pub readonly triples: Triples,
+  pub readonly decades: Decades,
+  pub readonly counts: Counts,
+  pub readonly layouts: Layouts,
+  pub readonly powers: Powers,
 }
+  // The prover checks each entry of these, in exact arithmetic.
+  claim @decades.is_right()
+
+const built_decades = decades.build()
 
 pub const tables = Tables {
   triples: digits.build_triples(),
-  decades: decades.build(),
+  decades: built_decades,
   counts: exponential.build_counts(),
   layouts: narrow.build_layouts(),
   powers: long.build_powers(),
