@@ -17,13 +17,15 @@ pub type Tables {
 }
   // The prover checks each entry of these, in exact arithmetic.
   claim @decades.is_right()
+  claim @counts.is_right()
 
 const built_decades = decades.build()
+const built_counts = exponential.build_counts()
 
 pub const tables = Tables {
   triples: digits.build_triples(),
   decades: built_decades,
-  counts: exponential.build_counts(),
+  counts: built_counts,
   layouts: narrow.build_layouts(),
   powers: long.build_powers(),
 }

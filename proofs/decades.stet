@@ -60,3 +60,10 @@ proof fn one_comparison_decides(decades: Decades, bits: u64, twos: Int) {
   scaling.reaches(m, e, estimate + 1)
   scaling.reaches(m, e, estimate + 2)
 }
+
+pub proof fn normal_has_top_bit(bits: u64) {
+  require 1 <= meaning.stored_exponent(bits) <= 2046
+  claim has_top_bit(bits, meaning.stored_exponent(bits) - double.exponent_bias)
+
+  prove pow2(52) == 1 << 52 and pow2(53) == 1 << 53
+}
