@@ -4,9 +4,16 @@
 // blocks need only one word of a power of ten, where those in blocks.stet need three. Multiplying
 // the fraction by 10^n, and dropping what overflows, jumps to the block after its first n digits.
 
+part proofs/long
+
 import u128 { U128, mul_wide }
 import ./blocks { block_digits }
 import ./double { biased_exponent, exponent_bias, fraction_bits, scaled_power }
+import ./layout { Format }
+import ./meaning { digit, exponent, mantissa, rounded, scaled }
+import ./proofs/numerals { after, nth, one }
+import ./proofs/scaling
+import ./proofs/writing { puts_or_declines, signed }
 import ./tables { Tables }
 
 // A 64-bit fraction has only zeros after 64 places.
@@ -30,62 +37,184 @@ pub type Powers {
   inverses: [U128; max_whole_digits + 1],  // 10^-(n + 1) as a fraction, and a little more.
 }
 
+pub spec fn Powers.is_right(self) -> Bool {
+  opaque
+
+  @binades[0] == Binade { multiplier: 0, edge: 10, leading: 0 }
+    and (every shift in 0..64 { @binades[shift + 1].is_right(shift) })
+    and (every n in 0..max_places { @wrapped[n] == pow10(n) % one() })
+    and every n in 0..max_whole_digits { is_inverse(@inverses[n], n + 1) }
+}
+
+// A double in fixed point, and the position of its whole part's first digit.
+data Fixed { whole: u64, fraction: u64, leading: Int }
+
 // Returns a size, or 0 to decline the number, as quick.stet describes.
 pub simd fn write(tables: Tables, bits: u64, places: Size, edit buffer: [u8]) -> Size {
   require min_places <= places <= max_places
+  spec text = signed(bits, Format { precision: :places(places) })
+  claim result == 0 or meaning.is_finite(bits)
+  claim puts_or_declines(result, text, old buffer, buffer)
 
-  // Zeros are common among other numbers, so they take no branch of their own.
-  is_tiny = (bits <<% 1) -% 1 < (min_biased << (fraction_bits + 1)) - 1
-  if is_tiny { return 0 }
-  binade = tables.powers.binades.get(max(biased_exponent(bits) - min_biased + 1, 0)) else return 0
-  mantissa = double.top_aligned_mantissa(bits) >> (63 - fraction_bits)
-  U128 { high: whole, low: fraction } = mul_wide(mantissa, binade.multiplier)
-  leading = binade.leading + Int(whole >= binade.edge)
+  number = to_fixed(tables, bits) else return 0
 
-  // What's left after the last three digits is exact. Setting its lowest bit for an odd digit tips
-  // a tie, and nothing else, over a half. A carry out of those digits is rare enough to decline.
-  tail = mul_wide(1000, fraction *% tables.powers.wrapped[places - 3])
-  last_three = tail.high + u64((tail.low | (tail.high & 1)) > 1 << 63)
+  // A carry out of the last three digits is rare enough to decline.
+  last_three = round_tail(tables, number.fraction, places)
   if last_three == 1000 { return 0 }
+  proof is_the_text(bits, number, places, last_three)
 
   sign_size = Int(bits >> 63)
-  point = sign_size + leading + 1
+  point = sign_size + number.leading + 1
   size = point + 1 + places
   if size > buffer.size { return size }
 
-  // Each store writes over what the one before left at its end, so the whole part can be written as
-  // full blocks, from the left.
-  inverse = tables.powers.inverses[leading]
-  var rest = whole * inverse.high + whole.mul_high(inverse.low)
-  buffer[0] = '-'
-  store_block(tables, edit rest, sign_size, edit buffer)
-  if leading >= block_digits {
-    store_block(tables, edit rest, sign_size + block_digits, edit buffer)
+  // Each store writes over what the one before left at its end.
+  store_whole(tables, number, sign_size, edit buffer)
+  buffer[point] = '.'
+  store_places(tables, number.fraction, last_three, point + 1, places, edit buffer)
+  size
+}
+
+// Returns none for a double that's too large or too small.
+inline fn to_fixed(tables: Tables, bits: u64) -> Fixed? {
+  claim if result is some(number) {
+    number.is_value_of(bits) and 0 <= number.leading < max_whole_digits
   }
 
-  buffer[point] = '.'
-  rest = fraction
-  var at = point + 1
+  // Zeros are common among other numbers, so they take no branch of their own.
+  is_tiny = (bits <<% 1) -% 1 < (min_biased << (fraction_bits + 1)) - 1
+  if is_tiny { return none }
+  binade = try tables.powers.binades.get(max(biased_exponent(bits) - min_biased + 1, 0))
+  normal = double.top_aligned_mantissa(bits) >> (63 - fraction_bits)
+  U128 { high: whole, low: fraction } = mul_wide(normal, binade.multiplier)
+
+  proof {
+    unfold tables.powers.is_right()
+    if meaning.stored_exponent(bits) >= min_biased {
+      splits_exactly(bits, binade, meaning.stored_exponent(bits) - min_biased)
+      prove normal == mantissa(bits)
+      prove whole * one() + fraction == mantissa(bits) * binade.multiplier
+    } else {
+      prove mantissa(bits) == 0 and whole == 0 and fraction == 0
+      scaling.zero_stays(exponent(bits) + 64, 0)
+    }
+  }
+
+  Fixed { whole, fraction, leading: binade.leading + Int(whole >= binade.edge) }
+}
+
+// What's left after the last three digits is exact. Setting its lowest bit for an odd digit tips a
+// tie, and nothing else, over a half.
+inline fn round_tail(tables: Tables, fraction: u64, places: Size) -> u64 {
+  claim result == rounded_tail(fraction, places)
+  claim result <= 1000
+
+  tail = mul_wide(1000, skip(tables, fraction, places - 3))
+  prove tail.high * one() + tail.low == after(fraction, places - 3) * 1000
+  prove ((tail.low | (tail.high & 1)) > 1 << 63)
+    == (tail.low > one() / 2 or (tail.low == one() / 2 and tail.high % 2 == 1))
+  tail.high + u64((tail.low | (tail.high & 1)) > 1 << 63)
+}
+
+// Drops a fraction's first `count` digits.
+inline fn skip(tables: Tables, fraction: u64, count: Int) -> u64 {
+  claim result == after(fraction, count)
+
+  wrapped = tables.powers.wrapped[count]
+  prove wrapped == pow10(count) % one() by { unfold tables.powers.is_right() }
+  proof multiply_both_sides(pow10(count), pow10(count) / one() * one() + wrapped, fraction)
+  proof unfold after(fraction, count)
+  fraction *% wrapped
+}
+
+// Stores the sign, and then the whole part as full blocks, from the left. That spills into as many
+// as nine bytes after it.
+inline fn store_whole(tables: Tables, number: Fixed, sign_size: Int, edit buffer: [u8]) {
+  proved require 0 <= sign_size <= 1, 0 <= number.leading < max_whole_digits
+  proved require number.whole < pow10(number.leading + 1)
+  proved require number.leading == 0 or number.whole >= pow10(number.leading)
+  spec point = sign_size + number.leading + 1
+  claim sign_size == 0 or buffer[0] == '-'
+  claim every i in sign_size..point { buffer[i] == digit(number.whole, point - 1 - i) }
+  claim every i in point + 9..buffer.size { buffer[i] == (old buffer)[i] }
+
+  inverse = tables.powers.inverses[number.leading]
+  proof unfold tables.powers.is_right()
+  proof inverse_gives_digits(number.whole, inverse, number.leading + 1)
+  var rest = number.whole * inverse.high + number.whole.mul_high(inverse.low)
+  spec fraction = rest
+  buffer[0] = '-'
+  store_block(tables, edit rest, sign_size, edit buffer)
+  if number.leading >= block_digits {
+    store_block(tables, edit rest, sign_size + block_digits, edit buffer)
+    prove every i in sign_size + 9..point { buffer[i] == nth(fraction, i - sign_size) } by {
+      numerals.nth_after(fraction, 9, i - sign_size - 9)
+    }
+  }
+
+  prove every i in sign_size..point { buffer[i] == digit(number.whole, point - 1 - i) } by {
+    numerals.nth_is_digit(fraction, number.leading + 1, i - sign_size)
+  }
+}
+
+// Stores `places` digits at `start`, and nothing else.
+inline fn store_places(
+  tables: Tables,
+  fraction: u64,
+  last_three: u64,
+  start: Int,
+  places: Size,
+  edit buffer: [u8],
+) {
+  proved require start >= 0, min_places <= places <= max_places, start + places <= buffer.size
+  spec end = start + places
+  claim every i in 0..buffer.size { start <= i < end or buffer[i] == (old buffer)[i] }
+  claim every i in start..end - 3 { buffer[i] == nth(fraction, i - start) }
+  claim every i in end - 3..end { buffer[i] == digit(last_three, end - 1 - i) }
+
+  size = start + places
+  var rest = fraction, at = start
+  proof unfold after(fraction, 0)
   while at < size - block_digits {
+    invariant start <= at <= buffer.size and rest == after(fraction, at - start)
+    invariant every i in 0..buffer.size { start <= i < end or buffer[i] == (old buffer)[i] }
+    invariant every i in start..at { buffer[i] == nth(fraction, i - start) }
+
     store_block(tables, edit rest, at, edit buffer)
+    proof numerals.after_after(fraction, at - start, 9)
+    prove every i in at..at + 9 { buffer[i] == nth(fraction, i - start) } by {
+      numerals.nth_after(fraction, at - start, i - at)
+    }
+
     at += block_digits
   }
 
   // The last block ends where the number does, and may overlap the one before.
-  rest = fraction *% tables.powers.wrapped[places - block_digits]
-  buffer.store_le32(size - 9, tables.triples.next(edit rest))
-  buffer.store_le32(size - 6, tables.triples.next(edit rest))
+  rest = skip(tables, fraction, places - block_digits)
+  proof numerals.next_three(fraction, places - 9)
+  tables.triples.store_next(edit rest, size - 9, edit buffer)
+  prove every i in end - 9..end - 6 { buffer[i] == nth(fraction, i - start) } by { cases end - i }
+  proof numerals.next_three(fraction, places - 6)
+  tables.triples.store_next(edit rest, size - 6, edit buffer)
+  prove every i in end - 6..end - 3 { buffer[i] == nth(fraction, i - start) } by { cases end - i }
   last = tables.triples.of(last_three)
   buffer.store_le16(size - 3, u16.wrap(last))
   buffer[size - 1] = u8(last >> 16)
-  size
+  prove every i in end - 3..end { buffer[i] == digit(last_three, end - 1 - i) } by { cases end - i }
 }
 
 // Takes nine digits off a fraction, and stores them and one byte more.
 inline fn store_block(tables: Tables, edit fraction: u64, at: Int, edit buffer: [u8]) {
-  buffer.store_le32(at, tables.triples.next(edit fraction))
-  buffer.store_le32(at + 3, tables.triples.next(edit fraction))
-  buffer.store_le32(at + 6, tables.triples.next(edit fraction))
+  claim every i in at..at + 9 { buffer[i] == nth(old fraction, i - at) }
+  claim every i in 0..buffer.size { at <= i < at + 10 or buffer[i] == (old buffer)[i] }
+  claim fraction == after(old fraction, 9)
+
+  proof numerals.next_three(fraction, 3)
+  proof numerals.next_three(fraction, 6)
+  tables.triples.store_next(edit fraction, at, edit buffer)
+  tables.triples.store_next(edit fraction, at + 3, edit buffer)
+  tables.triples.store_next(edit fraction, at + 6, edit buffer)
+  prove every i in at..at + 9 { buffer[i] == nth(old fraction, i - at) } by { cases i - at }
 }
 
 pub fn build_powers() -> Powers {

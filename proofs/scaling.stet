@@ -144,6 +144,16 @@ pub proof fn fewer_tens(n: Int, twos: Int, tens: Int, count: Int) {
   coarser(n, twos, tens - count, 0, count)
 }
 
+pub proof fn more_tens(n: Int, twos: Int, tens: Int, count: Int) {
+  require n >= 0, count >= 0, is_whole(n, twos, tens)
+  claim scaled(n, twos, tens + count) == scaled(n, twos, tens) * pow10(count)
+  claim is_whole(n, twos, tens + count)
+
+  fewer_tens(n, twos, tens + count, count)
+}
+
+pub proof fn unscaled(n: Int) { claim scaled(n, 0, 0) == n and is_whole(n, 0, 0) }
+
 // Multiplying by a power that was rounded down loses less than the multiplier.
 pub proof fn times_rounded_power(n: Int, twos: Int, tens: Int) {
   require n >= 0

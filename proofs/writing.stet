@@ -99,3 +99,19 @@ pub proof fn keeps_its_leading(m: Int, twos: Int, last: Int) {
   scaling.rounds_to_a_neighbor(m, twos, last)
   numerals.has_digits(rounded(m, twos, last), count)
 }
+
+// The text to a number of places, where `whole` digits come before the point.
+pub proof fn is_plain(m: Int, twos: Int, places: Size, whole: Int) {
+  spec number = rounded(m, twos, -places)
+
+  require whole >= 1, 0 <= number < pow10(whole + places)
+  require whole == 1 or number >= pow10(whole + places - 1)
+
+  claim meaning.unsigned(m, twos, Format { precision: :places(places) })
+    == numeral(number, places, whole, places)
+
+  scaling.has_more_digits(number, whole + places)
+  scaling.has_more_digits(number, whole + places - 1)
+  first = if number == 0 { 0 } else { digit_count(number) - 1 - places }
+  is_laid_out(m, twos, Format { precision: :places(places) }, -places, first)
+}
