@@ -4,8 +4,15 @@
 // that's wanted. All twelve go into a vector, where shuffles put in the point and line the text up
 // for its stores. So a number's length and sign, which are hard to predict, cost no branch.
 
+part proofs/narrow
+
 import ./decades { first_bits, shift_for }
 import ./double { biased_exponent, exponent_bias, scaled_power, top_aligned_mantissa }
+import ./layout { Format }
+import ./meaning { digit, exponent, mantissa, rounded, scaled }
+import ./proofs/numerals { after, nth, one, packed }
+import ./proofs/scaling
+import ./proofs/writing { has_put, puts_or_declines, signed }
 import ./tables { Tables }
 
 const digits = 12
@@ -65,12 +72,25 @@ pub type Layouts {
   quarters: [Shuffle; max_size + 1],
 }
 
+pub spec fn Layouts.is_right(self) -> Bool {
+  opaque
+
+  (every index in 0..@places.size { @places[index].is_right(index + min_places) })
+    and (every shift in 0..64 { @estimates[shift].is_right(shift) })
+    and (every count in 0..digits { is_edge(@edges[count], count) })
+    and (every index in 0..@fronts.size { @fronts[index] == front_at(index) })
+    and every size in 1..max_size + 1 { @gathers(size) }
+}
+
 // A number at the right-hand end of a vector, after spaces.
 data Aligned { text: Vector, size: Int } where 1 <= size <= max_size
 
 // These return a size, or 0 to decline the number, as quick.stet describes.
 pub simd fn write_places(tables: Tables, bits: u64, places: Size, edit buffer: [u8]) -> Size {
   require places <= max_places
+  spec text = signed(bits, Format { precision: :places(places) })
+  claim result == 0 or meaning.is_finite(bits)
+  claim puts_or_declines(result, text, old buffer, buffer)
 
   number = align_places(tables, bits, places, max_size) else return 0
   store(tables, number, edit buffer)
@@ -78,15 +98,11 @@ pub simd fn write_places(tables: Tables, bits: u64, places: Size, edit buffer: [
 
 pub simd fn write_significant(tables: Tables, bits: u64, count: Size, edit buffer: [u8]) -> Size {
   require 1 <= count <= max_significant
+  spec text = signed(bits, Format { precision: :significant(layout.DigitCount(count)) })
+  claim result == 0 or meaning.is_finite(bits)
+  claim puts_or_declines(result, text, old buffer, buffer)
 
-  // This also rules out zeros, subnormals, infinities and NaNs.
-  places = count - 1 - tables.decades.leading_position(bits, biased_exponent(bits) - exponent_bias)
-  if not (min_places <= places <= max_places) { return 0 }
-
-  layout = tables.layouts.places[places - min_places]
-  (fraction, _) = round(bits, layout) else return 0
-  if fraction >= tables.layouts.edges[count] { return 0 }
-  number = align(tables, bits, fraction, layout, count, max_size) else return 0
+  number = align_significant(tables, bits, count) else return 0
   store(tables, number, edit buffer)
 }
 
@@ -99,34 +115,80 @@ pub simd fn write_column(
   edit buffer: [u8],
 ) -> Size {
   require places <= max_places, min_column <= width <= max_size
+  spec text = signed(bits, Format { precision: :places(places) })
+  claim result == 0 or meaning.is_finite(bits)
+  claim puts_or_declines(result, repeated_byte(' ', width - text.size) + text, old buffer, buffer)
 
   number = align_places(tables, bits, places, width) else return 0
-  if width <= buffer.size {
-    halves = shuffle(number.text, tables.layouts.halves[width])
-    for k in 0..8 { buffer[k] = halves[k] }
-    for k in 0..8 { buffer[width - 8 + k] = halves[8 + k] }
-  }
-
+  if width <= buffer.size { store_column(tables, number.text, width, edit buffer) }
   width
 }
 
 inline fn align_places(tables: Tables, bits: u64, places: Size, room: Size) -> Aligned? {
-  layout = tables.layouts.places[places - min_places]
-  (fraction, shift) = try round(bits, layout)
+  proved require places <= max_places, room <= max_size
+  spec text = signed(bits, Format { precision: :places(places) })
+  claim if result is some(number) {
+    meaning.is_finite(bits) and number.size <= room and number.holds(text)
+  }
+
+  (fraction, shift) = try round(tables, bits, places)
   estimate = tables.layouts.estimates[shift]
   count = Int(estimate.count) + Int(fraction >= estimate.edge)
-  align(tables, bits, fraction, layout, count, room)
+  prove estimate.is_right(shift) by { unfold tables.layouts.is_right() }
+  prove digits_of(fraction) < pow10(count)
+  prove count == 0 or digits_of(fraction) >= pow10(count - 1)
+  proof if is_clear(fraction) { is_the_text_to_places(bits, fraction, places, count) }
+  align(tables, bits, fraction, places, count, room)
+}
+
+inline fn align_significant(tables: Tables, bits: u64, count: Size) -> Aligned? {
+  proved require 1 <= count <= max_significant
+  spec text = signed(bits, Format { precision: :significant(layout.DigitCount(count)) })
+  claim if result is some(number) { meaning.is_finite(bits) and number.holds(text) }
+
+  // This also rules out zeros, subnormals, infinities and NaNs.
+  places = count - 1 - tables.decades.leading_position(bits, biased_exponent(bits) - exponent_bias)
+  if not (min_places <= places <= max_places) { return none }
+  proof decades.normal_has_top_bit(bits)
+
+  (fraction, _) = try round(tables, bits, places)
+  if fraction >= tables.layouts.edges[count] { return none }
+  prove is_edge(tables.layouts.edges[count], count) by { unfold tables.layouts.is_right() }
+  proof if is_clear(fraction) {
+    is_the_text_to_digits(bits, fraction, places, layout.DigitCount(count))
+  }
+
+  align(tables, bits, fraction, places, count, max_size)
+}
+
+inline fn Layouts.for_places(self, places: Int) -> read Places {
+  claim if @is_right() { result.is_right(places) } by { unfold @is_right() }
+
+  @places[places - min_places]
 }
 
 // Returns the rounded fraction, and how far it was shifted. Returns none if it might not be
 // below 1.
-inline fn round(bits: u64, layout: Places) -> (u64, Int)? {
-  wanted_shift = layout.scale_shift - biased_exponent(bits)
+inline fn round(tables: Tables, bits: u64, places: Int) -> (u64, Int)? {
+  proved require min_places <= places <= max_places
+  claim if result is some((fraction, shift)) {
+    meaning.is_finite(bits)
+      and 0 <= shift < 64
+      and (1 << 62) >> shift <= fraction <= ((one() - 1) >> shift) + half
+      and if is_clear(fraction) {
+        rounded(mantissa(bits), exponent(bits), -places) == digits_of(fraction)
+      }
+  }
+
+  entry = tables.layouts.for_places(places)
+  wanted_shift = entry.scale_shift - biased_exponent(bits)
   if wanted_shift < 0 { return none }
 
   // Shifting by 63 already leaves a number that rounds to zero, as zeros and subnormals should.
   shift = min(wanted_shift, 63)
-  ((top_aligned_mantissa(bits).mul_high(layout.scale) >> shift) + half, shift)
+  fraction = (top_aligned_mantissa(bits).mul_high(entry.scale) >> shift) + half
+  proof fraction_is_right(bits, entry, places, shift, fraction)
+  (fraction, shift)
 }
 
 // Lays out a fraction that has `count` digits. Returns none if it needs more room, or is near a
@@ -135,38 +197,107 @@ inline fn align(
   tables: Tables,
   bits: u64,
   fraction: u64,
-  layout: Places,
+  places: Int,
   count: Int,
   room: Size,
 ) -> Aligned? {
-  length = Int(layout.lengths[count])
+  proved require min_places <= places <= max_places, 0 <= count <= digits, room <= max_size
+  claim if result is some(number) {
+    is_clear(fraction)
+      and number.size <= room
+      and number.holds(laid_out(bits, fraction, places, count))
+  }
+
+  entry = tables.layouts.for_places(places)
+  length = Int(entry.lengths[count])
   sign_size = Int(bits >> 63)
   if length + sign_size > room { return none }
+  proof unfold entry.is_right(places)
+  prove length == length_for(places, count)
 
   var rest = fraction
-  var words: [u32; 4] = [
-    tables.triples.next(edit rest),
-    tables.triples.next(edit rest),
-    tables.triples.next(edit rest),
-    tables.triples.next(edit rest),
-  ]
+  characters = take_digits(tables, edit rest)
+  ordered = shuffle(characters, entry.order)
+  if rest >> margin_bits == 0 { return none }
+  prove is_clear(fraction)
+  prove every k in 0..max_size { ordered[k] == byte_at(fraction, places, max_size - 1 - k) } by {
+    is_ordered(characters, fraction, places, max_size - 1 - k)
+  }
 
+  proof laid_out_by_index(bits, fraction, places, count)
+  Aligned { text: with_front(tables, ordered, sign_size, length), size: length + sign_size }
+}
+
+// Takes twelve digits off a fraction.
+inline fn take_digits(tables: Tables, edit fraction: u64) -> Vector {
+  claim has_triples(result, old fraction)
+  claim fraction == old fraction * 1_000_000_000_000 % one()
+
+  proof numerals.next_three(fraction, 3)
+  proof numerals.next_three(fraction, 6)
+  proof numerals.next_three(fraction, 9)
+  proof unfold after(fraction, digits)
+  characters = with_marks([
+    tables.triples.next(edit fraction),
+    tables.triples.next(edit fraction),
+    tables.triples.next(edit fraction),
+    tables.triples.next(edit fraction),
+  ])
+
+  prove fraction == after(old fraction, digits)
+  prove every index in 0..digits { characters[index + index / 3] == nth(old fraction, index) } by {
+    cases index
+  }
+
+  characters
+}
+
+inline fn with_marks(triples: [u32; 4]) -> Vector {
+  proved require every word in triples { word < 1 << 24 }
+  claim result[point_lane] == '.' and result[zero_lane] == '0'
+  claim every k in 0..4 {
+    triples[k] == packed(result[4 * k], result[4 * k + 1], result[4 * k + 2])
+  }
+
+  var words = triples
   for k in 0..4 { words[k] |= marks[k] }
   var characters: Vector = [0; max_size]
   for k in 0..max_size { characters[k] = u8.wrap(words[k / 4] >> (8 * (k % 4))) }
-  var text = shuffle(characters, layout.order)
-  if rest >> margin_bits == 0 { return none }
+  characters
+}
 
+// Puts spaces, and any sign, in place of all but the last `length` bytes.
+inline fn with_front(tables: Tables, ordered: Vector, sign_size: Int, length: Int) -> Vector {
+  proved require 0 <= sign_size <= 1, 1 <= length <= max_size - sign_size
+  proved require every k in 0..max_size { ordered[k] >= '-' }
+  spec start = max_size - length
+  claim every k in 0..max_size {
+    result[k] == if k >= start { ordered[k] } else if k >= start - sign_size { '-' } else { ' ' }
+  }
+
+  var text = ordered
   front = 2 * max_size * sign_size + length
+  prove every k in 0..max_size { tables.layouts.fronts[front + k] == front_at(front + k) } by {
+    unfold tables.layouts.is_right()
+  }
+
   for k in 0..max_size { text[k] = min(text[k], tables.layouts.fronts[front + k]) }
-  Aligned { text, size: length + sign_size }
+  text
 }
 
 inline fn store(tables: Tables, number: Aligned, edit buffer: [u8]) -> Size {
+  claim result == number.size
+  claim has_put(number.text[max_size - number.size..], old buffer, buffer)
+
   size = number.size
   if size > buffer.size { return size }
 
   quarters = shuffle(number.text, tables.layouts.quarters[size])
+  prove tables.layouts.gathers(size) by { unfold tables.layouts.is_right() }
+  prove every k in 0..if size < 4 { 3 } else { max_size } {
+    quarters[k] == number.text[max_size - size + quarter_at(size, k)]
+  }
+
   if size >= 4 {
     inset = inset_for(size)
     for k in 0..4 { buffer[k] = quarters[k] }
@@ -182,10 +313,23 @@ inline fn store(tables: Tables, number: Aligned, edit buffer: [u8]) -> Size {
   size
 }
 
+inline fn store_column(tables: Tables, text: Vector, width: Size, edit buffer: [u8]) {
+  proved require min_column <= width <= max_size, width <= buffer.size
+  claim has_put(text[max_size - width..], old buffer, buffer)
+
+  halves = shuffle(text, tables.layouts.halves[width])
+  prove tables.layouts.gathers(width) by { unfold tables.layouts.is_right() }
+  prove every k in 0..max_size { halves[k] == text[max_size - width + half_at(width, k)] }
+  for k in 0..8 { buffer[k] = halves[k] }
+  for k in 0..8 { buffer[width - 8 + k] = halves[8 + k] }
+}
+
 // How far the middle two quarters are from the ends.
 inline fn inset_for(size: Int) -> Int { (size >> 3) << 2 }
 
 inline fn shuffle(from: Vector, order: Shuffle) -> Vector {
+  claim every k in 0..max_size { result[k] == from[order[k]] }
+
   var to: Vector = [0; max_size]
   for k in 0..max_size { to[k] = from[order[k]] }
   to

@@ -18,16 +18,18 @@ pub type Tables {
   // The prover checks each entry of these, in exact arithmetic.
   claim @decades.is_right()
   claim @counts.is_right()
+  claim @layouts.is_right()
   claim @powers.is_right()
 
 const built_decades = decades.build()
 const built_counts = exponential.build_counts()
+const built_layouts = narrow.build_layouts()
 const built_powers = long.build_powers()
 
 pub const tables = Tables {
   triples: digits.build_triples(),
   decades: built_decades,
   counts: built_counts,
-  layouts: narrow.build_layouts(),
+  layouts: built_layouts,
   powers: built_powers,
 }
