@@ -15,6 +15,7 @@ import ./proofs/writing { has_put, puts_or_declines, signed }
 import ./tables { Tables }
 
 pub const max_digits = 17
+const max_size = "-.e+000".size + max_digits
 
 // The fraction is rounded down by under four units of its last bit, and half a digit by under one.
 // This many are added back, so that their sum is too large instead, by no more than this.
@@ -56,6 +57,7 @@ pub simd fn write_scientific(tables: Tables, bits: u64, count: Size, edit buffer
   spec format = Format { notation: :scientific, precision: :significant(DigitCount(count)) }
   claim result == 0 or meaning.is_finite(bits)
   claim puts_or_declines(result, signed(bits, format), old buffer, buffer)
+  claim result <= max_size
 
   leading = leading_position(tables, bits) else return 0
   write(tables, bits, proof_only(format), leading, 1, count, edit buffer)
@@ -66,6 +68,7 @@ pub simd fn write_engineering(tables: Tables, bits: u64, count: Size, edit buffe
   spec format = Format { notation: :engineering, precision: :significant(DigitCount(count)) }
   claim result == 0 or meaning.is_finite(bits)
   claim puts_or_declines(result, signed(bits, format), old buffer, buffer)
+  claim result <= max_size
 
   leading = leading_position(tables, bits) else return 0
   whole = engineering_digits(tables, leading)
@@ -83,6 +86,7 @@ pub simd fn write_engineering_places(
   spec format = Format { notation: :engineering, precision: :places(places) }
   claim result == 0 or meaning.is_finite(bits)
   claim puts_or_declines(result, signed(bits, format), old buffer, buffer)
+  claim result <= max_size
 
   leading = leading_position(tables, bits) else return 0
   whole = engineering_digits(tables, leading)
@@ -119,6 +123,7 @@ inline fn write(
   proved require is_normal_at(bits, leading), has_shape(format, leading, whole, count)
   proved require 1 <= whole <= 3, whole <= count <= max_digits
   claim puts_or_declines(result, signed(bits, format), old buffer, buffer)
+  claim result <= max_size
 
   fraction = round(tables, bits, leading, count) else return 0
   proof is_the_text(bits, format, leading, whole, count, fraction)
@@ -162,7 +167,7 @@ inline fn store(
 ) -> Size {
   proved require 1 <= whole <= 3, whole <= count <= max_digits
   spec text = laid_out(bits, fraction, whole, count, shown)
-  claim result == text.size > 0
+  claim result == text.size and 0 < result <= max_size
   claim has_put(text, old buffer, buffer)
 
   decade = tables.decades.at(shown)

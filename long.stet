@@ -55,6 +55,7 @@ pub simd fn write(tables: Tables, bits: u64, places: Size, edit buffer: [u8]) ->
   spec text = signed(bits, Format { precision: :places(places) })
   claim result == 0 or meaning.is_finite(bits)
   claim puts_or_declines(result, text, old buffer, buffer)
+  claim result <= "-.".size + max_whole_digits + max_places
 
   number = to_fixed(tables, bits) else return 0
 

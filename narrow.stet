@@ -91,6 +91,7 @@ pub simd fn write_places(tables: Tables, bits: u64, places: Size, edit buffer: [
   spec text = signed(bits, Format { precision: :places(places) })
   claim result == 0 or meaning.is_finite(bits)
   claim puts_or_declines(result, text, old buffer, buffer)
+  claim result <= max_size
 
   number = align_places(tables, bits, places, max_size) else return 0
   store(tables, number, edit buffer)
@@ -101,6 +102,7 @@ pub simd fn write_significant(tables: Tables, bits: u64, count: Size, edit buffe
   spec text = signed(bits, Format { precision: :significant(layout.DigitCount(count)) })
   claim result == 0 or meaning.is_finite(bits)
   claim puts_or_declines(result, text, old buffer, buffer)
+  claim result <= max_size
 
   number = align_significant(tables, bits, count) else return 0
   store(tables, number, edit buffer)

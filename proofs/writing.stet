@@ -1,6 +1,6 @@
 // What the writers claim of a buffer, and the lemmas that they share.
 
-import ../layout { Format }
+import ../layout { Format, Padding }
 import ../meaning { digit, digit_count, exponent, mantissa, numeral, rounded, scaled }
 import ./numerals { one }
 import ./scaling
@@ -114,4 +114,49 @@ pub proof fn is_plain(m: Int, twos: Int, places: Size, whole: Int) {
   scaling.has_more_digits(number, whole + places - 1)
   first = if number == 0 { 0 } else { digit_count(number) - 1 - places }
   is_laid_out(m, twos, Format { precision: :places(places) }, -places, first)
+}
+
+// Two formats that round at the same positions give the same text before it's padded.
+pub proof fn asks_the_same(bits: u64, format: Format, other: Format) {
+  require format.notation == other.notation
+  require format.precision == other.precision
+    or format.notation is :scientific
+      and format.precision is :places(places)
+      and other.precision is :significant(count)
+      and count == places + 1
+  claim signed(bits, format) == signed(bits, other)
+
+  unfold meaning.unsigned(mantissa(bits), exponent(bits), format)
+  unfold meaning.unsigned(mantissa(bits), exponent(bits), other)
+}
+
+// A byte of a text that has `spare` bytes of padding, where `bare` is the text without any.
+pub spec fn padded_at(bare: [u8], sign_size: Int, spare: Int, padding: Padding, at: Int) -> u8 {
+  require 0 <= sign_size <= bare.size, spare >= 0, 0 <= at < bare.size + spare
+
+  match padding {
+    :spaces_before => if at < spare { ' ' } else { bare[at - spare] }
+    :spaces_after => if at < bare.size { bare[at] } else { ' ' }
+    :zeros => if at < sign_size {
+      bare[at]
+    } else if at < sign_size + spare {
+      '0'
+    } else {
+      bare[at - spare]
+    }
+  }
+}
+
+pub proof fn padded_by_index(bits: u64, format: Format) {
+  require meaning.is_finite(bits)
+
+  spec bare = signed(bits, format)
+  spec text = meaning.text(bits, format)
+  claim text.size == max(bare.size, format.width)
+  claim every i in 0..text.size {
+    text[i] == padded_at(bare, Int(bits >> 63), text.size - bare.size, format.padding, i)
+  }
+
+  unfold meaning.text(bits, format)
+  cases format.padding
 }
