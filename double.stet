@@ -2,6 +2,8 @@
 //
 // A digit's *position* is its power of ten: 0 for the units, 2 for the hundreds, -1 for the tenths.
 
+part proofs/double
+
 import big { Nat }
 import ./decades
 import ./meaning
@@ -91,13 +93,27 @@ pub fn Magnitude.leading_position(self) -> Int {
 
 // The position of the last digit of the full expansion, which for a whole number is the units.
 pub fn Magnitude.final_position(self) -> Int {
+  claim min_exponent <= result <= 0
+  claim meaning.is_whole(@mantissa, @exponent, -result)
+
+  proof scaling.zero_stays(@exponent, 0)
+  proof if @mantissa > 0 {
+    ends_by_factors(@mantissa, @exponent, min(@exponent + @mantissa.trailing_zeros(), 0))
+  }
+
   if @mantissa == 0 { 0 } else { min(@exponent + @mantissa.trailing_zeros(), 0) }
 }
 
 // Whether any digit to the right of the position is nonzero, which is to say that the value isn't
 // a multiple of 2^position × 5^position.
 pub fn Magnitude.has_digits_after(self, position: Int) -> Bool {
+  claim result == not meaning.is_whole(@mantissa, @exponent, -position)
+  claim if result { position > min_exponent }
+
+  proof scaling.zero_stays(@exponent, -position)
   if @mantissa == 0 { return false }
+  proof ends_by_factors(@mantissa, @exponent, position)
+  proof powers_of_five_are_right(position)
   if @exponent + @mantissa.trailing_zeros() < position { return true }
   if position <= 0 { return false }
   position >= powers_of_five.size or @mantissa % powers_of_five[position] != 0

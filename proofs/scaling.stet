@@ -4,7 +4,7 @@
 import ../meaning { digit_count, factor, is_whole, leading, rounded, scaled }
 
 // Equal fractions round down alike.
-proof fn equal_fractions(a: Int, b: Int, c: Int, d: Int) {
+pub proof fn equal_fractions(a: Int, b: Int, c: Int, d: Int) {
   require a >= 0, b > 0, c >= 0, d > 0, a * d == c * b
   claim a / b == c / d
   claim (a % b == 0) == (c % d == 0)
@@ -31,7 +31,7 @@ pub proof fn divide_twice(n: Int, first: Int, second: Int) {
   division_is_unique(n, first * second, n / first / second, n / first % second * first + n % first)
 }
 
-proof fn twos_cancel(twos: Int, more: Int) {
+pub proof fn twos_cancel(twos: Int, more: Int) {
   require more >= 0
   claim pow2(twos + more) * pow2(-twos) == pow2(more) * pow2(twos) * pow2(-twos - more)
 
