@@ -24,7 +24,14 @@ pub const max_leading = 308
 
 pub type Exponent = Int where min_exponent <= it <= max_exponent
 
-pub const powers_of_ten = List.filled_by(20, n => u64(10).pow(n))
+const powers_of_ten = List.filled_by(20, n => u64(10).pow(n))
+
+pub inline fn power_of_ten(n: Int) -> u64 {
+  claim result == pow10(n)
+
+  prove every each in 0..powers_of_ten.size { powers_of_ten[each] == pow10(each) }
+  powers_of_ten[n]
+}
 
 // A finite double without its sign. Its value is mantissa × 2^exponent.
 pub data Magnitude { mantissa: u64, exponent: Exponent } where mantissa < 1 << 53

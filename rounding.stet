@@ -3,7 +3,7 @@
 
 import ./blocks { Block, block, block_base, block_digits, block_of, write_block }
 import ./digits { write_number }
-import ./double { Magnitude, powers_of_ten }
+import ./double { Magnitude, power_of_ten }
 
 // Rounding changes one block and clears those after it, so that block is all that has to be kept.
 // The ones before it are still the double's own.
@@ -23,7 +23,7 @@ pub fn round(value: Magnitude, leading: Int, last: Int) -> Rounded {
 
   // This is the block of the first digit that's dropped.
   var index = block_of(last - 1)
-  unit = powers_of_ten[last - block_digits * index]
+  unit = power_of_ten(last - block_digits * index)
   exact = block(value, index)
   dropped = exact % unit
   is_up = if dropped == unit / 2 {
@@ -77,12 +77,12 @@ inline fn Rounded.write_part(self, index: Int, left: Int, edit out: [u8]) -> Int
   if count == 0 or index < @last_index { return 0 }
 
   var digits: u64 = if index == @last_index { @last_block } else { block(@value, index) }
-  if left < block_digits { digits %= powers_of_ten[left] }
-  write_number(digits / powers_of_ten[left - count], edit out[..count])
+  if left < block_digits { digits %= power_of_ten(left) }
+  write_number(digits / power_of_ten(left - count), edit out[..count])
   count
 }
 
 fn is_odd_at(value: Magnitude, position: Int) -> Bool {
   index = block_of(position)
-  block(value, index) / powers_of_ten[position - block_digits * index] % 2 == 1
+  block(value, index) / power_of_ten(position - block_digits * index) % 2 == 1
 }

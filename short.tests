@@ -2,22 +2,22 @@ import big { Nat }
 import ./double { magnitude_of }
 import ./exact { Sample, bits_of, expand }
 
-fn rounded(bits: u64, last: Int) -> u64? {
+fn shortcut(bits: u64, last: Int) -> u64? {
   value = magnitude_of(bits) else panic("not finite")
   round(value, value.leading_position(), last)
 }
 
 test "everyday numbers and true ties take the shortcut" {
-  expect rounded(bits_of("1234.5678"), -2) == 123_457
-  expect rounded(bits_of("0.125"), -2) == 12 and rounded(bits_of("0.375"), -2) == 38
-  expect rounded(bits_of("2.5e21"), 21) == 2 and rounded(bits_of("3.5e21"), 21) == 4
-  expect rounded(bits_of("0.5"), 0) == 0 and rounded(bits_of("1e-300"), -2) == 0
+  expect shortcut(bits_of("1234.5678"), -2) == 123_457
+  expect shortcut(bits_of("0.125"), -2) == 12 and shortcut(bits_of("0.375"), -2) == 38
+  expect shortcut(bits_of("2.5e21"), 21) == 2 and shortcut(bits_of("3.5e21"), 21) == 4
+  expect shortcut(bits_of("0.5"), 0) == 0 and shortcut(bits_of("1e-300"), -2) == 0
 }
 
 test "long numbers and carries into a new digit don't" {
-  expect rounded(bits_of("0.1"), -18) == 100_000_000_000_000_006
-  expect rounded(bits_of("0.1"), -19) is none
-  expect rounded(bits_of("9.996"), -2) is none and rounded(bits_of("0.006"), -2) is none
+  expect shortcut(bits_of("0.1"), -18) == 100_000_000_000_000_006
+  expect shortcut(bits_of("0.1"), -19) is none
+  expect shortcut(bits_of("9.996"), -2) is none and shortcut(bits_of("0.006"), -2) is none
 }
 
 test "every scale is its power of ten, rounded down to 128 bits" {
@@ -37,6 +37,6 @@ test "an answer is always the full expansion's, at every exponent" (sample: Samp
     bits = Sample { ..sample, biased }.bits()
     expansion = expand(bits)
     last = min(expansion.leading() + 2 - Int(biased + sample.seed % 21) % 21, max_last)
-    if rounded(bits, last) is some(digits) { expect "{digits}" == expansion.round(last).digits }
+    if shortcut(bits, last) is some(digits) { expect "{digits}" == expansion.round(last).digits }
   }
 }
