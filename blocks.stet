@@ -10,9 +10,14 @@
 // says where the run starts. So the table has one such expansion for each block, and a block takes
 // 192 bits of it, times the mantissa, times 10^9.
 
+part proofs/blocks
+
 import u128 { U128, mul_wide }
-import ./digits { write_fraction, write_nine }
+import ./digits { spells, write_fraction, write_nine }
 import ./double { Magnitude, max_exponent, min_exponent, scaled_power }
+import ./meaning { factor, scaled }
+import ./proofs/numerals { after, one }
+import ./proofs/scaling
 
 pub const block_digits = 9
 pub const block_base = 1_000_000_000
@@ -49,9 +54,20 @@ const expansions = build_expansions()
 
 pub fn block_of(position: Int) -> Int { position.floor_div(block_digits) }
 
+// What a block of the exact value is.
+pub spec fn exact_block(value: Magnitude, index: Int) -> Int {
+  opaque
+
+  claim 0 <= result < block_base
+
+  scaled(value.mantissa, value.exponent, -block_digits * index) % block_base
+}
+
 pub fn block(value: Magnitude, index: Int) -> Block {
   require lowest_block <= index <= highest_block
+  claim result == exact_block(value, index)
 
+  proof window_gives_block(value, index)
   window = window_for(index, value.exponent >> 3) else return 0
   mantissa = value.mantissa << (value.exponent & 7)
 
@@ -60,6 +76,8 @@ pub fn block(value: Magnitude, index: Int) -> Block {
   middle = mul_wide(mantissa, window.load_le64(8))
   bottom = U128 { low: mantissa.mul_high(window.load_le64(0)) }
   fraction = top.wrapping_add(middle).wrapping_add(bottom)
+  proof by_words(mantissa, window.load_le64(0), window.load_le64(8), window.load_le64(16))
+  prove fraction.value() == fraction_of(mantissa, window_value(index, value.exponent >> 3))
 
   carried = U128 { low: fraction.low.mul_high(block_base) }
   mul_wide(fraction.high, block_base).wrapping_add(carried).high
@@ -69,11 +87,19 @@ pub fn block(value: Magnitude, index: Int) -> Block {
 // is too small by under two units, which only shows if nothing but nines follow the block.
 pub inline fn write_block(value: Magnitude, index: Int, edit out: [u8]) {
   require lowest_block <= index <= highest_block, out.size == block_digits
+  claim spells(out, exact_block(value, index))
 
   if window_for(index, value.exponent >> 3) is some(window) {
     mantissa = value.mantissa << (value.exponent & 7)
     fraction = mantissa *% window.load_le64(16) +% mantissa.mul_high(window.load_le64(8))
     rest = write_fraction(fraction, edit out)
+    proof {
+      window_gives_block(value, index)
+      top_word_will_do(mantissa, window.load_le64(0), window.load_le64(8), window.load_le64(16))
+      prove pow10(block_digits) == block_base
+      unfold after(fraction, block_digits)
+    }
+
     if rest <= u64.max_value() - 2 * block_base { return }
   }
 
