@@ -1,9 +1,15 @@
 // Rounds a double to a decimal position. That comes before any of it is written, so that its size
 // is known in time, and a carry never has to go back over the caller's buffer.
 
-import ./blocks { Block, block, block_base, block_digits, block_of, write_block }
+part proofs/rounding
+
+import ./blocks { Block, block, block_base, block_digits, block_of, exact_block }
+import ./blocks { highest_block, lowest_block, write_block }
 import ./digits { write_number }
-import ./double { Magnitude, power_of_ten }
+import ./double { Magnitude, max_leading, min_leading, power_of_ten }
+import ./meaning { digit, is_whole, rounded, scaled }
+import ./proofs/numerals { first_position, is_same }
+import ./proofs/scaling
 
 // Rounding changes one block and clears those after it, so that block is all that has to be kept.
 // The ones before it are still the double's own.
@@ -13,11 +19,33 @@ pub type Rounded {
   last_block: Block,
   pub readonly leading: Int,  // The position of the first digit, after any carry.
 }
+  claim lowest_block <= @last_index <= highest_block
+  claim min_leading <= @leading < block_digits * (highest_block + 1)
+  claim @leading == first_position(
+    above(@value, @last_index) * block_base + @last_block,
+    block_digits * @last_index,
+  )
+
+// The number that it stands for, in units of the last block.
+spec fn Rounded.number(self) -> Int { above(@value, @last_index) * block_base + @last_block }
+
+pub spec fn Rounded.digit_at(self, position: Int) -> u8 {
+  opaque
+
+  digit(@number(), position - block_digits * @last_index)
+}
 
 // Rounds to the nearest multiple of 10^last. `leading` is the value's leading position.
 pub fn round(value: Magnitude, leading: Int, last: Int) -> Rounded {
+  proved require leading == meaning.leading(value.mantissa, value.exponent)
+  proved require min_leading <= leading <= max_leading, last <= max_leading
+  spec number = rounded(value.mantissa, value.exponent, last)
+  claim result.leading == first_position(number, last)
+  claim every position: Int { result.digit_at(position) == digit(number, position - last) }
+
   if not value.has_digits_after(last) {
     last_index = block_of(value.final_position())
+    proof needs_no_rounding(value, last, value.final_position(), last_index)
     return Rounded { value, last_index, last_block: block(value, last_index), leading }
   }
 
@@ -32,12 +60,25 @@ pub fn round(value: Magnitude, leading: Int, last: Int) -> Rounded {
     dropped > unit / 2
   }
 
+  prove is_up == rounds_up(value, last, index)
+  proof rounds_in_block(value, last, index)
+  proof highest_block_is_small(value)
+  prove index < highest_block or unit <= 100 by { cases last - block_digits * index }
   var digits = exact - dropped + unit * u64(is_up)
   while digits == block_base {
+    invariant lowest_block <= index <= highest_block and digits <= block_base
+    invariant index < highest_block or digits < block_base
+    invariant is_rounded_in(value, last, index, digits)
+    decreases highest_block - index
+
+    proof carries(value, last, index)
     index += 1
     digits = block(value, index) + 1
   }
 
+  proof scaling.zero_stays(value.exponent, -last)
+  proof leads_from(value, index, digits)
+  proof if digits > 0 { counts_digits(digits) }
   new_leading = if index < block_of(leading) {
     leading
   } else if digits == 0 {
@@ -51,38 +92,67 @@ pub fn round(value: Magnitude, leading: Int, last: Int) -> Rounded {
 
 // Fills `out` with the digits from the position `first` downward, and works out no other blocks.
 pub fn Rounded.write_digits(self, first: Int, edit out: [u8]) {
+  claim every i in 0..out.size { out[i] == @digit_at(first - i) }
+
   var at = min(max(first - @leading, 0), out.size)
   if at > 0 { out[..at].fill('0') }
+  prove every i in 0..at { out[i] == @digit_at(first - i) } by { @has_zeros_outside(first - i) }
 
   // Only the first block and the last can be cut short or rounded.
   var index = block_of(first - at)
   at += @write_part(index, first - at - block_digits * index + 1, edit out[at..])
   index -= 1
   while at <= out.size - block_digits and index > @last_index {
+    invariant 0 <= at <= out.size
+    invariant every i in 0..at { out[i] == @digit_at(first - i) }
+    invariant at == out.size
+      or (index < highest_block and first - at == block_digits * index + 8)
+      or (index < @last_index and first - at < block_digits * @last_index)
     decreases index - @last_index
 
     write_block(@value, index, edit out[at..at + block_digits])
+    prove every i in at..at + block_digits { out[i] == @digit_at(first - i) } by {
+      @digit_is_in_block(index, at + 8 - i)
+    }
+
     at += block_digits
     index -= 1
   }
 
   at += @write_part(index, block_digits, edit out[at..])
+  prove every i in 0..at { out[i] == @digit_at(first - i) }
   if at < out.size { out[at..].fill('0') }
+  prove every i in at..out.size { out[i] == @digit_at(first - i) } by {
+    @has_zeros_outside(first - i)
+  }
 }
 
 // Writes as many of a block's last `left` digits as fit, and returns how many that is. A block that
 // rounding has cleared is left to the caller.
 inline fn Rounded.write_part(self, index: Int, left: Int, edit out: [u8]) -> Int {
+  proved require 1 <= left <= block_digits
+  claim result == if index < @last_index { 0 } else { min(left, out.size) }
+  claim every i in 0..result { out[i] == @digit_at(block_digits * index + left - 1 - i) }
+
   count = min(left, out.size)
   if count == 0 or index < @last_index { return 0 }
 
   var digits: u64 = if index == @last_index { @last_block } else { block(@value, index) }
+  proof cuts_digits(digits, left, count)
   if left < block_digits { digits %= power_of_ten(left) }
+  prove digits == @block_at(index) % pow10(left) by { prove pow10(block_digits) == block_base }
   write_number(digits / power_of_ten(left - count), edit out[..count])
+  prove every i in 0..count { out[i] == @digit_at(block_digits * index + left - 1 - i) } by {
+    @digit_is_in_block(index, left - 1 - i)
+  }
+
   count
 }
 
 fn is_odd_at(value: Magnitude, position: Int) -> Bool {
+  claim result == (scaled(value.mantissa, value.exponent, -position) % 2 == 1)
+
   index = block_of(position)
+  proof parity_is_in_block(value, position, index)
   block(value, index) / power_of_ten(position - block_digits * index) % 2 == 1
 }

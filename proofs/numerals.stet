@@ -100,6 +100,41 @@ pub proof fn has_digits(number: Int, count: Int) {
   has_more_digits(number, count - 1)
 }
 
+// The position of a number's first digit, if its last is at `units`.
+pub spec fn first_position(number: Int, units: Int) -> Int {
+  if number == 0 { 0 } else { units + digit_count(number) - 1 }
+}
+
+// Two numbers that end at different positions, and differ only by zeros there.
+pub spec fn is_same(a: Int, a_units: Int, b: Int, b_units: Int) -> Bool {
+  first_position(a, a_units) == first_position(b, b_units)
+    and every position: Int { digit(a, position - a_units) == digit(b, position - b_units) }
+}
+
+pub proof fn with_more_zeros(number: Int, units: Int, count: Int) {
+  require number >= 0, count >= 0
+  claim is_same(number * pow10(count), units - count, number, units)
+
+  prove every position: Int {
+    digit(number * pow10(count), position - (units - count)) == digit(number, position - units)
+  } by {
+    digit_of_joined(number, 0, count, position - (units - count))
+    zeros_outside(0, 0, position - (units - count))
+    unfold digit(number, position - units)
+  }
+
+  if number > 0 {
+    size = digit_count(number)
+    has_more_digits(number, size)
+    has_more_digits(number, size - 1)
+    pow10_of_sum(size, count)
+    pow10_of_sum(size - 1, count)
+    scaling_keeps_order(number, pow10(size), pow10(count))
+    mul_monotonic(pow10(size - 1), number, pow10(count))
+    has_digits(number * pow10(count), size + count)
+  }
+}
+
 // A fraction's first digits are those of the whole number that they make.
 pub proof fn nth_is_digit(fraction: Int, count: Int, index: Int) {
   require fraction >= 0, 0 <= index < count
