@@ -4,8 +4,14 @@
 
 pub module
 
+part proofs/floatprint
+
 import ./double
 import ./layout { Layout }
+import ./meaning { exponent, mantissa }
+import ./proofs/numerals { first_position }
+import ./proofs/scaling
+import ./proofs/writing { has_put }
 import ./quick
 import ./rounding { Rounded }
 import ./short
@@ -26,6 +32,10 @@ ShortBuffer is Shown {
 
 // Writes a number in ASCII at the start of the buffer, and returns its size.
 pub fn write(value: F64, format: Format, edit buffer: [u8]) -> Size fails ShortBuffer {
+  spec text = meaning.text(value.bits(), format)
+  claim succeeds == (text.size <= buffer.size)
+  claim if succeeds { result == text.size and buffer[..result] == text }
+  claim if fails ShortBuffer(refusal) { refusal.needed == text.size }
   claim never allocates
   claim terminates
   claim if fails ShortBuffer(refusal) { refusal.needed > buffer.size and buffer == old buffer }
@@ -37,12 +47,17 @@ pub fn write(value: F64, format: Format, edit buffer: [u8]) -> Size fails ShortB
 
 // The same as `write`, for a double that's given as its IEEE 754 bits.
 pub fn write_bits(bits: u64, format: Format, edit buffer: [u8]) -> Size fails ShortBuffer {
+  spec text = meaning.text(bits, format)
+  claim succeeds == (text.size <= buffer.size)
+  claim if succeeds { result == text.size and buffer[..result] == text }
+  claim if fails ShortBuffer(refusal) { refusal.needed == text.size }
   claim never allocates
   claim terminates
   claim if fails ShortBuffer(refusal) { refusal.needed > buffer.size and buffer == old buffer }
   claim if succeeds { format.width <= result <= buffer.size }
   claim if succeeds { buffer[result..] == (old buffer)[result..] }
 
+  proof fills_its_width(bits, format)
   size = quick.write(bits, format, edit buffer)
   if size == 0 { return write_general(bits, format, edit buffer) }
   if size > buffer.size { fail ShortBuffer { needed: size } }
@@ -50,27 +65,46 @@ pub fn write_bits(bits: u64, format: Format, edit buffer: [u8]) -> Size fails Sh
 }
 
 // Writes any double in any format.
-internal simd fn write_general(bits: u64, format: Format, edit buffer: [u8]) -> Size
-    fails ShortBuffer {
+simd fn write_general(bits: u64, format: Format, edit buffer: [u8]) -> Size fails ShortBuffer {
+  spec text = meaning.text(bits, format)
+  claim if succeeds { result == text.size <= buffer.size }
+  claim if fails ShortBuffer(refusal) { refusal.needed == text.size > buffer.size }
+  claim has_put(text, old buffer, buffer)
+
   value = double.magnitude_of(bits) else return write_not_finite(bits, format, edit buffer)
   leading = value.leading_position()
   last = layout.last_position(format, leading)
-  is_negative = double.is_negative(bits)
   digits = short.round(value, leading, last)
-    else return write_blocks(is_negative, rounding.round(value, leading, last), format, edit buffer)
+    else return write_blocks(bits, rounding.round(value, leading, last), format, edit buffer)
 
   parts = layout.arrange(format, leading)
-  (start, size) = write_frame(is_negative, parts.size(), format, edit buffer)
+  proof keeps_its_layout(bits, format, parts)
+  proof has_its_size(bits, format, parts, leading)
+  proof pow10_grows(leading + 1 - last, 18)
+  (start, size) = write_frame(double.is_negative(bits), parts.size(), format, edit buffer)
   edit out = buffer[start..start + parts.size()]
   short.write(digits, last, parts, edit out[..parts.digits_size()])
   write_exponent(parts, edit out[parts.digits_size()..])
+  prove out == body_of(bits, format)
+  proof fills_frame(meaning.sign(bits), body_of(bits, format), format, old buffer, buffer)
   size
 }
 
-fn write_blocks(is_negative: Bool, rounded: Rounded, format: Format, edit buffer: [u8]) -> Size
+fn write_blocks(bits: u64, rounded: Rounded, format: Format, edit buffer: [u8]) -> Size
     fails ShortBuffer {
+  spec number = number_of(bits, format)
+  spec last = last_of(bits, format)
+  proved require meaning.is_finite(bits), rounded.leading == first_position(number, last)
+  proved require every at: Int { rounded.digit_at(at) == meaning.digit(number, at - last) }
+  spec text = meaning.text(bits, format)
+  claim if succeeds { result == text.size <= buffer.size }
+  claim if fails ShortBuffer(refusal) { refusal.needed == text.size > buffer.size }
+  claim has_put(text, old buffer, buffer)
+
   parts = layout.arrange(format, rounded.leading)
-  (start, size) = write_frame(is_negative, parts.size(), format, edit buffer)
+  proof writing.is_laid_out(mantissa(bits), exponent(bits), format, last, rounded.leading)
+  proof has_its_size(bits, format, parts, rounded.leading)
+  (start, size) = write_frame(double.is_negative(bits), parts.size(), format, edit buffer)
   edit out = buffer[start..start + parts.size()]
   rounded.write_digits(parts.exponent + parts.whole - 1, edit out[..parts.whole])
   if parts.fraction > 0 {
@@ -78,7 +112,12 @@ fn write_blocks(is_negative: Bool, rounded: Rounded, format: Format, edit buffer
     rounded.write_digits(parts.exponent - 1, edit out[parts.whole + 1..parts.digits_size()])
   }
 
+  proof writing.numeral_by_index(number, parts.exponent - last, parts.whole, parts.fraction)
+  prove out[..parts.digits_size()]
+    == meaning.numeral(number, parts.exponent - last, parts.whole, parts.fraction)
   write_exponent(parts, edit out[parts.digits_size()..])
+  prove out == body_of(bits, format)
+  proof fills_frame(meaning.sign(bits), body_of(bits, format), format, old buffer, buffer)
   size
 }
 
@@ -90,6 +129,18 @@ inline fn write_frame(
   format: Format,
   edit buffer: [u8],
 ) -> (Size, Size) fails ShortBuffer {
+  proved require gap >= 1
+  spec needed = max(Int(is_negative) + gap, format.width)
+  claim if fails ShortBuffer(refusal) {
+    refusal.needed == needed > buffer.size and buffer == old buffer
+  }
+
+  claim if succeeds {
+    result.0 == gap_start(Int(is_negative), gap, format)
+      and result.1 == needed
+      and is_framed(Int(is_negative), gap, format, old buffer, buffer)
+  }
+
   sign_size = Int(is_negative)
   size = max(sign_size + gap, format.width)
   if size > buffer.size { fail ShortBuffer { needed: size } }
@@ -118,22 +169,41 @@ inline fn write_frame(
 }
 
 inline fn write_exponent(parts: Layout, edit out: [u8]) {
+  spec suffix = meaning.suffix(:scientific, parts.exponent)
+  proved require out.size == parts.suffix, parts.suffix == 0 or parts.suffix == suffix.size
+  claim parts.suffix == 0 or out == suffix
+
   if parts.suffix == 0 { return }
 
   // The letter and the sign go over the front of this, which hides a hundreds digit that's zero.
   out.store_le32(out.size - 4, tables.triples.of(u64(parts.exponent.abs())) << 8)
   out[0] = 'e'
   out[1] = if parts.exponent < 0 { '-' } else { '+' }
+  prove every i in 0..out.size { out[i] == suffix[i] } by { cases out.size, i }
 }
 
 fn write_not_finite(bits: u64, format: Format, edit buffer: [u8]) -> Size fails ShortBuffer {
+  proved require not meaning.is_finite(bits)
+  spec text = meaning.text(bits, format)
+  claim if succeeds { result == text.size <= buffer.size }
+  claim if fails ShortBuffer(refusal) { refusal.needed == text.size > buffer.size }
+  claim has_put(text, old buffer, buffer)
+
   is_nan = double.is_nan(bits)
   word = if is_nan { "nan" } else { "inf" }
   is_negative = double.is_negative(bits) and not is_nan
 
   // "000inf" wouldn't read back.
   padding: Padding = if format.padding is :zeros { :spaces_before } else { format.padding }
+  spec sign: [u8] = if is_negative { "-" } else { "" }
+  prove is_nan == (bits % (1 << 52) != 0)
+  prove text == meaning.padded(sign, word, Format { ..format, padding }) by {
+    unfold meaning.text(bits, format)
+  }
+
+  proof padded_size(sign, word, Format { ..format, padding })
   (start, size) = write_frame(is_negative, word.size, Format { ..format, padding }, edit buffer)
   buffer[start..start + word.size].copy_from(word)
+  proof fills_frame(sign, word, Format { ..format, padding }, old buffer, buffer)
   size
 }

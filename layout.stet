@@ -1,5 +1,7 @@
 // What a format asks for, and where that puts each part of a number.
 
+import ./meaning
+
 pub type DigitCount = Size where it >= 1
 
 // How many digits come after the point, or how many there are from the first that isn't zero.
@@ -20,6 +22,8 @@ pub data Format {
 
 // The position to round at, for a number whose first digit is at `leading`.
 pub fn last_position(format: Format, leading: Int) -> Int {
+  claim result == meaning.last_position(format, leading)
+
   match format.precision {
     :places(count) => exponent_for(format.notation, leading) - count
     :significant(count) => leading + 1 - count
@@ -29,8 +33,17 @@ pub fn last_position(format: Format, leading: Int) -> Int {
 // The exponent, which is the position of the digit before the point, and the sizes of the parts.
 pub data Layout { exponent: Int, whole: Int, fraction: Int, suffix: Int }
 
+pub spec fn Layout.is_for(self, format: Format, leading: Int) -> Bool {
+  @exponent == meaning.shown_exponent(format.notation, leading)
+    and @whole == max(leading - @exponent, 0) + 1
+    and @fraction == max(@exponent - meaning.last_position(format, leading), 0)
+    and @suffix == meaning.suffix(format.notation, @exponent).size
+}
+
 // Give this the leading position from after rounding, since a carry changes the layout.
 pub fn arrange(format: Format, leading: Int) -> Layout {
+  claim result.is_for(format, leading)
+
   exponent = exponent_for(format.notation, leading)
   Layout {
     exponent,
@@ -47,6 +60,8 @@ pub fn Layout.digits_size(self) -> Int { @whole + Int(@fraction > 0) + @fraction
 pub fn Layout.size(self) -> Int { @digits_size() + @suffix }
 
 fn exponent_for(notation: Notation, leading: Int) -> Int {
+  claim result == meaning.shown_exponent(notation, leading)
+
   match notation {
     :plain => 0
     :scientific => leading

@@ -1,12 +1,8 @@
 // Claims that are about more than one call, and claims that meaning.stet means what it should.
 
-import ./exponential
 import ./floatprint { Format, write_bits }
-import ./long
 import ./meaning { factor, rounded, text }
-import ./narrow
 import ./proofs/scaling
-import ./quick
 
 // A number has one size, whether it's written or refused, and any buffer of that size will do. So a
 // caller who tries again with `needed` bytes succeeds, and fills them.
@@ -16,20 +12,7 @@ pub fn size_needed_is_exact(
   edit first: [u8],
   edit second: [u8],
 ) -> Bool {
-  // No writer looks at the buffer until it has worked out the size.
-  claim result by {
-    unfold write_bits
-    unfold floatprint.write_general
-    unfold quick.write
-    unfold quick.write_padded
-    unfold narrow.write_column
-    unfold narrow.write_places
-    unfold narrow.write_significant
-    unfold long.write
-    unfold exponential.write_scientific
-    unfold exponential.write_engineering
-    unfold exponential.write_engineering_places
-  }
+  claim result
 
   size = write_bits(bits, format, edit first) catch refusal { refusal.needed }
   written = write_bits(bits, format, edit second) catch refusal {

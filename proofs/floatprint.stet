@@ -1,0 +1,104 @@
+// How the general way's pieces make up the whole text.
+
+part of floatprint
+
+spec fn gap_start(sign_size: Int, gap: Int, format: Format) -> Int {
+  spare = max(format.width - sign_size - gap, 0)
+  if format.padding is :spaces_after { sign_size } else { sign_size + spare }
+}
+
+// The sign and the padding are around a gap, and what follows them hasn't changed.
+spec fn is_framed(sign_size: Int, gap: Int, format: Format, before: [u8], now: [u8]) -> Bool {
+  size = max(sign_size + gap, format.width)
+  start = gap_start(sign_size, gap, format)
+  sign_at = if format.padding is :zeros { 0 } else { start - 1 }
+  filler: u8 = if format.padding is :zeros { '0' } else { ' ' }
+  size <= now.size == before.size and every i in 0..now.size {
+    start <= i < start + gap
+      or now[i]
+        == if i >= size {
+          before[i]
+        } else if sign_size == 1 and i == sign_at {
+          '-'
+        } else {
+          filler
+        }
+  }
+}
+
+proof fn fills_frame(sign: [u8], body: [u8], format: Format, before: [u8], now: [u8]) {
+  require sign == "" or sign == "-", is_framed(sign.size, body.size, format, before, now)
+  require appears_at(now, body, gap_start(sign.size, body.size, format))
+  claim has_put(meaning.padded(sign, body, format), before, now)
+
+  cases format.padding, sign.size
+}
+
+proof fn padded_size(sign: [u8], body: [u8], format: Format) {
+  claim meaning.padded(sign, body, format).size == max(sign.size + body.size, format.width)
+}
+
+proof fn fills_its_width(bits: u64, format: Format) {
+  claim meaning.text(bits, format).size >= format.width
+
+  unfold meaning.text(bits, format)
+}
+
+spec fn last_of(bits: u64, format: Format) -> Int {
+  meaning.last_position(format, meaning.leading(mantissa(bits), exponent(bits)))
+}
+
+spec fn number_of(bits: u64, format: Format) -> Int {
+  meaning.rounded(mantissa(bits), exponent(bits), last_of(bits, format))
+}
+
+spec fn body_of(bits: u64, format: Format) -> [u8] {
+  meaning.unsigned(mantissa(bits), exponent(bits), format)
+}
+
+// The text that follows the sign is the digits and then the exponent.
+spec fn is_laid_out_by(bits: u64, format: Format, parts: Layout) -> Bool {
+  units = parts.exponent - last_of(bits, format)
+  body_of(bits, format)
+    == meaning.numeral(number_of(bits, format), units, parts.whole, parts.fraction)
+      + meaning.suffix(format.notation, parts.exponent)
+}
+
+// Without a carry, the layout is that of the value's own leading position. That's so even for a
+// number that rounds to zero, which only plain notation can do.
+proof fn keeps_its_layout(bits: u64, format: Format, parts: Layout) {
+  spec (m, e) = (mantissa(bits), exponent(bits))
+  spec leading = meaning.leading(m, e)
+  spec last = last_of(bits, format)
+
+  require parts.is_for(format, leading), 0 <= number_of(bits, format) < pow10(leading + 1 - last)
+
+  claim is_laid_out_by(bits, format, parts)
+  claim number_of(bits, format) < pow10(parts.whole + parts.exponent - last)
+  claim parts.whole + parts.exponent - last >= 1
+
+  pow10_grows(leading + 1 - last, parts.whole + parts.exponent - last)
+  if m > 0 and leading >= last {
+    writing.keeps_its_leading(m, e, last)
+    writing.is_laid_out(m, e, format, last, leading)
+  } else {
+    scaling.zero_stays(e, -last)
+    prove number_of(bits, format) == 0
+    writing.is_laid_out(m, e, format, last, 0)
+  }
+}
+
+proof fn has_its_size(bits: u64, format: Format, parts: Layout, leading: Int) {
+  require meaning.is_finite(bits),
+    parts.is_for(format, leading),
+    is_laid_out_by(bits, format, parts)
+
+  spec body = body_of(bits, format)
+  spec text = meaning.text(bits, format)
+  claim body.size == parts.whole + Int(parts.fraction > 0) + parts.fraction + parts.suffix
+  claim text == meaning.padded(meaning.sign(bits), body, format)
+  claim text.size == max(Int(bits >= 1 << 63) + body.size, format.width)
+
+  unfold meaning.text(bits, format)
+  padded_size(meaning.sign(bits), body, format)
+}
