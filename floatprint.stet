@@ -37,6 +37,7 @@ pub fn write(value: F64, format: Format, edit buffer: [u8]) -> Size fails ShortB
   claim if succeeds { result == text.size and buffer[..result] == text }
   claim if fails ShortBuffer(refusal) { refusal.needed == text.size }
   claim never allocates
+  claim never panics
   claim terminates
   claim if fails ShortBuffer(refusal) { refusal.needed > buffer.size and buffer == old buffer }
   claim if succeeds { format.width <= result <= buffer.size }
@@ -52,6 +53,7 @@ pub fn write_bits(bits: u64, format: Format, edit buffer: [u8]) -> Size fails Sh
   claim if succeeds { result == text.size and buffer[..result] == text }
   claim if fails ShortBuffer(refusal) { refusal.needed == text.size }
   claim never allocates
+  claim never panics
   claim terminates
   claim if fails ShortBuffer(refusal) { refusal.needed > buffer.size and buffer == old buffer }
   claim if succeeds { format.width <= result <= buffer.size }
