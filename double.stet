@@ -47,7 +47,11 @@ pub fn is_negative(bits: u64) -> Bool {
   bits & sign_bit != 0
 }
 
-pub fn is_nan(bits: u64) -> Bool { bits & ~sign_bit > infinity_bits }
+pub fn is_nan(bits: u64) -> Bool {
+  claim result == meaning.is_nan(bits)
+
+  bits & ~sign_bit > infinity_bits
+}
 
 // The exponent as it's stored.
 pub inline fn biased_exponent(bits: u64) -> Int {

@@ -120,26 +120,29 @@ inline fn write(
   count: Int,
   edit buffer: [u8],
 ) -> Size {
-  proved require is_normal_at(bits, leading), has_shape(format, leading, whole, count)
-  proved require 1 <= whole <= 3, whole <= count <= max_digits
-  claim puts_or_declines(result, signed(bits, format), old buffer, buffer)
+  require 1 <= whole <= 3, whole <= count <= max_digits
+  spec is_as_asked = is_normal_at(bits, leading) and has_shape(format, leading, whole, count)
+  claim if is_as_asked {
+    puts_or_declines(result, signed(bits, format), old buffer, buffer)
+  }
+
   claim result <= max_size
 
   fraction = round(tables, bits, leading, count) else return 0
-  proof is_the_text(bits, format, leading, whole, count, fraction)
+  proof if is_as_asked { is_the_text(bits, format, leading, whole, count, fraction) }
   store(tables, bits, fraction, whole, count, leading + 1 - whole, edit buffer)
 }
 
 // Returns a fraction whose first `count` digits are the double's, rounded.
 inline fn round(tables: Tables, bits: u64, leading: Int, count: Int) -> u64? {
-  proved require is_normal_at(bits, leading), 1 <= count <= max_digits
+  require 1 <= count <= max_digits
   spec last = leading + 1 - count
-  claim if result is some(fraction) {
+  claim if is_normal_at(bits, leading) and result is some(fraction) {
     rounded(mantissa(bits), exponent(bits), last) == fraction * pow10(count) / one()
   }
 
   decade = tables.decades.at(leading)
-  proof fraction_is_close(bits, leading, decade)
+  proof if is_normal_at(bits, leading) { fraction_is_close(bits, leading, decade) }
   shift = Int(decade.scale_shift) - biased_exponent(bits)
   halved = top_aligned_mantissa(bits).mul_high(decade.scale) >> shift
   unrounded = halved + halved  // This has a cheaper guard than `* 2`.
@@ -151,7 +154,10 @@ inline fn round(tables: Tables, bits: u64, leading: Int, count: Int) -> u64? {
 
   proof unfold tables.counts.is_right()
   prove tables.counts.powers[count] == pow10(count)
-  proof writing.settles(mantissa(bits), exponent(bits), last, count, unrounded, slack - 1, fraction)
+  proof if is_normal_at(bits, leading) {
+    writing.settles(mantissa(bits), exponent(bits), last, count, unrounded, slack - 1, fraction)
+  }
+
   fraction
 }
 
@@ -165,7 +171,7 @@ inline fn store(
   shown: Int,
   edit buffer: [u8],
 ) -> Size {
-  proved require 1 <= whole <= 3, whole <= count <= max_digits
+  require 1 <= whole <= 3, whole <= count <= max_digits
   spec text = laid_out(bits, fraction, whole, count, shown)
   claim result == text.size and 0 < result <= max_size
   claim has_put(text, old buffer, buffer)
@@ -198,7 +204,7 @@ inline fn store_digits(
   count: Int,
   edit buffer: [u8],
 ) {
-  proved require 0 <= sign_size <= 1, 1 <= whole <= 3, whole <= count <= max_digits
+  require 0 <= sign_size <= 1, 1 <= whole <= 3, whole <= count <= max_digits
   spec end = sign_size + count + Int(count > whole)
   claim every i in 0..end { buffer[i] == byte_at(fraction, whole, i - sign_size) }
   claim every i in end + 4..buffer.size { buffer[i] == (old buffer)[i] }

@@ -73,6 +73,10 @@ simd fn write_general(bits: u64, format: Format, edit buffer: [u8]) -> Size fail
   claim if fails ShortBuffer(refusal) { refusal.needed == text.size > buffer.size }
   claim has_put(text, old buffer, buffer)
 
+  prove meaning.is_finite(bits) or text == meaning.not_finite(bits, format) by {
+    unfold meaning.text(bits, format)
+  }
+
   value = double.magnitude_of(bits) else return write_not_finite(bits, format, edit buffer)
   leading = value.leading_position()
   last = layout.last_position(format, leading)
@@ -96,16 +100,18 @@ fn write_blocks(bits: u64, rounded: Rounded, format: Format, edit buffer: [u8]) 
     fails ShortBuffer {
   spec number = number_of(bits, format)
   spec last = last_of(bits, format)
-  proved require meaning.is_finite(bits), rounded.leading == first_position(number, last)
-  proved require every at: Int { rounded.digit_at(at) == meaning.digit(number, at - last) }
+  spec is_valid = is_rounded_from(bits, format, rounded)
   spec text = meaning.text(bits, format)
-  claim if succeeds { result == text.size <= buffer.size }
-  claim if fails ShortBuffer(refusal) { refusal.needed == text.size > buffer.size }
-  claim has_put(text, old buffer, buffer)
+  claim if is_valid and succeeds { result == text.size <= buffer.size }
+  claim if is_valid and fails ShortBuffer(refusal) { refusal.needed == text.size > buffer.size }
+  claim if is_valid { has_put(text, old buffer, buffer) }
 
   parts = layout.arrange(format, rounded.leading)
-  proof writing.is_laid_out(mantissa(bits), exponent(bits), format, last, rounded.leading)
-  proof has_its_size(bits, format, parts, rounded.leading)
+  proof if is_valid {
+    writing.is_laid_out(mantissa(bits), exponent(bits), format, last, rounded.leading)
+    has_its_size(bits, format, parts, rounded.leading)
+  }
+
   (start, size) = write_frame(double.is_negative(bits), parts.size(), format, edit buffer)
   edit out = buffer[start..start + parts.size()]
   rounded.write_digits(parts.exponent + parts.whole - 1, edit out[..parts.whole])
@@ -115,11 +121,17 @@ fn write_blocks(bits: u64, rounded: Rounded, format: Format, edit buffer: [u8]) 
   }
 
   proof writing.numeral_by_index(number, parts.exponent - last, parts.whole, parts.fraction)
-  prove out[..parts.digits_size()]
-    == meaning.numeral(number, parts.exponent - last, parts.whole, parts.fraction)
+  prove if is_valid {
+    out[..parts.digits_size()]
+      == meaning.numeral(number, parts.exponent - last, parts.whole, parts.fraction)
+  }
+
   write_exponent(parts, edit out[parts.digits_size()..])
-  prove out == body_of(bits, format)
-  proof fills_frame(meaning.sign(bits), body_of(bits, format), format, old buffer, buffer)
+  prove if is_valid { out == body_of(bits, format) }
+  proof if is_valid {
+    fills_frame(meaning.sign(bits), body_of(bits, format), format, old buffer, buffer)
+  }
+
   size
 }
 
@@ -131,7 +143,7 @@ inline fn write_frame(
   format: Format,
   edit buffer: [u8],
 ) -> (Size, Size) fails ShortBuffer {
-  proved require gap >= 1
+  require gap >= 1
   spec needed = max(Int(is_negative) + gap, format.width)
   claim if fails ShortBuffer(refusal) {
     refusal.needed == needed > buffer.size and buffer == old buffer
@@ -172,8 +184,7 @@ inline fn write_frame(
 
 inline fn write_exponent(parts: Layout, edit out: [u8]) {
   spec suffix = meaning.suffix(:scientific, parts.exponent)
-  proved require out.size == parts.suffix, parts.suffix == 0 or parts.suffix == suffix.size
-  claim parts.suffix == 0 or out == suffix
+  claim if out.size == parts.suffix == suffix.size { out == suffix }
 
   if parts.suffix == 0 { return }
 
@@ -181,12 +192,13 @@ inline fn write_exponent(parts: Layout, edit out: [u8]) {
   out.store_le32(out.size - 4, tables.triples.of(u64(parts.exponent.abs())) << 8)
   out[0] = 'e'
   out[1] = if parts.exponent < 0 { '-' } else { '+' }
-  prove every i in 0..out.size { out[i] == suffix[i] } by { cases out.size, i }
+  prove every i in 0..out.size { out.size != suffix.size or out[i] == suffix[i] } by {
+    cases out.size, i
+  }
 }
 
 fn write_not_finite(bits: u64, format: Format, edit buffer: [u8]) -> Size fails ShortBuffer {
-  proved require not meaning.is_finite(bits)
-  spec text = meaning.text(bits, format)
+  spec text = meaning.not_finite(bits, format)
   claim if succeeds { result == text.size <= buffer.size }
   claim if fails ShortBuffer(refusal) { refusal.needed == text.size > buffer.size }
   claim has_put(text, old buffer, buffer)
@@ -198,11 +210,7 @@ fn write_not_finite(bits: u64, format: Format, edit buffer: [u8]) -> Size fails 
   // "000inf" wouldn't read back.
   padding: Padding = if format.padding is :zeros { :spaces_before } else { format.padding }
   spec sign: [u8] = if is_negative { "-" } else { "" }
-  prove is_nan == (bits % (1 << 52) != 0)
-  prove text == meaning.padded(sign, word, Format { ..format, padding }) by {
-    unfold meaning.text(bits, format)
-  }
-
+  prove text == meaning.padded(sign, word, Format { ..format, padding })
   proof padded_size(sign, word, Format { ..format, padding })
   (start, size) = write_frame(is_negative, word.size, Format { ..format, padding }, edit buffer)
   buffer[start..start + word.size].copy_from(word)

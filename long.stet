@@ -47,7 +47,9 @@ pub spec fn Powers.is_right(self) -> Bool {
 }
 
 // A double in fixed point, and the position of its whole part's first digit.
-data Fixed { whole: u64, fraction: u64, leading: Int }
+type Fixed { whole: u64, fraction: u64, leading: Int }
+  claim 0 <= @leading < max_whole_digits
+  claim @whole < pow10(@leading + 1) and (@leading == 0 or @whole >= pow10(@leading))
 
 // Returns a size, or 0 to decline the number, as quick.stet describes.
 pub simd fn write(tables: Tables, bits: u64, places: Size, edit buffer: [u8]) -> Size {
@@ -78,9 +80,7 @@ pub simd fn write(tables: Tables, bits: u64, places: Size, edit buffer: [u8]) ->
 
 // Returns none for a double that's too large or too small.
 inline fn to_fixed(tables: Tables, bits: u64) -> Fixed? {
-  claim if result is some(number) {
-    number.is_value_of(bits) and 0 <= number.leading < max_whole_digits
-  }
+  claim if result is some(number) { number.is_value_of(bits) }
 
   // Zeros are common among other numbers, so they take no branch of their own.
   is_tiny = (bits <<% 1) -% 1 < (min_biased << (fraction_bits + 1)) - 1
@@ -131,9 +131,7 @@ inline fn skip(tables: Tables, fraction: u64, count: Int) -> u64 {
 // Stores the sign, and then the whole part as full blocks, from the left. That spills into as many
 // as nine bytes after it.
 inline fn store_whole(tables: Tables, number: Fixed, sign_size: Int, edit buffer: [u8]) {
-  proved require 0 <= sign_size <= 1, 0 <= number.leading < max_whole_digits
-  proved require number.whole < pow10(number.leading + 1)
-  proved require number.leading == 0 or number.whole >= pow10(number.leading)
+  require 0 <= sign_size <= 1
   spec point = sign_size + number.leading + 1
   claim sign_size == 0 or buffer[0] == '-'
   claim every i in sign_size..point { buffer[i] == digit(number.whole, point - 1 - i) }
@@ -167,7 +165,7 @@ inline fn store_places(
   places: Size,
   edit buffer: [u8],
 ) {
-  proved require start >= 0, min_places <= places <= max_places, start + places <= buffer.size
+  require start >= 0, min_places <= places <= max_places, start + places <= buffer.size
   spec end = start + places
   claim every i in 0..buffer.size { start <= i < end or buffer[i] == (old buffer)[i] }
   claim every i in start..end - 3 { buffer[i] == nth(fraction, i - start) }

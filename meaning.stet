@@ -9,13 +9,15 @@ import ./layout { Format, Notation, Padding }
 pub spec fn text(bits: u64, format: Format) -> [u8] {
   opaque
 
-  if is_finite(bits) {
-    return padded(sign(bits), unsigned(mantissa(bits), exponent(bits), format), format)
-  }
+  if not is_finite(bits) { return not_finite(bits, format) }
+  padded(sign(bits), unsigned(mantissa(bits), exponent(bits), format), format)
+}
 
+// An infinity or a NaN is never padded with zeros, and a NaN has no sign.
+pub spec fn not_finite(bits: u64, format: Format) -> [u8] {
   padding: Padding = if format.padding is :zeros { :spaces_before } else { format.padding }
   spaced = Format { ..format, padding }
-  if bits % (1 << 52) == 0 { padded(sign(bits), "inf", spaced) } else { padded([], "nan", spaced) }
+  if is_nan(bits) { padded([], "nan", spaced) } else { padded(sign(bits), "inf", spaced) }
 }
 
 // The fields of an IEEE 754 double.
@@ -25,6 +27,7 @@ pub spec fn sign(bits: u64) -> [u8] {
 
 pub spec fn stored_exponent(bits: u64) -> Int { bits / (1 << 52) % 2048 }
 pub spec fn is_finite(bits: u64) -> Bool { stored_exponent(bits) != 2047 }
+pub spec fn is_nan(bits: u64) -> Bool { not is_finite(bits) and bits % (1 << 52) != 0 }
 pub spec fn exponent(bits: u64) -> Int { max(stored_exponent(bits), 1) - 1075 }
 
 pub spec fn mantissa(bits: u64) -> Int {

@@ -127,7 +127,7 @@ pub simd fn write_column(
 }
 
 inline fn align_places(tables: Tables, bits: u64, places: Size, room: Size) -> Aligned? {
-  proved require places <= max_places, room <= max_size
+  require places <= max_places, room <= max_size
   spec text = signed(bits, Format { precision: :places(places) })
   claim if result is some(number) {
     meaning.is_finite(bits) and number.size <= room and number.holds(text)
@@ -144,7 +144,7 @@ inline fn align_places(tables: Tables, bits: u64, places: Size, room: Size) -> A
 }
 
 inline fn align_significant(tables: Tables, bits: u64, count: Size) -> Aligned? {
-  proved require 1 <= count <= max_significant
+  require 1 <= count <= max_significant
   spec text = signed(bits, Format { precision: :significant(layout.DigitCount(count)) })
   claim if result is some(number) { meaning.is_finite(bits) and number.holds(text) }
 
@@ -172,7 +172,7 @@ inline fn Layouts.for_places(self, places: Int) -> read Places {
 // Returns the rounded fraction, and how far it was shifted. Returns none if it might not be
 // below 1.
 inline fn round(tables: Tables, bits: u64, places: Int) -> (u64, Int)? {
-  proved require min_places <= places <= max_places
+  require min_places <= places <= max_places
   claim if result is some((fraction, shift)) {
     meaning.is_finite(bits)
       and 0 <= shift < 64
@@ -203,7 +203,7 @@ inline fn align(
   count: Int,
   room: Size,
 ) -> Aligned? {
-  proved require min_places <= places <= max_places, 0 <= count <= digits, room <= max_size
+  require min_places <= places <= max_places, 0 <= count <= digits, room <= max_size
   claim if result is some(number) {
     is_clear(fraction)
       and number.size <= room
@@ -255,10 +255,10 @@ inline fn take_digits(tables: Tables, edit fraction: u64) -> Vector {
 }
 
 inline fn with_marks(triples: [u32; 4]) -> Vector {
-  proved require every word in triples { word < 1 << 24 }
-  claim result[point_lane] == '.' and result[zero_lane] == '0'
-  claim every k in 0..4 {
-    triples[k] == packed(result[4 * k], result[4 * k + 1], result[4 * k + 2])
+  claim if every word in triples { word < 1 << 24 } {
+    result[point_lane] == '.' and result[zero_lane] == '0' and every k in 0..4 {
+      triples[k] == packed(result[4 * k], result[4 * k + 1], result[4 * k + 2])
+    }
   }
 
   var words = triples
@@ -270,11 +270,12 @@ inline fn with_marks(triples: [u32; 4]) -> Vector {
 
 // Puts spaces, and any sign, in place of all but the last `length` bytes.
 inline fn with_front(tables: Tables, ordered: Vector, sign_size: Int, length: Int) -> Vector {
-  proved require 0 <= sign_size <= 1, 1 <= length <= max_size - sign_size
-  proved require every k in 0..max_size { ordered[k] >= '-' }
+  require 0 <= sign_size <= 1, 1 <= length <= max_size - sign_size
   spec start = max_size - length
   claim every k in 0..max_size {
-    result[k] == if k >= start { ordered[k] } else if k >= start - sign_size { '-' } else { ' ' }
+    ordered[k] < '-'
+      or result[k]
+        == if k >= start { ordered[k] } else if k >= start - sign_size { '-' } else { ' ' }
   }
 
   var text = ordered
@@ -316,7 +317,7 @@ inline fn store(tables: Tables, number: Aligned, edit buffer: [u8]) -> Size {
 }
 
 inline fn store_column(tables: Tables, text: Vector, width: Size, edit buffer: [u8]) {
-  proved require min_column <= width <= max_size, width <= buffer.size
+  require min_column <= width <= max_size, width <= buffer.size
   claim has_put(text[max_size - width..], old buffer, buffer)
 
   halves = shuffle(text, tables.layouts.halves[width])

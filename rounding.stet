@@ -19,12 +19,13 @@ pub type Rounded {
   last_block: Block,
   pub readonly leading: Int,  // The position of the first digit, after any carry.
 }
-  claim lowest_block <= @last_index <= highest_block
-  claim min_leading <= @leading < block_digits * (highest_block + 1)
-  claim @leading == first_position(
-    above(@value, @last_index) * block_base + @last_block,
-    block_digits * @last_index,
-  )
+
+// What `round` makes sure of, and `write_digits` needs.
+pub spec fn Rounded.is_sound(self) -> Bool {
+  lowest_block <= @last_index <= highest_block
+    and min_leading <= @leading < block_digits * (highest_block + 1)
+    and @leading == first_position(@number(), block_digits * @last_index)
+}
 
 // The number that it stands for, in units of the last block.
 spec fn Rounded.number(self) -> Int { above(@value, @last_index) * block_base + @last_block }
@@ -35,13 +36,24 @@ pub spec fn Rounded.digit_at(self, position: Int) -> u8 {
   digit(@number(), position - block_digits * @last_index)
 }
 
+// Whether the first `count` bytes are its digits, from the position `first` downward.
+pub spec fn Rounded.fills(self, out: [u8], count: Int, first: Int) -> Bool {
+  count <= out.size and every i in 0..count { out[i] == @digit_at(first - i) }
+}
+
 // Rounds to the nearest multiple of 10^last. `leading` is the value's leading position.
 pub fn round(value: Magnitude, leading: Int, last: Int) -> Rounded {
-  proved require leading == meaning.leading(value.mantissa, value.exponent)
-  proved require min_leading <= leading <= max_leading, last <= max_leading
+  spec is_valid = leading == meaning.leading(value.mantissa, value.exponent)
+    and min_leading <= leading <= max_leading
+    and last <= max_leading
   spec number = rounded(value.mantissa, value.exponent, last)
-  claim result.leading == first_position(number, last)
-  claim every position: Int { result.digit_at(position) == digit(number, position - last) }
+  claim if is_valid {
+    result.is_sound() and result.leading == first_position(number, last)
+  }
+
+  claim if is_valid {
+    every position: Int { result.digit_at(position) == digit(number, position - last) }
+  }
 
   if not value.has_digits_after(last) {
     last_index = block_of(value.final_position())
@@ -62,12 +74,15 @@ pub fn round(value: Magnitude, leading: Int, last: Int) -> Rounded {
 
   prove is_up == rounds_up(value, last, index)
   proof rounds_in_block(value, last, index)
-  proof highest_block_is_small(value)
-  prove index < highest_block or unit <= 100 by { cases last - block_digits * index }
+  proof if is_valid { highest_block_is_small(value) }
+  prove if is_valid { index < highest_block or unit <= 100 } by {
+    cases last - block_digits * index
+  }
+
   var digits = exact - dropped + unit * u64(is_up)
   while digits == block_base {
     invariant lowest_block <= index <= highest_block and digits <= block_base
-    invariant index < highest_block or digits < block_base
+    invariant if is_valid { index < highest_block or digits < block_base }
     invariant is_rounded_in(value, last, index, digits)
     decreases highest_block - index
 
@@ -92,11 +107,15 @@ pub fn round(value: Magnitude, leading: Int, last: Int) -> Rounded {
 
 // Fills `out` with the digits from the position `first` downward, and works out no other blocks.
 pub fn Rounded.write_digits(self, first: Int, edit out: [u8]) {
-  claim every i in 0..out.size { out[i] == @digit_at(first - i) }
+  claim if @is_sound() { @fills(out, out.size, first) }
 
   var at = min(max(first - @leading, 0), out.size)
   if at > 0 { out[..at].fill('0') }
-  prove every i in 0..at { out[i] == @digit_at(first - i) } by { @has_zeros_outside(first - i) }
+  prove every i in 0..at {
+    if @is_sound() { @digit_at(first - i) == '0' }
+  } by {
+    @has_zeros_outside(first - i)
+  }
 
   // Only the first block and the last can be cut short or rounded.
   var index = block_of(first - at)
@@ -104,9 +123,9 @@ pub fn Rounded.write_digits(self, first: Int, edit out: [u8]) {
   index -= 1
   while at <= out.size - block_digits and index > @last_index {
     invariant 0 <= at <= out.size
-    invariant every i in 0..at { out[i] == @digit_at(first - i) }
+    invariant if @is_sound() { @fills(out, at, first) }
     invariant at == out.size
-      or (index < highest_block and first - at == block_digits * index + 8)
+      or (block_digits * index <= @leading and first - at == block_digits * index + 8)
       or (index < @last_index and first - at < block_digits * @last_index)
     decreases index - @last_index
 
@@ -120,17 +139,15 @@ pub fn Rounded.write_digits(self, first: Int, edit out: [u8]) {
   }
 
   at += @write_part(index, block_digits, edit out[at..])
-  prove every i in 0..at { out[i] == @digit_at(first - i) }
+  prove if @is_sound() { @fills(out, at, first) }
   if at < out.size { out[at..].fill('0') }
-  prove every i in at..out.size { out[i] == @digit_at(first - i) } by {
-    @has_zeros_outside(first - i)
-  }
+  prove every i in at..out.size { @digit_at(first - i) == '0' } by { @has_zeros_outside(first - i) }
 }
 
 // Writes as many of a block's last `left` digits as fit, and returns how many that is. A block that
 // rounding has cleared is left to the caller.
 inline fn Rounded.write_part(self, index: Int, left: Int, edit out: [u8]) -> Int {
-  proved require 1 <= left <= block_digits
+  require 1 <= left <= block_digits
   claim result == if index < @last_index { 0 } else { min(left, out.size) }
   claim every i in 0..result { out[i] == @digit_at(block_digits * index + left - 1 - i) }
 

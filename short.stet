@@ -33,8 +33,8 @@ const slack = 2
 // a new one, or if it's too near a tie for 128 bits to tell which side it's on.
 pub inline fn round(value: Magnitude, leading: Int, last: Int) -> u64? {
   require min_leading <= leading, last <= max_last
-  proved require leading == meaning.leading(value.mantissa, value.exponent)
-  claim if result is some(digits) {
+  spec is_leading = leading == meaning.leading(value.mantissa, value.exponent)
+  claim if is_leading and result is some(digits) {
     digits == rounded(value.mantissa, value.exponent, last)
       and digits < pow10(leading + 1 - last)
       and leading + 1 - last <= max_digits
@@ -43,17 +43,17 @@ pub inline fn round(value: Magnitude, leading: Int, last: Int) -> u64? {
   count = leading + 1 - last
   if count > max_digits { return none }
   proof scaling.zero_stays(value.exponent, -last)
-  proof if value.mantissa > 0 and count < 0 {
+  proof if is_leading and value.mantissa > 0 and count < 0 {
     below_a_tenth_is_zero(value.mantissa, value.exponent, last)
   }
 
   if value.mantissa == 0 or count < 0 { return 0 }
 
   (product, half_bit) = multiply(value, last)
-  proof half_is_in_high_word(product, value, last, half_bit)
+  proof if is_leading { half_is_in_high_word(product, value, last, half_bit) }
   proof if half_bit > 63 { below_a_half_is_zero(product, value, last, half_bit) }
   if half_bit > 63 { return 0 }
-  proof product_rounds(product, value, last, half_bit)
+  proof if half_bit >= 0 { product_rounds(product, value, last, half_bit) }
   halves = product.high >> half_bit
   var digits = (halves + 1) >> 1
 
@@ -69,7 +69,7 @@ pub inline fn round(value: Magnitude, leading: Int, last: Int) -> u64? {
 
 // Returns value / 10^last in 128 bits, and the bit of its high word that's worth a half.
 inline fn multiply(value: Magnitude, last: Int) -> (U128, Int) {
-  proved require value.mantissa > 0, min_last <= last <= max_last
+  require value.mantissa > 0, min_last <= last <= max_last
   claim is_close(result.0, value, last, result.1)
 
   zeros = value.mantissa.leading_zeros()
@@ -87,19 +87,30 @@ inline fn multiply(value: Magnitude, last: Int) -> (U128, Int) {
   (product, zeros - value.exponent - log2_of_power(-last) - 2)
 }
 
+// A layout of `size` bytes has room for the digits, with their position `units` before the point.
+pub spec fn fits(digits: u64, units: Int, parts: Layout, size: Int) -> Bool {
+  parts.whole >= max(1, 1 - units)
+    and parts.fraction == max(units, 0)
+    and size == parts.whole + Int(parts.fraction > 0) + parts.fraction
+    and digits < min(pow10(parts.whole + units), pow10(max_digits))
+}
+
 // Fills `out` with what `round` returned for the position `last`, and the point if there is one.
 pub inline fn write(digits: u64, last: Int, parts: Layout, edit out: [u8]) {
   spec units = parts.exponent - last
-  proved require parts.whole >= 1, parts.whole + units >= 1, parts.fraction == max(units, 0)
-  proved require out.size == parts.whole + Int(parts.fraction > 0) + parts.fraction
-  proved require digits < pow10(parts.whole + units), digits < pow10(max_digits)
-  claim out == meaning.numeral(digits, units, parts.whole, parts.fraction)
+  spec does_fit = fits(digits, units, parts, (old out).size)
+  claim if does_fit {
+    out == meaning.numeral(digits, units, parts.whole, parts.fraction)
+  }
 
-  proof writing.numeral_by_index(digits, units, parts.whole, parts.fraction)
+  proof if does_fit {
+    writing.numeral_by_index(digits, units, parts.whole, parts.fraction)
+  }
+
   var number = digits, size = out.size
   if parts.fraction > 0 {
     // The whole part moves up by one digit, which leaves a zero for the point to replace.
-    proof makes_room(digits, parts.whole, parts.fraction)
+    proof if does_fit { makes_room(digits, parts.whole, parts.fraction) }
     unit = power_of_ten(min(parts.fraction, max_digits))
     number += digits / unit * unit * 9
   } else if last > parts.exponent {

@@ -56,6 +56,16 @@ spec fn body_of(bits: u64, format: Format) -> [u8] {
   meaning.unsigned(mantissa(bits), exponent(bits), format)
 }
 
+spec fn is_rounded_from(bits: u64, format: Format, rounded: Rounded) -> Bool {
+  (number, last) = (number_of(bits, format), last_of(bits, format))
+  meaning.is_finite(bits)
+    and rounded.is_sound()
+    and rounded.leading == first_position(number, last)
+    and every position: Int {
+      rounded.digit_at(position) == meaning.digit(number, position - last)
+    }
+}
+
 // The text that follows the sign is the digits and then the exponent.
 spec fn is_laid_out_by(bits: u64, format: Format, parts: Layout) -> Bool {
   units = parts.exponent - last_of(bits, format)

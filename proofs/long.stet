@@ -17,13 +17,11 @@ spec fn is_inverse(inverse: U128, count: Int) -> Bool {
   excess >= 10 * one() and excess * pow10(count) < one() * one()
 }
 
-// The double is exactly this number, and `leading` is where its whole part starts.
+// The double is exactly this number.
 spec fn Fixed.is_value_of(self, bits: u64) -> Bool {
   meaning.is_finite(bits)
     and scaled(mantissa(bits), exponent(bits) + 64, 0) == @whole * one() + @fraction
     and meaning.is_whole(mantissa(bits), exponent(bits) + 64, 0)
-    and @whole < pow10(@leading + 1)
-    and (@leading == 0 or @whole >= pow10(@leading))
 }
 
 // The last three of `places` digits, rounded. That's 1,000 if they carry.

@@ -236,7 +236,7 @@ proof fn Rounded.digit_is_in_block(self, index: Int, offset: Int) {
 }
 
 proof fn Rounded.has_zeros_outside(self, position: Int) {
-  claim if position > @leading or position < block_digits * @last_index {
+  claim if (@is_sound() and position > @leading) or position < block_digits * @last_index {
     @digit_at(position) == '0'
   }
 
