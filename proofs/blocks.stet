@@ -81,28 +81,44 @@ spec fn rows_are_right(from: Int, to: Int) -> Bool {
   }
 }
 
-// The prover only works out so much in one step, so this takes a few rows at a time.
-proof fn every_row_is_right() {
-  claim rows_are_right(-120, -100)
-  claim rows_are_right(-100, -85)
-  claim rows_are_right(-85, -72)
-  claim rows_are_right(-72, -60)
-  claim rows_are_right(-60, -50)
-  claim rows_are_right(-50, -40)
-  claim rows_are_right(-40, -30)
-  claim rows_are_right(-30, -20)
-  claim rows_are_right(-20, -10)
-  claim rows_are_right(-10, 0)
-  claim rows_are_right(0, 8)
-  claim rows_are_right(8, 16)
-  claim rows_are_right(16, 35)
-}
+// The prover limits its work on each lemma, so these take ten rows at a time.
+proof fn rows_1() { claim rows_are_right(-120, -110) }
+proof fn rows_2() { claim rows_are_right(-110, -100) }
+proof fn rows_3() { claim rows_are_right(-100, -90) }
+proof fn rows_4() { claim rows_are_right(-90, -80) }
+proof fn rows_5() { claim rows_are_right(-80, -70) }
+proof fn rows_6() { claim rows_are_right(-70, -60) }
+proof fn rows_7() { claim rows_are_right(-60, -50) }
+proof fn rows_8() { claim rows_are_right(-50, -40) }
+proof fn rows_9() { claim rows_are_right(-40, -30) }
+proof fn rows_10() { claim rows_are_right(-30, -20) }
+proof fn rows_11() { claim rows_are_right(-20, -10) }
+proof fn rows_12() { claim rows_are_right(-10, 0) }
+proof fn rows_13() { claim rows_are_right(0, 10) }
+proof fn rows_14() { claim rows_are_right(10, 20) }
+proof fn rows_15() { claim rows_are_right(20, 30) }
+proof fn rows_16() { claim rows_are_right(30, 35) }
 
 proof fn window_is_right(index: Int, group: Int) {
   require lowest_block <= index <= highest_block, lowest_group <= group <= highest_group
   claim has_its_power(index, group) and is_wide_enough(index, group)
 
-  every_row_is_right()
+  rows_1()
+  rows_2()
+  rows_3()
+  rows_4()
+  rows_5()
+  rows_6()
+  rows_7()
+  rows_8()
+  rows_9()
+  rows_10()
+  rows_11()
+  rows_12()
+  rows_13()
+  rows_14()
+  rows_15()
+  rows_16()
 }
 
 proof fn stays_clear(mantissa: Int, index: Int, group: Int) {

@@ -26,8 +26,11 @@ spec fn Fixed.is_value_of(self, bits: u64) -> Bool {
 
 // The last three of `places` digits, rounded. That's 1,000 if they carry.
 spec fn rounded_tail(fraction: u64, places: Int) -> Int {
-  tail = after(fraction, places - 3) * 1000
-  (kept, rest) = (tail / one(), tail % one())
+  to_nearest_even(after(fraction, places - 3) * 1000)
+}
+
+spec fn to_nearest_even(fixed: Int) -> Int {
+  (kept, rest) = (fixed / one(), fixed % one())
   kept + Int(rest > one() / 2 or (rest == one() / 2 and kept % 2 == 1))
 }
 
@@ -94,14 +97,34 @@ proof fn rounds_in_the_tail(bits: u64, number: Fixed, places: Int) {
   (m, e) = (mantissa(bits), exponent(bits))
   kept = number.whole * pow10(places - 3) + head
   scaling.more_tens(m, e + 64, 0, places)
-  numerals.take_more(number.fraction, places - 3, 3)
-  pow10_of_sum(places - 3, 3)
-  multiply_both_sides(pow10(places), 1000 * pow10(places - 3), number.whole)
+  splits_at_the_tail(number.whole, number.fraction, places)
   multiply_both_sides(scaled(m, e + 64, 0), number.whole * one() + number.fraction, pow10(places))
-  prove scaled(m, e + 64, places) == kept * 1000 * one() + after(number.fraction, places - 3) * 1000
-  scaling.fewer_twos(m, e + 64, places, 63)
+  rounds_exactly(m, e, -places, kept, after(number.fraction, places - 3) * 1000)
+}
+
+proof fn splits_at_the_tail(whole: Int, fraction: Int, places: Int) {
+  require fraction >= 0, places >= 3
+
+  spec kept = whole * pow10(places - 3) + fraction * pow10(places - 3) / one()
+  claim (whole * one() + fraction) * pow10(places)
+    == kept * 1000 * one() + after(fraction, places - 3) * 1000
+
+  numerals.take_more(fraction, places - 3, 3)
+  pow10_of_sum(places - 3, 3)
+  prove pow10(3) == 1000
+  multiply_both_sides(pow10(places), 1000 * pow10(places - 3), whole)
+}
+
+proof fn rounds_exactly(m: Int, twos: Int, last: Int, thousands: Int, tail: Int) {
+  require m >= 0, tail >= 0, meaning.is_whole(m, twos + 64, -last)
+  require scaled(m, twos + 64, -last) == thousands * 1000 * one() + tail
+  claim rounded(m, twos, last) == thousands * 1000 + to_nearest_even(tail)
+
+  scaling.fewer_twos(m, twos + 64, -last, 63)
   prove pow2(63) == 1 << 63
-  unfold rounded(m, e, -places)
+  prove scaled(m, twos + 1, -last) == 2000 * thousands + tail / (1 << 63)
+  prove meaning.is_whole(m, twos + 1, -last) == (tail % (1 << 63) == 0)
+  unfold rounded(m, twos, last)
 }
 
 proof fn digit_of_rounded(number: Fixed, places: Int, last_three: Int, position: Int) {

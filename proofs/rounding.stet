@@ -105,6 +105,16 @@ proof fn divides_block(high: Int, low: Int, count: Int) {
   division_is_unique(number, pow10(count), quotient, low % pow10(count))
 }
 
+proof fn stays_in_block(digits: Int, count: Int) {
+  require 0 <= digits < block_base, 0 <= count <= block_digits
+  claim 0 <= digits - digits % pow10(count) <= block_base - pow10(count)
+
+  pow10_of_sum(block_digits - count, count)
+  prove pow10(block_digits) == block_base
+  quotient_bound(digits, pow10(count), pow10(block_digits - count))
+  scaling_keeps_order(digits / pow10(count), pow10(block_digits - count), pow10(count))
+}
+
 proof fn rounds_in_block(value: Magnitude, last: Int, index: Int) {
   spec count = last - block_digits * index
 
@@ -123,11 +133,9 @@ proof fn rounds_in_block(value: Magnitude, last: Int, index: Int) {
   by_the_school_rule(m, e, units, count)
   prove rounded(m, e, last) == kept + Int(rounds_up(value, last, index))
   prove above(value, index) * block_base + exact == kept * pow10(count) + exact % pow10(count)
-  prove 0 <= digits <= block_base by { cases count }
-  prove above(value, index) * block_base + digits == rounded(m, e, last) * pow10(count) by {
-    cases rounds_up(value, last, index)
-  }
-
+  stays_in_block(exact, count)
+  multiply_both_sides(rounded(m, e, last), kept + Int(rounds_up(value, last, index)), pow10(count))
+  prove above(value, index) * block_base + digits == rounded(m, e, last) * pow10(count)
   scaling.rounds_to_a_neighbor(m, e, last)
   numerals.with_more_zeros(rounded(m, e, last), last, count)
 }

@@ -34,10 +34,21 @@ proof fn product_is_close(value: Magnitude, last: Int, zeros: Int, aligned: u64,
 
   twos = 127 - log2(-last)
   scaling.times_rounded_power(aligned, twos, -last)
-  multiply_both_sides(scaled(1, twos, -last), scale.high * one() + scale.low, aligned)
+  drops_low_word(aligned, scale, scaled(1, twos, -last), scaled(aligned, twos, -last))
   scaling.fewer_twos(aligned, twos, -last, 64)
-  scaling.move_powers(value.mantissa, twos - 64, -last, zeros, 0)
   prove pow2(64) == one()
+  scaling.move_powers(value.mantissa, twos - 64, -last, zeros, 0)
+}
+
+proof fn drops_low_word(aligned: u64, scale: U128, power: Int, exact: Int) {
+  require aligned >= 1 << 63, scale.high >= 1 << 63, power == scale.value()
+  require aligned * power <= exact < aligned * power + one()
+
+  spec low = aligned * scale.high + aligned.mul_high(scale.low)
+  claim low <= exact / one() <= low + 1
+  claim 1 << 126 <= low < (1 << 128) - slack
+
+  multiply_both_sides(power, scale.high * one() + scale.low, aligned)
   product_grows(1 << 63, 1 << 63, aligned, scale.high)
   product_grows(aligned, scale.high, one() - 1, one() - 1)
   product_grows(aligned, scale.low, one() - 1, one() - 1)
