@@ -96,8 +96,6 @@ pub inline fn write_block(value: Magnitude, index: Int, edit out: [u8]) {
     proof {
       window_gives_block(value, index)
       top_word_will_do(mantissa, window.load_le64(0), window.load_le64(8), window.load_le64(16))
-      prove pow10(block_digits) == block_base
-      unfold after(fraction, block_digits)
     }
 
     if rest <= u64.max_value() - 2 * block_base { return }

@@ -61,7 +61,7 @@ pub spec fn log2(tens: Int) -> Int { (tens * 1_741_647) >> 19 }
 pub spec fn log10(twos: Int) -> Int { (twos * 78_913) >> 18 }
 
 pub inline fn Decades.at(self, leading: Int) -> read Decade {
-  claim if @is_right() { result.is_right(leading) } by { unfold @is_right() }
+  claim if @is_right() { result.is_right(leading) }
 
   @all[leading - lowest]
 }

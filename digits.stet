@@ -26,9 +26,6 @@ type Base = u64 where it <= 1000
 pub fn build_triples() -> Triples {
   var all: [Triple; 1000] = [0; 1000]
   for n in 0..1000 {
-    invariant every done in 0..n { all[done] == triple(done) }
-
-    proof numerals.triple_by_division(n)
     all[n] = u32(0x30_3030 + n / 100 + ((n / 10 % 10) << 8) + ((n % 10) << 16))
   }
 
@@ -126,7 +123,6 @@ pub inline fn write_nine(number: u64, edit out: [u8]) {
   require number < 1_000_000_000, out.size == 9
   claim spells(out, number)
 
-  prove number * billionth * pow10(9) / one() == number
   _ = write_fraction(number * billionth, edit out)
 }
 
@@ -138,21 +134,16 @@ pub inline fn write_fraction(fraction: u64, edit out: [u8]) -> u64 {
 
   prove every i in 0..9 {
     nth(fraction, i) == digit(fraction * pow10(9) / one(), 8 - i)
-  } by {
-    numerals.nth_is_digit(fraction, 9, i)
   }
 
   var rest = fraction
   tables.triples.store_next(edit rest, 0, edit out)
   proof numerals.next_three(fraction, 3)
   tables.triples.store_next(edit rest, 3, edit out)
-  prove every i in 0..6 { out[i] == nth(fraction, i) } by { cases i }
   proof numerals.next_three(fraction, 6)
   last = tables.triples.next(edit rest)
-  prove last == packed(nth(fraction, 6), nth(fraction, 7), nth(fraction, 8))
   out.store_le16(6, u16.wrap(last))
   out[8] = u8(last >> 16)
-  prove every i in 0..9 { out[i] == nth(fraction, i) } by { cases i }
   rest
 }
 

@@ -89,7 +89,6 @@ pub fn Magnitude.leading_position(self) -> Int {
   claim if @is_as_stored() { result == meaning.leading(@mantissa, @exponent) }
   claim min_leading <= result <= max_leading
 
-  proof scaling.zero_stays(@exponent, 0)
   if @mantissa == 0 { return 0 }
   prove if @is_as_stored() {
     meaning.mantissa(@bits()) == @mantissa and meaning.exponent(@bits()) == @exponent
@@ -107,7 +106,6 @@ pub fn Magnitude.final_position(self) -> Int {
   claim min_exponent <= result <= 0
   claim meaning.is_whole(@mantissa, @exponent, -result)
 
-  proof scaling.zero_stays(@exponent, 0)
   proof if @mantissa > 0 {
     ends_by_factors(@mantissa, @exponent, min(@exponent + @mantissa.trailing_zeros(), 0))
   }
@@ -121,7 +119,6 @@ pub fn Magnitude.has_digits_after(self, position: Int) -> Bool {
   claim result == not meaning.is_whole(@mantissa, @exponent, -position)
   claim if result { position > min_exponent }
 
-  proof scaling.zero_stays(@exponent, -position)
   if @mantissa == 0 { return false }
   proof ends_by_factors(@mantissa, @exponent, position)
   proof powers_of_five_are_right(position)

@@ -106,7 +106,6 @@ inline fn leading_position(tables: Tables, bits: u64) -> Int? {
 inline fn engineering_digits(tables: Tables, leading: Int) -> Int {
   claim result == leading - meaning.shown_exponent(:engineering, leading) + 1
 
-  proof unfold tables.decades.at(leading).is_right(leading)
   Int(tables.decades.at(leading).engineering_digits)
 }
 
@@ -152,8 +151,6 @@ inline fn round(tables: Tables, bits: u64, leading: Int, count: Int) -> u64? {
   fraction = try unrounded.checked_add(tables.counts.halves[count])
   if fraction *% tables.counts.powers[count] <= tables.counts.margins[count] { return none }
 
-  proof unfold tables.counts.is_right()
-  prove tables.counts.powers[count] == pow10(count)
   proof if is_normal_at(bits, leading) {
     writing.settles(mantissa(bits), exponent(bits), last, count, unrounded, slack - 1, fraction)
   }
@@ -178,11 +175,9 @@ inline fn store(
 
   decade = tables.decades.at(shown)
   proof laid_out_by_index(bits, fraction, whole, count, shown)
-  proof unfold decade.is_right(shown)
   sign_size = Int(bits >> 63)
   digits_end = sign_size + count + Int(count > whole)
   size = digits_end + Int(decade.suffix_size)
-  prove size == text.size
   prove every k in 0..4 { byte_of(decade.suffix, k) == text[size - 4 + k] }
   if size > buffer.size { return size }
 

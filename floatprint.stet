@@ -30,7 +30,8 @@ ShortBuffer is Shown {
   fn text(self) -> Text { "the number needs a buffer of {@needed} bytes" }
 }
 
-// Writes a number in ASCII at the start of the buffer, and returns its size.
+// Writes a number in ASCII at the start of the buffer, and returns its size. meaning.stet says what
+// the text is.
 pub fn write(value: F64, format: Format, edit buffer: [u8]) -> Size fails ShortBuffer {
   spec text = meaning.text(value.bits(), format)
   claim succeeds == (text.size <= buffer.size)
@@ -59,7 +60,6 @@ pub fn write_bits(bits: u64, format: Format, edit buffer: [u8]) -> Size fails Sh
   claim if succeeds { format.width <= result <= buffer.size }
   claim if succeeds { buffer[result..] == (old buffer)[result..] }
 
-  proof fills_its_width(bits, format)
   size = quick.write(bits, format, edit buffer)
   if size == 0 { return write_general(bits, format, edit buffer) }
   if size > buffer.size { fail ShortBuffer { needed: size } }
@@ -209,11 +209,7 @@ fn write_not_finite(bits: u64, format: Format, edit buffer: [u8]) -> Size fails 
 
   // "000inf" wouldn't read back.
   padding: Padding = if format.padding is :zeros { :spaces_before } else { format.padding }
-  spec sign: [u8] = if is_negative { "-" } else { "" }
-  prove text == meaning.padded(sign, word, Format { ..format, padding })
-  proof padded_size(sign, word, Format { ..format, padding })
   (start, size) = write_frame(is_negative, word.size, Format { ..format, padding }, edit buffer)
   buffer[start..start + word.size].copy_from(word)
-  proof fills_frame(sign, word, Format { ..format, padding }, old buffer, buffer)
   size
 }

@@ -90,14 +90,8 @@ inline fn to_fixed(tables: Tables, bits: u64) -> Fixed? {
   U128 { high: whole, low: fraction } = mul_wide(normal, binade.multiplier)
 
   proof {
-    unfold tables.powers.is_right()
     if meaning.stored_exponent(bits) >= min_biased {
       splits_exactly(bits, binade, meaning.stored_exponent(bits) - min_biased)
-      prove normal == mantissa(bits)
-      prove whole * one() + fraction == mantissa(bits) * binade.multiplier
-    } else {
-      prove mantissa(bits) == 0 and whole == 0 and fraction == 0
-      scaling.zero_stays(exponent(bits) + 64, 0)
     }
   }
 

@@ -136,9 +136,7 @@ inline fn align_places(tables: Tables, bits: u64, places: Size, room: Size) -> A
   (fraction, shift) = try round(tables, bits, places)
   estimate = tables.layouts.estimates[shift]
   count = Int(estimate.count) + Int(fraction >= estimate.edge)
-  prove estimate.is_right(shift) by { unfold tables.layouts.is_right() }
-  prove digits_of(fraction) < pow10(count)
-  prove count == 0 or digits_of(fraction) >= pow10(count - 1)
+  prove estimate.is_right(shift)
   proof if is_clear(fraction) { is_the_text_to_places(bits, fraction, places, count) }
   align(tables, bits, fraction, places, count, room)
 }
@@ -155,7 +153,6 @@ inline fn align_significant(tables: Tables, bits: u64, count: Size) -> Aligned? 
 
   (fraction, _) = try round(tables, bits, places)
   if fraction >= tables.layouts.edges[count] { return none }
-  prove is_edge(tables.layouts.edges[count], count) by { unfold tables.layouts.is_right() }
   proof if is_clear(fraction) {
     is_the_text_to_digits(bits, fraction, places, layout.DigitCount(count))
   }
@@ -164,7 +161,7 @@ inline fn align_significant(tables: Tables, bits: u64, count: Size) -> Aligned? 
 }
 
 inline fn Layouts.for_places(self, places: Int) -> read Places {
-  claim if @is_right() { result.is_right(places) } by { unfold @is_right() }
+  claim if @is_right() { result.is_right(places) }
 
   @places[places - min_places]
 }
@@ -214,19 +211,15 @@ inline fn align(
   length = Int(entry.lengths[count])
   sign_size = Int(bits >> 63)
   if length + sign_size > room { return none }
-  proof unfold entry.is_right(places)
-  prove length == length_for(places, count)
 
   var rest = fraction
   characters = take_digits(tables, edit rest)
   ordered = shuffle(characters, entry.order)
   if rest >> margin_bits == 0 { return none }
-  prove is_clear(fraction)
   prove every k in 0..max_size { ordered[k] == byte_at(fraction, places, max_size - 1 - k) } by {
     is_ordered(characters, fraction, places, max_size - 1 - k)
   }
 
-  proof laid_out_by_index(bits, fraction, places, count)
   Aligned { text: with_front(tables, ordered, sign_size, length), size: length + sign_size }
 }
 
@@ -238,18 +231,12 @@ inline fn take_digits(tables: Tables, edit fraction: u64) -> Vector {
   proof numerals.next_three(fraction, 3)
   proof numerals.next_three(fraction, 6)
   proof numerals.next_three(fraction, 9)
-  proof unfold after(fraction, digits)
   characters = with_marks([
     tables.triples.next(edit fraction),
     tables.triples.next(edit fraction),
     tables.triples.next(edit fraction),
     tables.triples.next(edit fraction),
   ])
-
-  prove fraction == after(old fraction, digits)
-  prove every index in 0..digits { characters[index + index / 3] == nth(old fraction, index) } by {
-    cases index
-  }
 
   characters
 }
@@ -280,9 +267,6 @@ inline fn with_front(tables: Tables, ordered: Vector, sign_size: Int, length: In
 
   var text = ordered
   front = 2 * max_size * sign_size + length
-  prove every k in 0..max_size { tables.layouts.fronts[front + k] == front_at(front + k) } by {
-    unfold tables.layouts.is_right()
-  }
 
   for k in 0..max_size { text[k] = min(text[k], tables.layouts.fronts[front + k]) }
   text
@@ -321,7 +305,6 @@ inline fn store_column(tables: Tables, text: Vector, width: Size, edit buffer: [
   claim has_put(text[max_size - width..], old buffer, buffer)
 
   halves = shuffle(text, tables.layouts.halves[width])
-  prove tables.layouts.gathers(width) by { unfold tables.layouts.is_right() }
   prove every k in 0..max_size { halves[k] == text[max_size - width + half_at(width, k)] }
   for k in 0..8 { buffer[k] = halves[k] }
   for k in 0..8 { buffer[width - 8 + k] = halves[8 + k] }

@@ -33,12 +33,8 @@ pub proof fn rounding_is_to_nearest(mantissa: Size, twos: Int, last: Int) {
 
   scaling.move_powers(mantissa, twos, -last, 1, 0)
   unfold rounded(mantissa, twos, last)
-  unfold meaning.scaled(mantissa * 2, twos, -last)
-  unfold meaning.is_whole(mantissa * 2, twos, -last)
   halves = 2 * top / bottom
-  prove 2 * top == halves * bottom + 2 * top % bottom
   multiply_both_sides(halves, 2 * (halves / 2) + halves % 2, bottom)
-  cases halves % 2 == 1
 }
 
 // These are 9.99609375, -0.125, 999.5 and the smallest double.

@@ -13,7 +13,7 @@ import ./layout { DigitCount, Format }
 import ./long
 import ./meaning
 import ./narrow
-import ./proofs/writing { asks_the_same, padded_at, puts_or_declines, signed }
+import ./proofs/writing { asks_the_same, puts_or_declines, signed }
 import ./tables { tables }
 
 // A number with more padding than this goes the general way.
@@ -27,14 +27,12 @@ const max_unpadded = "-.".size + long.max_whole_digits + long.max_places
 pub inline fn write(bits: u64, format: Format, edit buffer: [u8]) -> Size {
   claim puts_or_declines(result, meaning.text(bits, format), old buffer, buffer)
 
-  proof if meaning.is_finite(bits) { writing.padded_by_index(bits, format) }
   if format.width == 0 { return write_unpadded(bits, format, edit buffer) }
   if format.notation is :plain
       and format.padding is :spaces_before
       and format.precision is :places(places)
       and places <= narrow.max_places
       and narrow.min_column <= format.width <= narrow.max_size {
-    proof asks_the_same(bits, format, Format { precision: :places(places) })
     return narrow.write_column(tables, bits, places, format.width, edit buffer)
   }
 
@@ -46,7 +44,6 @@ pub inline fn write(bits: u64, format: Format, edit buffer: [u8]) -> Size {
 // size of that copy is nearly always the width, so it's easy to predict.
 pub simd fn write_padded(bits: u64, format: Format, edit buffer: [u8]) -> Size {
   require format.width <= max_width
-  spec bare = signed(bits, format)
   spec text = meaning.text(bits, format)
   claim puts_or_declines(result, text, old buffer, buffer)
 
@@ -54,21 +51,12 @@ pub simd fn write_padded(bits: u64, format: Format, edit buffer: [u8]) -> Size {
   var line = [filler; max_width + max_unpadded]
   unpadded = write_unpadded(bits, format, edit line[max_width..])
   if unpadded == 0 { return 0 }
-  proof writing.padded_by_index(bits, format)
   size = max(unpadded, format.width)
   if size > buffer.size { return size }
-
-  prove every i in 0..line.size {
-    line[i] == if max_width <= i < max_width + unpadded { bare[i - max_width] } else { filler }
-  }
 
   start = if format.padding is :spaces_after { max_width } else { max_width + unpadded - size }
   if format.padding is :zeros {
     line.swap(max_width, if double.is_negative(bits) { start } else { max_width })
-  }
-
-  prove every i in 0..size {
-    line[start + i] == padded_at(bare, Int(bits >> 63), size - unpadded, format.padding, i)
   }
 
   buffer[..size].copy_from(line[start..start + size])
@@ -79,9 +67,6 @@ inline fn write_unpadded(bits: u64, format: Format, edit buffer: [u8]) -> Size {
   claim result == 0 or meaning.is_finite(bits)
   claim puts_or_declines(result, signed(bits, format), old buffer, buffer)
   claim result <= max_unpadded
-
-  spec unpadded = Format { notation: format.notation, precision: format.precision }
-  proof asks_the_same(bits, format, unpadded)
 
   // From nine places, too many everyday numbers have more digits than narrow.stet takes.
   match format.notation {
@@ -103,7 +88,7 @@ inline fn write_unpadded(bits: u64, format: Format, edit buffer: [u8]) -> Size {
 
       if count <= exponential.max_digits {
         proof asks_the_same(bits, format, Format {
-          ..unpadded,
+          notation: :scientific,
           precision: :significant(DigitCount(count)),
         })
 

@@ -75,7 +75,6 @@ inline fn multiply(value: Magnitude, last: Int) -> (U128, Int) {
   zeros = value.mantissa.leading_zeros()
   mantissa = value.mantissa <<% zeros
   scale = scale_for(last)
-  prove mantissa >= 1 << 63 and mantissa == value.mantissa * (1 << zeros)
   proof pow2_is_shift(zeros)
   proof scales_are_right(last)
   proof product_is_close(value, last, zeros, mantissa, scale)
@@ -83,7 +82,6 @@ inline fn multiply(value: Magnitude, last: Int) -> (U128, Int) {
     .wrapping_add(U128 { low: mantissa.mul_high(scale.low) })
     .wrapping_add(U128 { low: slack })
 
-  prove product.value() == mantissa * scale.high + mantissa.mul_high(scale.low) + slack
   (product, zeros - value.exponent - log2_of_power(-last) - 2)
 }
 

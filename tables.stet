@@ -21,6 +21,7 @@ pub type Tables {
   claim @layouts.is_right()
   claim @powers.is_right()
 
+// A proof knows a constant's value, so each table that has a claim above is a constant of its own.
 const built_decades = decades.build()
 const built_counts = exponential.build_counts()
 const built_layouts = narrow.build_layouts()

@@ -32,20 +32,13 @@ proof fn gap_is_least(q1: Int, above: Int, q2: Int, below: Int, a: Int, b: Int) 
   decreases above + below
   claim b * below - a * above >= least_gap(q1, above, q2, below)
 
-  unfold least_gap(q1, above, q2, below)
-  if above == 0 or q1 + q2 > mantissa_limit {
-    scaling_keeps_order(a, 0, q1)
-    scaling_keeps_order(b, 0, q2)
-    scaling_keeps_order(a, 0, above)
-    scaling_keeps_order(b, 0, below)
-  } else if above >= below {
+  // Once q1 + q2 is past the limit, a and b can't both be positive, so the gap is at least `below`.
+  if above == 0 or q1 + q2 > mantissa_limit { return }
+  if above >= below {
     times = above / below
     gap_is_least(q1 + times * q2, above - times * below, q2, below, a, b - times * a)
   } else {
     times = min((below - 1) / above, (mantissa_limit - q2) / q1)
-    prove times >= 1
-    mul_monotonic(times, (below - 1) / above, above)
-    mul_monotonic(1, times, above)
     gap_is_least(q1, above, q2 + times * q1, below - times * above, a - times * b, b)
   }
 }
@@ -129,9 +122,6 @@ proof fn stays_clear(mantissa: Int, index: Int, group: Int) {
 
   (twos, tens) = (8 * group, -block_digits * index)
   scaling.move_powers(mantissa, twos, tens, 128, 0)
-  prove pow2(128) == 1 << 128
-  unfold scaled(mantissa * (1 << 128), twos, tens)
-  unfold is_wide_enough(index, group)
   fraction_stays_clear(mantissa, factor(twos, tens), factor(-twos, -tens))
 }
 
@@ -145,11 +135,8 @@ proof fn fraction_stays_clear(mantissa: Int, top: Int, bottom: Int) {
     rest = product % bottom
     whole = mantissa * (top / bottom) + product / bottom
     gap_is_least(1, top % bottom, 0, bottom, mantissa, product / bottom + 1)
-    prove (bottom - rest) * (1 << 128) > slack * block_base * bottom
     fraction = rest * (1 << 128) / bottom
     quotient_bound(rest * (1 << 128), bottom, (1 << 128) - slack * block_base)
-    multiply_both_sides(top, top / bottom * bottom + top % bottom, mantissa)
-    prove mantissa * top == whole * bottom + rest
     division_is_unique(
       mantissa * (1 << 128) * top,
       bottom,
@@ -202,15 +189,12 @@ proof fn product_gives_block(mantissa: Int, twos: Int, tens: Int) {
   scaling.fewer_twos(mantissa, twos + 192, tens - block_digits, 64)
   scaling.fewer_tens(mantissa, twos + 128, tens, block_digits)
   scaling.fewer_twos(mantissa, twos + 128, tens, 128)
-  prove fine < estimate * block_base <= fine + slack * block_base
   prove estimate * block_base / (1 << 128) == scaled(mantissa, twos, tens)
 
   // The power's bits above the window only add to the whole part.
   multiply_both_sides(power, power / (1 << 192) * (1 << 192) + window, mantissa)
-  mul_nonnegative(mantissa, window)
   prove estimate == mantissa * (power / (1 << 192)) * (1 << 128) + mantissa * window / one() + slack
   prove fraction_of(mantissa, window) == estimate % (1 << 128)
-  mul_nonnegative(mantissa, power)
   drops_whole_part(estimate)
 }
 
@@ -220,9 +204,7 @@ proof fn drops_whole_part(number: Int) {
     == number * block_base / (1 << 128) % block_base
 
   digits = number % (1 << 128) * block_base / (1 << 128)
-  prove 0 <= digits < block_base
   prove number * block_base / (1 << 128) == number / (1 << 128) * block_base + digits
-  index_splits(number / (1 << 128), digits, block_base)
 }
 
 // The fraction, from a window's three words.
@@ -248,8 +230,6 @@ proof fn top_word_will_do(mantissa: u64, low: u64, middle: u64, high: u64) {
   }
 
   by_words(mantissa, low, middle, high)
-  product_grows(mantissa, low, mantissa_limit, one())
   rest = mantissa * middle % one() + mantissa.mul_high(low) + slack
-  prove 0 <= rest < 2 * one()
   prove fraction_of(mantissa, window) == (top * one() + rest) % (1 << 128)
 }

@@ -30,9 +30,6 @@ proof fn end_is_exact(decade: Decade, position: Int, bits: u64) {
   claim (bits <<% 1 >= decade.end) == is_above(bits, position)
 
   unsigned = bits % (1 << 63)
-  prove mantissa(unsigned) == mantissa(bits) and exponent(unsigned) == exponent(bits)
-  prove bits <<% 1 == 2 * unsigned and unsigned < double.infinity_bits
-  unfold decade.is_right(position)
   if unsigned >= decade.end / 2 {
     bits_are_in_order(decade.end / 2, unsigned, position)
   } else {
@@ -48,7 +45,6 @@ proof fn one_comparison_decides(decades: Decades, bits: u64, twos: Int) {
   claim meaning.leading(mantissa(bits), exponent(bits))
     == estimate + Int(bits <<% 1 >= decades.all[estimate - lowest].end)
 
-  unfold decades.is_right()
   end_is_exact(decades.all[estimate - lowest], estimate, bits)
   prove is_close(twos) by { estimates_are_close() }
   (m, e) = (mantissa(bits), exponent(bits))
@@ -64,6 +60,4 @@ proof fn one_comparison_decides(decades: Decades, bits: u64, twos: Int) {
 pub proof fn normal_has_top_bit(bits: u64) {
   require 1 <= meaning.stored_exponent(bits) <= 2046
   claim has_top_bit(bits, meaning.stored_exponent(bits) - double.exponent_bias)
-
-  prove pow2(52) == 1 << 52 and pow2(53) == 1 << 53
 }

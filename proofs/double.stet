@@ -16,11 +16,6 @@ proof fn ten_is_two_fives(n: Int) {
   if n > 0 { ten_is_two_fives(n - 1) }
 }
 
-proof fn pow5_grows(low: Int, high: Int) {
-  require low <= high
-  claim pow5(low) <= pow5(high)
-}
-
 proof fn odd_divisor_ignores_twos(n: Int, twos: Int, divisor: Int) {
   require n >= 0, divisor > 0, divisor % 2 == 1
   decreases twos
@@ -30,7 +25,6 @@ proof fn odd_divisor_ignores_twos(n: Int, twos: Int, divisor: Int) {
     odd_divisor_ignores_twos(n, twos - 1, divisor)
     half = n * pow2(twos - 1)
     over = Int(2 * (half % divisor) >= divisor)
-    prove n * pow2(twos) == 2 * half
     division_is_unique(
       2 * half,
       divisor,
@@ -43,10 +37,6 @@ proof fn odd_divisor_ignores_twos(n: Int, twos: Int, divisor: Int) {
 proof fn even_never_divides_odd(a: Int, b: Int, half: Int) {
   require a > 0, b > 0, a % 2 == 1, b % 2 == 1, half > 0
   claim a * b % (2 * half) != 0
-
-  prove a * b == 2 * (a / 2 * b + b / 2) + 1
-
-  scaling.divide_twice(a * b, 2, half)
 }
 
 // The twos of a power of ten can be counted with the others.
@@ -72,8 +62,6 @@ proof fn in_twos_and_fives(n: Int, twos: Int, position: Int) {
   below = pow2(-twos) * pow2(position) * pow5(position)
   scaling.equal_fractions(above, below, top, bottom)
   unfold meaning.is_whole(n, twos, -position)
-  prove n * meaning.factor(twos, -position) == above by { unfold meaning.factor(twos, -position) }
-  prove meaning.factor(-twos, position) == below by { unfold meaning.factor(-twos, position) }
 }
 
 // A number ends at a position exactly when it has that many factors of both two and five.
@@ -86,7 +74,6 @@ proof fn ends_by_factors(mantissa: u64, twos: Int, position: Int) {
 
   pow2_is_shift(zeros)
   odd = mantissa / pow2(zeros)
-  prove mantissa % (1 << zeros) == 0 and mantissa / (1 << zeros) % 2 == 1
   prove mantissa == odd * pow2(zeros) and odd % 2 == 1
   scaling.move_powers(odd, twos, -position, zeros, 0)
   in_twos_and_fives(odd, twos + zeros, position)
@@ -102,8 +89,4 @@ proof fn ends_by_factors(mantissa: u64, twos: Int, position: Int) {
 proof fn powers_of_five_are_right(position: Int) {
   claim if 0 <= position < powers_of_five.size { powers_of_five[position] == pow5(position) }
   claim if position >= powers_of_five.size { pow5(position) >= 1 << 53 }
-
-  prove every n in 0..23 { powers_of_five[n] == pow5(n) }
-
-  if position >= 23 { pow5_grows(23, position) }
 }

@@ -45,21 +45,9 @@ proof fn laid_out_by_index(bits: u64, fraction: u64, whole: Int, count: Int, sho
   claim every i in digits_end..text.size { text[i] == suffix[i - digits_end] }
 
   number = fraction * pow10(count) / one()
-  unfold laid_out(bits, fraction, whole, count, shown)
-  writing.numeral_by_index(number, count - whole, whole, count - whole)
   prove every i in 0..count { nth(fraction, i) == meaning.digit(number, count - 1 - i) } by {
     numerals.nth_is_digit(fraction, count, i)
   }
-}
-
-// The scale takes the double below 1, and the shift is a short one.
-spec fn shift_fits(twos: Int) -> Bool {
-  estimate = decades.log10(twos)
-  decades.log2(-estimate - 1) + twos < 0 and decades.log2(-estimate - 2) + twos >= -64
-}
-
-proof fn shifts_fit() {
-  claim every twos in -1022..1024 { shift_fits(twos) }
 }
 
 proof fn fraction_is_close(bits: u64, leading: Int, decade: Decade) {
@@ -72,9 +60,6 @@ proof fn fraction_is_close(bits: u64, leading: Int, decade: Decade) {
   claim 2 * halved <= scaled(mantissa(bits), exponent(bits) + 64, -leading - 1) < 2 * halved + 4
 
   (m, e, tens) = (mantissa(bits), exponent(bits), -leading - 1)
-  unfold decade.is_right(leading)
-  prove shift_fits(meaning.stored_exponent(bits) - exponent_bias) by { shifts_fit() }
-  prove 0 <= shift < 64
   twos = 63 - decades.log2(tens)
   writing.product_is_close(top_aligned_mantissa(bits), decade.scale, twos, tens, shift)
   scaling.move_powers(m, e + 52, tens, 11, 0)
@@ -99,8 +84,5 @@ proof fn is_the_text(
 
   claim signed(bits, format) == laid_out(bits, fraction, whole, count, leading + 1 - whole)
 
-  scaling_keeps_order(fraction, one(), pow10(count))
   writing.keeps_its_leading(mantissa(bits), exponent(bits), last)
-  writing.is_laid_out(mantissa(bits), exponent(bits), format, last, leading)
-  unfold laid_out(bits, fraction, whole, count, leading + 1 - whole)
 }

@@ -30,18 +30,6 @@ proof fn fills_frame(sign: [u8], body: [u8], format: Format, before: [u8], now: 
   require sign == "" or sign == "-", is_framed(sign.size, body.size, format, before, now)
   require appears_at(now, body, gap_start(sign.size, body.size, format))
   claim has_put(meaning.padded(sign, body, format), before, now)
-
-  cases format.padding, sign.size
-}
-
-proof fn padded_size(sign: [u8], body: [u8], format: Format) {
-  claim meaning.padded(sign, body, format).size == max(sign.size + body.size, format.width)
-}
-
-proof fn fills_its_width(bits: u64, format: Format) {
-  claim meaning.text(bits, format).size >= format.width
-
-  unfold meaning.text(bits, format)
 }
 
 spec fn last_of(bits: u64, format: Format) -> Int {
@@ -88,14 +76,7 @@ proof fn keeps_its_layout(bits: u64, format: Format, parts: Layout) {
   claim parts.whole + parts.exponent - last >= 1
 
   pow10_grows(leading + 1 - last, parts.whole + parts.exponent - last)
-  if m > 0 and leading >= last {
-    writing.keeps_its_leading(m, e, last)
-    writing.is_laid_out(m, e, format, last, leading)
-  } else {
-    scaling.zero_stays(e, -last)
-    prove number_of(bits, format) == 0
-    writing.is_laid_out(m, e, format, last, 0)
-  }
+  if m > 0 and leading >= last { writing.keeps_its_leading(m, e, last) }
 }
 
 proof fn has_its_size(bits: u64, format: Format, parts: Layout, leading: Int) {
@@ -108,7 +89,4 @@ proof fn has_its_size(bits: u64, format: Format, parts: Layout, leading: Int) {
   claim body.size == parts.whole + Int(parts.fraction > 0) + parts.fraction + parts.suffix
   claim text == meaning.padded(meaning.sign(bits), body, format)
   claim text.size == max(Int(bits >= 1 << 63) + body.size, format.width)
-
-  unfold meaning.text(bits, format)
-  padded_size(meaning.sign(bits), body, format)
 }

@@ -58,11 +58,7 @@ proof fn splits_exactly(bits: u64, binade: Binade, shift: Int) {
   scaling.unscaled(product)
   pow2_of_sum(shift, fraction_bits)
   prove pow2(fraction_bits) == 1 << 52
-  mul_monotonic(1 << 52, mantissa(bits), pow2(shift))
   scaling_keeps_order(mantissa(bits), 1 << 53, pow2(shift))
-  prove pow2(shift + fraction_bits) <= product < 2 * pow2(shift + fraction_bits)
-  pow10_grows(1, binade.leading + 1)
-  pow10_grows(2, min(binade.leading + 2, max_whole_digits))
 }
 
 proof fn inverse_gives_digits(whole: u64, inverse: U128, count: Int) {
@@ -79,11 +75,9 @@ proof fn inverse_gives_digits(whole: u64, inverse: U128, count: Int) {
   prove fraction * one() <= exact < fraction * one() + one()
   mul_monotonic(fraction * one(), exact, power)
   scaling_keeps_order(exact, fraction * one() + one(), power)
-  prove exact * power == whole * one() * one() + whole * excess
   mul_monotonic(whole, power, excess)
   mul_monotonic(10 * one(), excess, whole)
   prove whole * one() <= fraction * power < (whole + 1) * one()
-  mul_monotonic(min(fraction, one()), fraction, power)
 }
 
 // The rounded number is the whole part, the fraction's first digits and the last three, joined.
@@ -98,7 +92,6 @@ proof fn rounds_in_the_tail(bits: u64, number: Fixed, places: Int) {
   kept = number.whole * pow10(places - 3) + head
   scaling.more_tens(m, e + 64, 0, places)
   splits_at_the_tail(number.whole, number.fraction, places)
-  multiply_both_sides(scaled(m, e + 64, 0), number.whole * one() + number.fraction, pow10(places))
   rounds_exactly(m, e, -places, kept, after(number.fraction, places - 3) * 1000)
 }
 
@@ -109,10 +102,7 @@ proof fn splits_at_the_tail(whole: Int, fraction: Int, places: Int) {
   claim (whole * one() + fraction) * pow10(places)
     == kept * 1000 * one() + after(fraction, places - 3) * 1000
 
-  numerals.take_more(fraction, places - 3, 3)
   pow10_of_sum(places - 3, 3)
-  prove pow10(3) == 1000
-  multiply_both_sides(pow10(places), 1000 * pow10(places - 3), whole)
 }
 
 proof fn rounds_exactly(m: Int, twos: Int, last: Int, thousands: Int, tail: Int) {
@@ -121,10 +111,6 @@ proof fn rounds_exactly(m: Int, twos: Int, last: Int, thousands: Int, tail: Int)
   claim rounded(m, twos, last) == thousands * 1000 + to_nearest_even(tail)
 
   scaling.fewer_twos(m, twos + 64, -last, 63)
-  prove pow2(63) == 1 << 63
-  prove scaled(m, twos + 1, -last) == 2000 * thousands + tail / (1 << 63)
-  prove meaning.is_whole(m, twos + 1, -last) == (tail % (1 << 63) == 0)
-  unfold rounded(m, twos, last)
 }
 
 proof fn digit_of_rounded(number: Fixed, places: Int, last_three: Int, position: Int) {
@@ -141,7 +127,6 @@ proof fn digit_of_rounded(number: Fixed, places: Int, last_three: Int, position:
       digit(number.whole, position - places)
     }
 
-  scaling_keeps_order(number.fraction, one(), pow10(places - 3))
   numerals.digit_of_joined(kept, last_three, 3, position)
   numerals.digit_of_joined(number.whole, head, places - 3, position - 3)
   if 3 <= position < places {
@@ -168,18 +153,11 @@ proof fn is_the_text(bits: u64, number: Fixed, places: Size, last_three: Int) {
   pow10_of_sum(number.leading + 1, places - 3)
   pow10_of_sum(number.leading + places - 2, 3)
   prove all < pow10(number.leading + 1 + places)
-  prove number.leading == 0 or all >= pow10(number.leading + places) by {
-    pow10_of_sum(number.leading, places - 3)
-    pow10_of_sum(number.leading + places - 3, 3)
-  }
 
   writing.is_plain(mantissa(bits), exponent(bits), places, number.leading + 1)
-  writing.numeral_by_index(all, places, number.leading + 1, places)
   body = meaning.numeral(all, places, number.leading + 1, places)
   prove every at in 0..body.size { body[at] == number.byte_at(places, last_three, at) } by {
     position = places + number.leading + 1 - at - Int(at <= number.leading)
     digit_of_rounded(number, places, last_three, position)
   }
-
-  prove text == meaning.sign(bits) + body
 }

@@ -114,23 +114,11 @@ proof fn is_ordered(characters: Vector, fraction: u64, places: Int, back: Int) {
   claim characters[lane_at(places, back)] == byte_at(fraction, places, back)
 
   position = position_at(places, back)
-  prove pow10(digits) == 1_000_000_000_000
   if 0 <= position < digits {
     numerals.nth_is_digit(fraction, digits, digits - 1 - position)
   } else {
     numerals.zeros_outside(digits_of(fraction), digits, position)
   }
-}
-
-proof fn laid_out_by_index(bits: u64, fraction: u64, places: Int, count: Int) {
-  spec text = laid_out(bits, fraction, places, count)
-  spec sign_size = Int(bits >> 63)
-  claim text.size == sign_size + length_for(places, count)
-  claim sign_size == 0 or text[0] == '-'
-  claim every i in sign_size..text.size { text[i] == byte_at(fraction, places, text.size - 1 - i) }
-
-  unfold laid_out(bits, fraction, places, count)
-  writing.numeral_by_index(digits_of(fraction), places, max(count - places, 1), max(places, 0))
 }
 
 proof fn fraction_is_right(bits: u64, layout: Places, places: Int, shift: Int, fraction: u64) {
@@ -149,10 +137,7 @@ proof fn fraction_is_right(bits: u64, layout: Places, places: Int, shift: Int, f
   (m, e, tens) = (mantissa(bits), exponent(bits), places - digits)
   aligned = top_aligned_mantissa(bits)
   twos = 63 - decades.log2(tens)
-  unfold layout.is_right(places)
-  product_grows(1 << 63, 1 << 63, aligned, layout.scale)
   prove aligned.mul_high(layout.scale) >= 1 << 62
-  prove (1 << 62) >> shift <= low <= (one() - 1) >> shift by { cases shift }
   writing.product_is_close(aligned, layout.scale, twos, tens, shift)
   scaling.move_powers(m, e + 53, tens, 11, 0)
   prove pow10(digits) == 1_000_000_000_000 and pow2(11) == 2048
@@ -160,10 +145,8 @@ proof fn fraction_is_right(bits: u64, layout: Places, places: Int, shift: Int, f
     // The double is far less than the last digit, and so is the fraction.
     scaling.scaled_grows(m * 2048, e + 53, aligned, twos - 127, tens)
     scaling.fewer_tens(m, e + 64, places, digits)
-    prove pow2(63) == 1 << 63
     scaling.rounds_to(m, e, -places, 64, 0)
   } else if is_clear(fraction) {
-    prove low <= scaled(m, e + 64, tens) <= low + 1
     writing.settles(m, e, -places, digits, low, 2, fraction)
   }
 }
@@ -176,9 +159,7 @@ proof fn is_the_text_to_places(bits: u64, fraction: u64, places: Size, count: In
     == laid_out(bits, fraction, places, count)
 
   whole = max(count - places, 1)
-  pow10_grows(count, whole + places)
   writing.is_plain(mantissa(bits), exponent(bits), places, whole)
-  unfold laid_out(bits, fraction, places, count)
 }
 
 proof fn is_the_text_to_digits(bits: u64, fraction: u64, places: Int, count: layout.DigitCount) {
@@ -191,6 +172,4 @@ proof fn is_the_text_to_digits(bits: u64, fraction: u64, places: Int, count: lay
   claim signed(bits, format) == laid_out(bits, fraction, places, count)
 
   writing.keeps_its_leading(mantissa(bits), exponent(bits), -places)
-  writing.is_laid_out(mantissa(bits), exponent(bits), format, -places, leading)
-  unfold laid_out(bits, fraction, places, count)
 }

@@ -33,23 +33,12 @@ pub spec fn triple(number: Int) -> Int {
   packed(digit(number, 2), digit(number, 1), digit(number, 0))
 }
 
-pub proof fn triple_by_division(n: Int) {
-  require 0 <= n < 1000
-  claim triple(n) == 0x30_3030 + n / 100 + 256 * (n / 10 % 10) + 65_536 * (n % 10)
-
-  unfold digit(n, 0)
-  unfold digit(n, 1)
-  unfold digit(n, 2)
-}
-
 pub proof fn digit_of_quotient(number: Int, count: Int, position: Int) {
   require number >= 0, count >= 0, position >= 0
   claim digit(number / pow10(count), position) == digit(number, position + count)
 
   pow10_of_sum(count, position)
   divide_twice(number, pow10(count), pow10(position))
-  unfold digit(number / pow10(count), position)
-  unfold digit(number, position + count)
 }
 
 // The digits of two numbers that are written one after the other.
@@ -60,20 +49,12 @@ pub proof fn digit_of_joined(high: Int, low: Int, count: Int, position: Int) {
 
   joined = high * pow10(count) + low
   if position >= count {
-    index_splits(high, low, pow10(count))
     digit_of_quotient(joined, count, position - count)
   } else if position >= 0 {
     unit = pow10(position)
     above = high * pow10(count - position - 1)
     pow10_of_sum(count - position - 1, position + 1)
-    multiply_both_sides(pow10(count), 10 * pow10(count - position - 1) * unit, high)
-    mul_nonnegative(high, pow10(count - position - 1))
     division_is_unique(joined, unit, 10 * above + low / unit, low % unit)
-    unfold digit(joined, position)
-    unfold digit(low, position)
-  } else {
-    unfold digit(joined, position)
-    unfold digit(low, position)
   }
 }
 
@@ -89,15 +70,11 @@ pub proof fn zeros_outside(number: Int, count: Int, position: Int) {
   claim digit(number, position) == '0'
 
   if position >= 0 { pow10_grows(count, position) }
-  unfold digit(number, position)
 }
 
 pub proof fn has_digits(number: Int, count: Int) {
   require count >= 1, pow10(count - 1) <= number < pow10(count)
   claim digit_count(number) == count
-
-  has_more_digits(number, count)
-  has_more_digits(number, count - 1)
 }
 
 // The position of a number's first digit, if its last is at `units`.
@@ -119,8 +96,6 @@ pub proof fn with_more_zeros(number: Int, units: Int, count: Int) {
     digit(number * pow10(count), position - (units - count)) == digit(number, position - units)
   } by {
     digit_of_joined(number, 0, count, position - (units - count))
-    zeros_outside(0, 0, position - (units - count))
-    unfold digit(number, position - units)
   }
 
   if number > 0 {
@@ -128,9 +103,6 @@ pub proof fn with_more_zeros(number: Int, units: Int, count: Int) {
     has_more_digits(number, size)
     has_more_digits(number, size - 1)
     pow10_of_sum(size, count)
-    pow10_of_sum(size - 1, count)
-    scaling_keeps_order(number, pow10(size), pow10(count))
-    mul_monotonic(pow10(size - 1), number, pow10(count))
     has_digits(number * pow10(count), size + count)
   }
 }
@@ -143,13 +115,9 @@ pub proof fn nth_is_digit(fraction: Int, count: Int, index: Int) {
   later = count - 1 - index
   part = fraction * pow10(index + 1)
   pow10_of_sum(index + 1, later)
-  multiply_both_sides(pow10(count), pow10(index + 1) * pow10(later), fraction)
-  mul_nonnegative(fraction, pow10(index + 1))
   divide_twice(part * pow10(later), one(), pow10(later))
   divide_twice(part * pow10(later), pow10(later), one())
-  index_splits(part, 0, pow10(later))
   digit_of_quotient(fraction * pow10(count) / one(), later, 0)
-  unfold nth(fraction, index)
 }
 
 // Taking off digits in two steps is the same as in one.
@@ -159,11 +127,6 @@ pub proof fn take_more(fraction: Int, count: Int, more: Int) {
   spec taken = fraction * pow10(count) / one()
   claim fraction * pow10(count + more)
     == taken * pow10(more) * one() + after(fraction, count) * pow10(more)
-
-  pow10_of_sum(count, more)
-  multiply_both_sides(pow10(count + more), pow10(count) * pow10(more), fraction)
-  unfold after(fraction, count)
-  multiply_both_sides(fraction * pow10(count), taken * one() + after(fraction, count), pow10(more))
 }
 
 pub proof fn after_after(fraction: Int, count: Int, more: Int) {
@@ -173,8 +136,6 @@ pub proof fn after_after(fraction: Int, count: Int, more: Int) {
   claim after(after(fraction, count), more) == after(fraction, count + more)
 
   take_more(fraction, count, more)
-  unfold after(after(fraction, count), more)
-  unfold after(fraction, count + more)
 }
 
 pub proof fn nth_after(fraction: Int, count: Int, index: Int) {
@@ -188,9 +149,7 @@ pub proof fn nth_after(fraction: Int, count: Int, index: Int) {
   next = after(fraction, count) * pow10(index + 1) / one()
   prove fraction * pow10(count + index + 1) / one() == 10 * taken + next
   unfold nth(after(fraction, count), index)
-  unfold nth(fraction, count + index)
   unfold digit(next, 0)
-  unfold digit(10 * taken + next, 0)
 }
 
 pub proof fn next_three(fraction: u64, done: Size) {
@@ -205,11 +164,6 @@ pub proof fn takes_three(fraction: u64) {
   claim triple(fraction * 1000 / one())
     == packed(nth(fraction, 0), nth(fraction, 1), nth(fraction, 2))
   claim after(fraction, 3) == fraction * 1000 % one()
-
-  nth_is_digit(fraction, 3, 0)
-  nth_is_digit(fraction, 3, 1)
-  nth_is_digit(fraction, 3, 2)
-  unfold after(fraction, 3)
 }
 
 // The digits of a number are those of its quotient and its remainder.

@@ -20,8 +20,6 @@ proof fn joins_blocks(value: Magnitude, index: Int) {
     == scaled(value.mantissa, value.exponent, -block_digits * index)
 
   scaling.fewer_tens(value.mantissa, value.exponent, -block_digits * index, block_digits)
-  prove pow10(block_digits) == block_base
-  unfold exact_block(value, index)
 }
 
 // A value that has ended by both positions is the same number at either.
@@ -45,12 +43,8 @@ proof fn needs_no_rounding(value: Magnitude, last: Int, final: Int, index: Int) 
     numerals.with_more_zeros(scaled(m, e, -units), units, units - last)
   }
 
-  if m == 0 {
-    scaling.zero_stays(e, -last)
-  } else {
+  if m > 0 {
     leading = meaning.leading(m, e)
-    scaling.reaches(m, e, leading)
-    if leading < last { scaling.more_tens(m, e, -last, last - leading) }
     scaling.digits_kept(m, e, last)
     numerals.has_digits(scaled(m, e, -last), leading + 1 - last)
   }
@@ -78,16 +72,12 @@ proof fn by_the_school_rule(m: Int, twos: Int, units: Int, count: Int) {
   scaling.fewer_tens(m, twos, -units, count)
   scaling.fewer_tens(m, twos + 1, -units, count)
   scaling.fewer_twos(m, twos + 1, -units, 1)
-  prove pow10(count) == 2 * half
   rest = 2 * dropped + fine % 2
-  prove fine == 2 * kept * pow10(count) + rest
   if dropped < half {
     division_is_unique(fine, pow10(count), 2 * kept, rest)
   } else {
     division_is_unique(fine, pow10(count), 2 * kept + 1, rest - pow10(count))
   }
-
-  unfold rounded(m, twos, units + count)
 }
 
 // What's above a block doesn't affect the digits that are dropped from it.
@@ -99,20 +89,11 @@ proof fn divides_block(high: Int, low: Int, count: Int) {
   claim number % pow10(count) == low % pow10(count)
 
   pow10_of_sum(block_digits - count, count)
-  prove pow10(block_digits) == block_base
-  multiply_both_sides(block_base, pow10(block_digits - count) * pow10(count), high)
-  quotient = high * pow10(block_digits - count) + low / pow10(count)
-  division_is_unique(number, pow10(count), quotient, low % pow10(count))
 }
 
 proof fn stays_in_block(digits: Int, count: Int) {
   require 0 <= digits < block_base, 0 <= count <= block_digits
   claim 0 <= digits - digits % pow10(count) <= block_base - pow10(count)
-
-  pow10_of_sum(block_digits - count, count)
-  prove pow10(block_digits) == block_base
-  quotient_bound(digits, pow10(count), pow10(block_digits - count))
-  scaling_keeps_order(digits / pow10(count), pow10(block_digits - count), pow10(count))
 }
 
 proof fn rounds_in_block(value: Magnitude, last: Int, index: Int) {
@@ -129,14 +110,8 @@ proof fn rounds_in_block(value: Magnitude, last: Int, index: Int) {
   joins_blocks(value, index)
   scaling.fewer_tens(m, e, -units, count)
   divides_block(above(value, index), exact, count)
-  kept = scaled(m, e, -last)
   by_the_school_rule(m, e, units, count)
-  prove rounded(m, e, last) == kept + Int(rounds_up(value, last, index))
-  prove above(value, index) * block_base + exact == kept * pow10(count) + exact % pow10(count)
   stays_in_block(exact, count)
-  multiply_both_sides(rounded(m, e, last), kept + Int(rounds_up(value, last, index)), pow10(count))
-  prove above(value, index) * block_base + digits == rounded(m, e, last) * pow10(count)
-  scaling.rounds_to_a_neighbor(m, e, last)
   numerals.with_more_zeros(rounded(m, e, last), last, count)
 }
 
@@ -145,7 +120,6 @@ proof fn carries(value: Magnitude, last: Int, index: Int) {
   claim is_rounded_in(value, last, index + 1, exact_block(value, index + 1) + 1)
 
   joins_blocks(value, index + 1)
-  prove pow10(block_digits) == block_base
   numerals.with_more_zeros(above(value, index) + 1, block_digits * (index + 1), block_digits)
 }
 
@@ -155,10 +129,7 @@ proof fn highest_block_is_small(value: Magnitude) {
   claim exact_block(value, highest_block) < 1000
 
   (m, e, units) = (value.mantissa, value.exponent, block_digits * highest_block)
-  joins_blocks(value, highest_block)
-  if m == 0 {
-    scaling.zero_stays(e, -units)
-  } else {
+  if m > 0 {
     scaling.digits_kept(m, e, units)
     pow10_grows(meaning.leading(m, e) + 1 - units, 3)
   }
@@ -181,10 +152,8 @@ proof fn leads_from(value: Magnitude, index: Int, digits: u64) {
 
   count = leading + 1 - block_digits * (index + 1)
   scaling.digits_kept(value.mantissa, value.exponent, block_digits * (index + 1))
-  prove pow10(block_digits) == block_base
   if count > 0 {
     pow10_of_sum(count, block_digits)
-    pow10_of_sum(count - 1, block_digits)
     numerals.has_digits(above(value, index) * block_base + digits, count + block_digits)
   } else if digits > 0 {
     counts_digits(digits)
@@ -196,10 +165,7 @@ proof fn counts_digits(digits: u64) {
   claim 0 <= digits.ilog10() < block_digits
   claim meaning.digit_count(digits) == digits.ilog10() + 1
 
-  prove 0 <= digits.ilog10() < block_digits
   prove pow10(digits.ilog10()) <= digits < pow10(digits.ilog10() + 1) by { cases digits.ilog10() }
-
-  numerals.has_digits(digits, digits.ilog10() + 1)
 }
 
 proof fn parity_is_in_block(value: Magnitude, position: Int, index: Int) {
@@ -213,8 +179,6 @@ proof fn parity_is_in_block(value: Magnitude, position: Int, index: Int) {
   joins_blocks(value, index)
   scaling.fewer_tens(value.mantissa, value.exponent, -block_digits * index, count)
   divides_block(above(value, index), exact_block(value, index), count)
-  prove above(value, index) * pow10(block_digits - count)
-    == 10 * (above(value, index) * pow10(block_digits - count - 1))
 }
 
 // A block of the rounded number.
@@ -229,17 +193,11 @@ proof fn Rounded.digit_is_in_block(self, index: Int, offset: Int) {
 
   later = block_digits * (index - @last_index - 1)
   high = above(@value, @last_index)
-  prove pow10(block_digits) == block_base
-  unfold @digit_at(block_digits * index + offset)
   numerals.digit_of_joined(high, @last_block, block_digits, later + block_digits + offset)
-  if index < @last_index {
-    numerals.zeros_outside(@last_block, block_digits, later + block_digits + offset)
-    numerals.zeros_outside(0, 0, offset)
-  } else if index > @last_index {
+  if index > @last_index {
     scaling.fewer_tens(@value.mantissa, @value.exponent, -block_digits * (@last_index + 1), later)
     numerals.digit_of_quotient(high, later, offset)
     numerals.digit_of_remainder(high / pow10(later), block_digits, offset)
-    unfold exact_block(@value, index)
   }
 }
 
@@ -248,7 +206,6 @@ proof fn Rounded.has_zeros_outside(self, position: Int) {
     @digit_at(position) == '0'
   }
 
-  unfold @digit_at(position)
   count = meaning.digit_count(@number())
   offset = position - block_digits * @last_index
   scaling.has_more_digits(@number(), count)
@@ -267,5 +224,4 @@ proof fn cuts_digits(digits: Int, left: Int, count: Int) {
   }
 
   pow10_of_sum(count, left - count)
-  quotient_bound(digits % pow10(left), pow10(left - count), pow10(count))
 }

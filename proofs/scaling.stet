@@ -10,25 +10,18 @@ pub proof fn equal_fractions(a: Int, b: Int, c: Int, d: Int) {
   claim (a % b == 0) == (c % d == 0)
 
   common_factor(a, b, d)
-  common_factor(c, d, b)
 }
 
 proof fn common_factor(a: Int, b: Int, by: Int) {
   require a >= 0, b > 0, by > 0
   claim a * by / (b * by) == a / b
   claim (a * by % (b * by) == 0) == (a % b == 0)
-
-  scaling_keeps_order(a % b, b, by)
-  division_is_unique(a * by, b * by, a / b, a % b * by)
 }
 
 pub proof fn divide_twice(n: Int, first: Int, second: Int) {
   require n >= 0, first > 0, second > 0
   claim n / first / second == n / (first * second)
   claim (n % (first * second) == 0) == (n % first == 0 and n / first % second == 0)
-
-  scaling_keeps_order(n / first % second, second, first)
-  division_is_unique(n, first * second, n / first / second, n / first % second * first + n % first)
 }
 
 pub proof fn twos_cancel(twos: Int, more: Int) {
@@ -57,11 +50,6 @@ proof fn tens_cancel(tens: Int, more: Int) {
   }
 }
 
-proof fn products_are_equal(a: Int, b: Int, c: Int, d: Int) {
-  require a == b, c == d
-  claim a * c == b * d
-}
-
 proof fn factors_cancel(twos: Int, tens: Int, a: Int, b: Int) {
   require a >= 0, b >= 0
   claim factor(twos + a, tens + b) * factor(-twos, -tens)
@@ -69,16 +57,6 @@ proof fn factors_cancel(twos: Int, tens: Int, a: Int, b: Int) {
 
   twos_cancel(twos, a)
   tens_cancel(tens, b)
-  products_are_equal(
-    pow2(twos + a) * pow2(-twos),
-    pow2(a) * pow2(twos) * pow2(-twos - a),
-    pow10(tens + b) * pow10(-tens),
-    pow10(b) * pow10(tens) * pow10(-tens - b),
-  )
-  unfold factor(twos + a, tens + b)
-  unfold factor(-twos, -tens)
-  unfold factor(twos, tens)
-  unfold factor(-twos - a, -tens - b)
 }
 
 // Powers can move between the number and its scale.
@@ -88,21 +66,12 @@ pub proof fn move_powers(n: Int, twos: Int, tens: Int, a: Int, b: Int) {
   claim is_whole(n * pow2(a) * pow10(b), twos, tens) == is_whole(n, twos + a, tens + b)
 
   factors_cancel(twos, tens, a, b)
-  multiply_both_sides(
-    factor(twos + a, tens + b) * factor(-twos, -tens),
-    pow2(a) * pow10(b) * factor(twos, tens) * factor(-twos - a, -tens - b),
-    n,
-  )
   equal_fractions(
     n * pow2(a) * pow10(b) * factor(twos, tens),
     factor(-twos, -tens),
     n * factor(twos + a, tens + b),
     factor(-twos - a, -tens - b),
   )
-  unfold scaled(n * pow2(a) * pow10(b), twos, tens)
-  unfold scaled(n, twos + a, tens + b)
-  unfold is_whole(n * pow2(a) * pow10(b), twos, tens)
-  unfold is_whole(n, twos + a, tens + b)
 }
 
 // A coarser scale is a finer one divided down.
@@ -118,10 +87,6 @@ pub proof fn coarser(n: Int, twos: Int, tens: Int, a: Int, b: Int) {
   move_powers(n, twos, tens, a, b)
   common_factor(n * factor(twos, tens), factor(-twos, -tens), unit)
   divide_twice(n * unit * factor(twos, tens), factor(-twos, -tens), unit)
-  unfold scaled(n * pow2(a) * pow10(b), twos, tens)
-  unfold scaled(n, twos, tens)
-  unfold is_whole(n * pow2(a) * pow10(b), twos, tens)
-  unfold is_whole(n, twos, tens)
 }
 
 pub proof fn fewer_twos(n: Int, twos: Int, tens: Int, count: Int) {
@@ -161,8 +126,6 @@ pub proof fn times_rounded_power(n: Int, twos: Int, tens: Int) {
   claim scaled(n, twos, tens) <= n * scaled(1, twos, tens) + max(n - 1, 0)
 
   multiple_of_quotient(n, factor(twos, tens), factor(-twos, -tens))
-  unfold scaled(1, twos, tens)
-  unfold scaled(n, twos, tens)
 }
 
 proof fn multiple_of_quotient(n: Int, a: Int, b: Int) {
@@ -175,10 +138,6 @@ pub proof fn scaled_grows(n: Int, twos: Int, more: Int, more_twos: Int, tens: In
   claim scaled(n, twos, tens) <= scaled(more, more_twos, tens)
 
   fewer_twos(more, more_twos, tens, more_twos - twos)
-  mul_monotonic(n, more, factor(twos, tens))
-  quotient_grows(n * factor(twos, tens), more * factor(twos, tens), factor(-twos, -tens))
-  unfold scaled(n, twos, tens)
-  unfold scaled(more, twos, tens)
 }
 
 pub proof fn quotient_grows(a: Int, b: Int, divisor: Int) {
@@ -199,14 +158,11 @@ pub proof fn reaches(mantissa: Int, twos: Int, position: Int) {
   require mantissa > 0, twos >= -1074
   claim (leading(mantissa, twos) >= position) == (scaled(mantissa, twos, -position) > 0)
 
-  unfold leading(mantissa, twos)
   finest = scaled(mantissa, twos, 324)
   if position >= -324 {
     has_more_digits(finest, position + 324)
     fewer_tens(mantissa, twos, 324, position + 324)
-    quotient_bound(finest, pow10(position + 324), 1)
   } else {
-    prove scaled(1, -1074, 324) == 4
     scaled_grows(1, -1074, mantissa, twos, 324)
     fewer_tens(mantissa, twos, -position, -position - 324)
   }
@@ -220,14 +176,11 @@ pub proof fn digits_kept(mantissa: Int, twos: Int, last: Int) {
   claim scaled(mantissa, twos, -last) < pow10(count)
   claim if count > 0 { scaled(mantissa, twos, -last) >= pow10(count - 1) }
 
-  kept = scaled(mantissa, twos, -last)
   if count > 0 {
     reaches(mantissa, twos, last + count)
     reaches(mantissa, twos, last + count - 1)
     fewer_tens(mantissa, twos, -last, count)
     fewer_tens(mantissa, twos, -last, count - 1)
-    quotient_bound(kept, pow10(count), 1)
-    quotient_bound(kept, pow10(count - 1), 1)
   } else {
     reaches(mantissa, twos, last)
   }
@@ -241,7 +194,6 @@ pub proof fn rounds_to_a_neighbor(mantissa: Int, twos: Int, last: Int) {
   claim if is_whole(mantissa, twos, -last) { rounded(mantissa, twos, last) == kept }
 
   fewer_twos(mantissa, twos + 1, -last, 1)
-  unfold rounded(mantissa, twos, last)
 }
 
 // With `extra` more bits, a value that's strictly within half a unit of a number rounds to it.
@@ -256,9 +208,6 @@ pub proof fn rounds_to(mantissa: Int, twos: Int, last: Int, extra: Int, number: 
   claim rounded(mantissa, twos, last) == number
 
   fewer_twos(mantissa, twos + extra, -last, extra - 1)
-  quotient_bound(fine, half, 2 * number + 1)
-  quotient_bound(fine, half, 2 * number - 1)
-  unfold rounded(mantissa, twos, last)
 }
 
 // Zero, at any scale.

@@ -12,10 +12,7 @@ proof fn scales_are_right(last: Int) {
     low_halves[index] == scaled(1, 127 - log2(-min_last - index), -min_last - index) % one()
   }
 
-  prove tables.decades.at(last - 1).is_right(last - 1)
-  unfold tables.decades.at(last - 1).is_right(last - 1)
   scaling.fewer_twos(1, 127 - log2(-last), -last, 64)
-  prove pow2(64) == one()
 }
 
 // The product has `half_bit + 65` bits after the last digit, and is too large by up to the slack.
@@ -34,24 +31,8 @@ proof fn product_is_close(value: Magnitude, last: Int, zeros: Int, aligned: u64,
 
   twos = 127 - log2(-last)
   scaling.times_rounded_power(aligned, twos, -last)
-  drops_low_word(aligned, scale, scaled(1, twos, -last), scaled(aligned, twos, -last))
   scaling.fewer_twos(aligned, twos, -last, 64)
-  prove pow2(64) == one()
   scaling.move_powers(value.mantissa, twos - 64, -last, zeros, 0)
-}
-
-proof fn drops_low_word(aligned: u64, scale: U128, power: Int, exact: Int) {
-  require aligned >= 1 << 63, scale.high >= 1 << 63, power == scale.value()
-  require aligned * power <= exact < aligned * power + one()
-
-  spec low = aligned * scale.high + aligned.mul_high(scale.low)
-  claim low <= exact / one() <= low + 1
-  claim 1 << 126 <= low < (1 << 128) - slack
-
-  multiply_both_sides(power, scale.high * one() + scale.low, aligned)
-  product_grows(1 << 63, 1 << 63, aligned, scale.high)
-  product_grows(aligned, scale.high, one() - 1, one() - 1)
-  product_grows(aligned, scale.low, one() - 1, one() - 1)
 }
 
 // Eighteen digits leave room in the high word for the half that follows them.
@@ -63,7 +44,6 @@ proof fn half_is_in_high_word(product: U128, value: Magnitude, last: Int, half_b
   (m, e) = (value.mantissa, value.exponent)
   scaling.digits_kept(m, e, last)
   pow10_grows(meaning.leading(m, e) + 1 - last, max_digits)
-  prove pow10(max_digits) < 1 << 60 and pow2(65) == 1 << 65
   scaling.fewer_twos(m, e + 65, -last, 65)
   if half_bit <= 0 { scaling.scaled_grows(m, e + half_bit + 65, m, e + 65, -last) }
 }
@@ -75,7 +55,6 @@ proof fn below_a_tenth_is_zero(m: Int, twos: Int, last: Int) {
   scaling.reaches(m, twos, last - 1)
   scaling.fewer_twos(m, twos + 1, 1 - last, 1)
   scaling.fewer_tens(m, twos + 1, 1 - last, 1)
-  unfold rounded(m, twos, last)
 }
 
 proof fn below_a_half_is_zero(product: U128, value: Magnitude, last: Int, half_bit: Int) {
@@ -83,7 +62,6 @@ proof fn below_a_half_is_zero(product: U128, value: Magnitude, last: Int, half_b
   claim rounded(value.mantissa, value.exponent, last) == 0
 
   pow2_grows(128, half_bit + 64)
-  prove pow2(128) == 1 << 128
   scaling.rounds_to(value.mantissa, value.exponent, last, half_bit + 65, 0)
 }
 
@@ -104,13 +82,9 @@ proof fn product_rounds(product: U128, value: Magnitude, last: Int, half_bit: In
   rest = product.high % unit
   pow2_is_shift(half_bit)
   pow2_of_sum(half_bit, 64)
-  prove pow2(64) == one()
-  prove (product.high <<% (63 - half_bit) == 1 << 63) == (halves % 2 == 1 and rest == 0) by {
-    cases half_bit
-  }
+  prove (product.high <<% (63 - half_bit) == 1 << 63) == (halves % 2 == 1 and rest == 0)
 
   prove product.high == halves * unit + rest
-  prove product.value() == halves * half + rest * one() + product.low
   if not is_near_tie {
     multiply_both_sides(halves, 2 * ((halves + 1) / 2) - halves % 2, half)
     scaling.rounds_to(m, e, last, half_bit + 65, (halves + 1) / 2)
@@ -130,13 +104,10 @@ proof fn is_true_tie(m: Int, twos: Int, last: Int, extra: Int, halves: Int) {
   scaling.fewer_twos(m, twos + extra + 1, 1 - last, extra + 1)
   scaling.fewer_twos(m, twos + extra + 1, 1 - last, extra)
   scaling.fewer_tens(m, twos + extra + 1, 1 - last, 1)
-  scaling.divide_twice(scaled(m, twos + extra + 1, 1 - last), pow2(extra), 2)
   prove scaled(m, twos + extra + 1, 1 - last) == twentieths * pow2(extra)
   pow2_grows(8, extra)
-  scaling_keeps_order(twentieths, 10 * halves, pow2(extra))
   prove twentieths == 10 * halves
   scaling.fewer_tens(m, twos + 1, 1 - last, 1)
-  unfold rounded(m, twos, last)
 }
 
 // Moving the whole part up by one digit leaves the others as they were.
@@ -152,7 +123,6 @@ proof fn makes_room(number: u64, whole: Int, places: Int) {
   } by {
     (high, low) = (number / pow10(places), number % pow10(places))
     pow10_grows(min(places, max_digits), places)
-    prove moved == high * pow10(places + 1) + low
     numerals.digit_of_joined(high, low, places + 1, at)
     numerals.digit_of_joined(high, low, places, at - Int(at > places))
   }

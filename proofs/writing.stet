@@ -1,6 +1,6 @@
 // What the writers claim of a buffer, and the lemmas that they share.
 
-import ../layout { Format, Padding }
+import ../layout { Format }
 import ../meaning { digit, digit_count, exponent, mantissa, numeral, rounded, scaled }
 import ./numerals { one }
 import ./scaling
@@ -46,7 +46,6 @@ pub proof fn product_is_close(factor: u64, scale: u64, twos: Int, tens: Int, shi
   prove high <= scaled(factor, twos - 64, tens) <= high + 1
   scaling.fewer_twos(factor, twos - 64, tens, shift)
   pow2_is_shift(shift)
-  scaling.quotient_grows(high, scaled(factor, twos - 64, tens), pow2(shift))
   scaling.quotient_grows(scaled(factor, twos - 64, tens), high + 1, pow2(shift))
   prove (high + 1) / pow2(shift) <= high / pow2(shift) + 1
 }
@@ -62,11 +61,10 @@ pub proof fn settles(m: Int, twos: Int, last: Int, count: Int, low: Int, error: 
   claim rounded(m, twos, last) == sum * pow10(count) / one()
 
   power = pow10(count)
-  fine = scaled(m, twos + 64, -last)
   scaling.fewer_tens(m, twos + 64, -last, count)
-  quotient_bound(fine, power, low)
-  quotient_bound(fine, power, low + error)
-  multiply_both_sides(sum, low + (1 << 63) / power + error + 1, power)
+
+  // The sum is above the value and its half digit, by no more than was added.
+  fine = scaled(m, twos + 64, -last)
   prove fine + (1 << 63) < sum * power <= fine + (1 << 63) + (error + 1) * power
   scaling.rounds_to(m, twos, last, 64, sum * power / one())
 }
@@ -83,8 +81,6 @@ pub proof fn is_laid_out(m: Int, twos: Int, format: Format, last: Int, first: In
   claim meaning.unsigned(m, twos, format)
     == numeral(number, shown - last, max(first - shown, 0) + 1, places)
       + meaning.suffix(format.notation, shown)
-
-  unfold meaning.unsigned(m, twos, format)
 }
 
 // A number that doesn't carry keeps its leading position.
@@ -112,8 +108,6 @@ pub proof fn is_plain(m: Int, twos: Int, places: Size, whole: Int) {
 
   scaling.has_more_digits(number, whole + places)
   scaling.has_more_digits(number, whole + places - 1)
-  first = if number == 0 { 0 } else { digit_count(number) - 1 - places }
-  is_laid_out(m, twos, Format { precision: :places(places) }, -places, first)
 }
 
 // Two formats that round at the same positions give the same text before it's padded.
@@ -125,38 +119,4 @@ pub proof fn asks_the_same(bits: u64, format: Format, other: Format) {
       and other.precision is :significant(count)
       and count == places + 1
   claim signed(bits, format) == signed(bits, other)
-
-  unfold meaning.unsigned(mantissa(bits), exponent(bits), format)
-  unfold meaning.unsigned(mantissa(bits), exponent(bits), other)
-}
-
-// A byte of a text that has `spare` bytes of padding, where `bare` is the text without any.
-pub spec fn padded_at(bare: [u8], sign_size: Int, spare: Int, padding: Padding, at: Int) -> u8 {
-  require 0 <= sign_size <= bare.size, spare >= 0, 0 <= at < bare.size + spare
-
-  match padding {
-    :spaces_before => if at < spare { ' ' } else { bare[at - spare] }
-    :spaces_after => if at < bare.size { bare[at] } else { ' ' }
-    :zeros => if at < sign_size {
-      bare[at]
-    } else if at < sign_size + spare {
-      '0'
-    } else {
-      bare[at - spare]
-    }
-  }
-}
-
-pub proof fn padded_by_index(bits: u64, format: Format) {
-  require meaning.is_finite(bits)
-
-  spec bare = signed(bits, format)
-  spec text = meaning.text(bits, format)
-  claim text.size == max(bare.size, format.width)
-  claim every i in 0..text.size {
-    text[i] == padded_at(bare, Int(bits >> 63), text.size - bare.size, format.padding, i)
-  }
-
-  unfold meaning.text(bits, format)
-  cases format.padding
 }
