@@ -2,7 +2,10 @@
 
 import ./floatprint { Format, write_bits }
 import ./meaning { factor, rounded, text }
+import ./proofs/numerals
+import ./proofs/reading
 import ./proofs/scaling
+import ./proofs/writing
 
 // A number has one size, whether it's written or refused, and any buffer of that size will do. So a
 // caller who tries again with `needed` bytes succeeds, and fills them.
@@ -35,6 +38,61 @@ pub proof fn rounding_is_to_nearest(mantissa: Size, twos: Int, last: Int) {
   unfold rounded(mantissa, twos, last)
   halves = 2 * top / bottom
   multiply_both_sides(halves, 2 * (halves / 2) + halves % 2, bottom)
+}
+
+// Whether or not rounding carries, the text reads back as the rounded number, with the places and
+// the notation that were asked for.
+pub proof fn reads_back_as_asked(bits: u64, format: Format) {
+  require meaning.is_finite(bits)
+
+  spec m = meaning.mantissa(bits)
+  spec twos = meaning.exponent(bits)
+  spec last = meaning.last_position(format, meaning.leading(m, twos))
+  spec number = rounded(m, twos, last)
+  spec printed = meaning.unsigned(m, twos, format)
+  claim every position: i32 {
+    reading.digit_at(printed, position) == meaning.digit(number, position - last)
+  }
+
+  claim if format.precision is :places(count) { reading.places(printed) == count }
+  claim match format.notation {
+    :plain => reading.digits_end(printed) == printed.size
+    :scientific => reading.point(printed) == 1
+    :engineering => 1 <= reading.point(printed) <= 3 and reading.exponent(printed) % 3 == 0
+  }
+
+  // Only zero, or a plain number below 1, starts with a zero, and then it has just the one.
+  claim if printed[0] == '0' {
+    reading.point(printed) == 1 and (m == 0 or format.notation is :plain)
+  }
+
+  first = numerals.first_position(number, last)
+  shown = meaning.shown_exponent(format.notation, first)
+  whole = max(first - shown, 0) + 1
+  places = max(shown - meaning.last_position(format, first), 0)
+  size = meaning.digit_count(number)
+  reading.leading_is_in_range(m, twos)
+  scaling.zero_stays(twos, -last)
+  scaling.rounds_to_a_neighbor(m, twos, last)
+  scaling.has_more_digits(number, size)
+  if m > 0 and meaning.leading(m, twos) >= last { reading.carries_to_a_power(m, twos, last) }
+  if number > 0 { reading.starts_with_nonzero(number) }
+  writing.is_laid_out(m, twos, format, last, first)
+  reading.finds_the_parts(number, shown - last, whole, places, format, shown)
+  prove every position: i32 {
+    shown - places <= position < shown + whole or meaning.digit(number, position - last) == '0'
+  } by {
+    if position < last or position - last >= size {
+      numerals.zeros_outside(number, size, position - last)
+    } else if number == pow10(size - 1) {
+      numerals.digit_of_joined(1, 0, size - 1, position - last)
+      numerals.zeros_outside(0, 0, position - last)
+    }
+  }
+
+  prove every position: i32 {
+    reading.digit_at(printed, shown + (position - shown)) == meaning.digit(number, position - last)
+  }
 }
 
 // These are 9.99609375, -0.125, 999.5 and the smallest double.
