@@ -53,17 +53,26 @@ bench/main.stet times each kind of number alone. These are the best of many shor
 | Any double | 1,074 places | 212 ns | 9,200 ns |
 
 ## What's proved
-These hold for every double and format, in any call that doesn't panic.
-- A call that's refused leaves the buffer as it was, and asks for a longer one.
-- The size that's asked for is exact. The same call succeeds with any buffer that long, and returns that size. This is proved of `write_bits`, which is all that `write` calls.
+meaning.stet defines the text for a double and a format, in exact arithmetic and without the code's help. These hold for `write` and `write_bits`, for every double, format and buffer.
+- **The characters are right.** If the buffer is long enough, the call succeeds, and every byte of the size that it returns is that text's. That covers the digits, ties, carries, exponent, sign and padding, whichever writer takes the number.
+- **A buffer that's too short is left as it was,** and the size that's asked for is the text's, so a buffer that long will do.
 - A number takes at least its width, and nothing in the buffer after it changes.
-- Every call ends. In a native build none allocates, which the compiler checks.
+- **No call panics,** and every call ends. In a native build none allocates, which the compiler checks.
+
+So the error bounds of the quick writers, the shortcut and the blocks are proved for all doubles. The prover checks the tables of both ways entry by entry. For each window of the block table, it also shows by Euclid's algorithm that no mantissa needs more bits.
+
+A slip in meaning.stet would leave all of that true, so proved.stet checks it from the other side.
+- A rounded number is never off by more than half of its last digit, and only an even one is off by that much.
+- The digits and the exponent read back as the rounded number, in the notation and to the `:places` that were asked for, even after a carry.
+
+The lemmas are in proofs/. `stet prove` takes about a minute on a new machine.
+
+### Where the proofs stop
+- They're about the source, and trust the compiler, the tables that it computes, and std's claims.
+- Some indexes and sums are still checked at run time, though those checks can't fail in a call of `write` or `write_bits`. `stet add` counts them as unproved guards, along with the checks and `panic` calls of the code that builds the tables, which only runs when the program is compiled.
+- A program that adds the package has nothing to prove. To rely on no call panicking, it can put `claim never panics` on the function that calls `write`, and its first release then proves that again. `must not panic` doesn't accept the call.
 
 ## What's only tested
-**Which characters are written isn't proved.** That covers the digits, ties, carries, exponents and padding.
-- They're compared with a slow model that writes out the whole value, on generated doubles, ties and their neighbors, the doubles at every power of ten, and the extremes.
-- The quick writers are also compared with the general way: at every exponent, beside decimal ties, wherever a number gets longer, and at each width that they take.
-- An optimized build is compared with Python on a million numbers, and on two with 100 million places.
-- The general way's tables of scaled powers are checked entry by entry. For every exponent and block, a test shows by continued fractions that no mantissa needs more bits than the block table has.
-
-**That no call panics isn't proved either.** Some indexes and sums are checked at run time.
+- **That the rest of meaning.stet says what this page does:** how it reads a double's bits, which digit a format rounds at, how many significant digits it shows, and how it spells a sign, padding, an exponent or an infinity. The package is compared with a slow model that writes out the whole value, on generated doubles, ties and their neighbors, the doubles at every power of ten, and the extremes.
+- **That optimized and vector code does what the source says.** An optimized build is compared with Python on a million numbers, and on two with 100 million places.
+- **That the quick writers and the shortcut take the numbers that they're for.** One that declined them all would be right, and only slow.
