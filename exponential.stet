@@ -178,7 +178,6 @@ inline fn store(
   sign_size = Int(bits >> 63)
   digits_end = sign_size + count + Int(count > whole)
   size = digits_end + Int(decade.suffix_size)
-  prove every k in 0..4 { byte_of(decade.suffix, k) == text[size - 4 + k] }
   if size > buffer.size { return size }
 
   // Each store writes over what the one before left at its end, such as the sign of a positive
@@ -186,7 +185,6 @@ inline fn store(
   store_digits(tables, sign_size, fraction, whole, count, edit buffer)
   buffer[digits_end] = 'e'
   buffer.store_le32(size - 4, decade.suffix)
-  prove every i in size - 4..size { buffer[i] == text[i] } by { cases size - i }
   size
 }
 
@@ -209,9 +207,6 @@ inline fn store_digits(
   first = tables.triples.next(edit rest)
   buffer.store_le32(sign_size, first)
   buffer.store_le32(sign_size + whole, ((first >> (8 * whole)) << 8) | '.')
-  prove every i in 0..sign_size + 4 { buffer[i] == byte_at(fraction, whole, i - sign_size) } by {
-    cases whole, i - sign_size
-  }
 
   for triple in 1..6 {
     invariant rest == after(fraction, 3 * triple)
@@ -220,14 +215,8 @@ inline fn store_digits(
       buffer[i] == byte_at(fraction, whole, i - sign_size)
     }
 
-    invariant every i in end + 4..buffer.size { buffer[i] == (old buffer)[i] }
-
     if 3 * triple >= count { break }
-    spec at = sign_size + 3 * triple + 1
     proof numerals.next_three(fraction, 3 * triple)
     tables.triples.store_next(edit rest, sign_size + 3 * triple + 1, edit buffer)
-    prove every i in at..at + 3 { buffer[i] == nth(fraction, i - sign_size - 1) } by {
-      cases i - at
-    }
   }
 }

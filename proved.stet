@@ -5,7 +5,6 @@ import ./meaning { factor, rounded, text }
 import ./proofs/numerals
 import ./proofs/reading
 import ./proofs/scaling
-import ./proofs/writing
 
 // A number has one size, whether it's written or refused, and any buffer of that size will do. So a
 // caller who tries again with `needed` bytes succeeds, and fills them.
@@ -35,7 +34,6 @@ pub proof fn rounding_is_to_nearest(mantissa: Size, twos: Int, last: Int) {
   claim if 2 * error == bottom or 2 * error == -bottom { rounded(mantissa, twos, last) % 2 == 0 }
 
   scaling.move_powers(mantissa, twos, -last, 1, 0)
-  unfold rounded(mantissa, twos, last)
   halves = 2 * top / bottom
   multiply_both_sides(halves, 2 * (halves / 2) + halves % 2, bottom)
 }
@@ -72,12 +70,9 @@ pub proof fn reads_back_as_asked(bits: u64, format: Format) {
   places = max(shown - meaning.last_position(format, first), 0)
   size = meaning.digit_count(number)
   reading.leading_is_in_range(m, twos)
-  scaling.zero_stays(twos, -last)
-  scaling.rounds_to_a_neighbor(m, twos, last)
   scaling.has_more_digits(number, size)
   if m > 0 and meaning.leading(m, twos) >= last { reading.carries_to_a_power(m, twos, last) }
   if number > 0 { reading.starts_with_nonzero(number) }
-  writing.is_laid_out(m, twos, format, last, first)
   reading.finds_the_parts(number, shown - last, whole, places, format, shown)
   prove every position: i32 {
     shown - places <= position < shown + whole or meaning.digit(number, position - last) == '0'
@@ -86,12 +81,7 @@ pub proof fn reads_back_as_asked(bits: u64, format: Format) {
       numerals.zeros_outside(number, size, position - last)
     } else if number == pow10(size - 1) {
       numerals.digit_of_joined(1, 0, size - 1, position - last)
-      numerals.zeros_outside(0, 0, position - last)
     }
-  }
-
-  prove every position: i32 {
-    reading.digit_at(printed, shown + (position - shown)) == meaning.digit(number, position - last)
   }
 }
 

@@ -117,7 +117,6 @@ pub proof fn nth_is_digit(fraction: Int, count: Int, index: Int) {
   pow10_of_sum(index + 1, later)
   divide_twice(part * pow10(later), one(), pow10(later))
   divide_twice(part * pow10(later), pow10(later), one())
-  digit_of_quotient(fraction * pow10(count) / one(), later, 0)
 }
 
 // Taking off digits in two steps is the same as in one.

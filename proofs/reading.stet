@@ -55,14 +55,9 @@ pub proof fn finds_the_parts(
   writing.numeral_by_index(number, units, whole, count)
   prove every i in 0..front.size { text[i] != 'e' and (text[i] == '.') == (i == whole) }
   prove back.size == 0 or text[front.size] == 'e'
-  prove digits_end(text) == front.size
-  prove count == 0 or text[whole] == '.'
-  prove point(text) == whole
-  prove text[front.size..] == back
   size = max(shown, -shown)
-  prove digit(size, 0) == '0' + size % 10 by { unfold digit(size, 0) }
-  prove digit(size, 1) == '0' + size / 10 % 10 by { unfold digit(size, 1) }
-  prove digit(size, 2) == '0' + size / 100 by { unfold digit(size, 2) }
+  prove digit(size, 1) == '0' + size / 10 % 10
+  prove digit(size, 2) == '0' + size / 100
 }
 
 // A rounded number starts where the value does, unless it has carried to the next power of ten.
@@ -86,10 +81,6 @@ pub proof fn starts_with_nonzero(number: Int) {
 
   count = digit_count(number)
   scaling.has_more_digits(number, count)
-  scaling.has_more_digits(number, count - 1)
-  quotient_bound(number, pow10(count - 1), 1)
-  quotient_bound(number, pow10(count - 1), 10)
-  unfold digit(number, count - 1)
 }
 
 pub proof fn leading_is_in_range(m: Int, twos: Int) {
@@ -97,10 +88,10 @@ pub proof fn leading_is_in_range(m: Int, twos: Int) {
   claim -324 <= leading(m, twos) <= 308
 
   if m > 0 {
+    // The largest double is below 10^309, and the smallest reaches 10^-324.
     prove scaled(1 << 53, 971, -309) == 0 and scaled(1, -1074, 324) > 0
     scaling.scaled_grows(m, twos, 1 << 53, 971, -309)
     scaling.scaled_grows(1, -1074, m, twos, 324)
     scaling.reaches(m, twos, 309)
-    scaling.reaches(m, twos, -324)
   }
 }

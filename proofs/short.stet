@@ -78,7 +78,6 @@ proof fn product_rounds(product: U128, value: Magnitude, last: Int, half_bit: In
 
   (m, e) = (value.mantissa, value.exponent)
   unit = pow2(half_bit)
-  half = pow2(half_bit + 64)
   rest = product.high % unit
   pow2_is_shift(half_bit)
   pow2_of_sum(half_bit, 64)
@@ -86,7 +85,6 @@ proof fn product_rounds(product: U128, value: Magnitude, last: Int, half_bit: In
 
   prove product.high == halves * unit + rest
   if not is_near_tie {
-    multiply_both_sides(halves, 2 * ((halves + 1) / 2) - halves % 2, half)
     scaling.rounds_to(m, e, last, half_bit + 65, (halves + 1) / 2)
   } else if meaning.is_whole(m, e, 1 - last) {
     is_true_tie(m, e, last, half_bit + 64, halves)
@@ -104,7 +102,6 @@ proof fn is_true_tie(m: Int, twos: Int, last: Int, extra: Int, halves: Int) {
   scaling.fewer_twos(m, twos + extra + 1, 1 - last, extra + 1)
   scaling.fewer_twos(m, twos + extra + 1, 1 - last, extra)
   scaling.fewer_tens(m, twos + extra + 1, 1 - last, 1)
-  prove scaled(m, twos + extra + 1, 1 - last) == twentieths * pow2(extra)
   pow2_grows(8, extra)
   prove twentieths == 10 * halves
   scaling.fewer_tens(m, twos + 1, 1 - last, 1)

@@ -62,9 +62,9 @@ pub proof fn settles(m: Int, twos: Int, last: Int, count: Int, low: Int, error: 
 
   power = pow10(count)
   scaling.fewer_tens(m, twos + 64, -last, count)
+  fine = scaled(m, twos + 64, -last)
 
   // The sum is above the value and its half digit, by no more than was added.
-  fine = scaled(m, twos + 64, -last)
   prove fine + (1 << 63) < sum * power <= fine + (1 << 63) + (error + 1) * power
   scaling.rounds_to(m, twos, last, 64, sum * power / one())
 }
