@@ -1,6 +1,6 @@
 // Claims that are about more than one call, and claims that meaning.stet means what it should.
 
-import ./floatprint { Format, write_bits }
+import ./floatprint { DigitCount, Format, write_bits }
 import ./meaning { factor, rounded, text }
 import ./proofs/numerals
 import ./proofs/reading
@@ -76,6 +76,49 @@ pub proof fn reads_back_as_asked(bits: u64, format: Format) {
   reading.finds_the_parts(number, shown - last, whole, places, format, shown)
   prove every position: i32 {
     shown - places <= position < shown + whole or meaning.digit(number, position - last) == '0'
+  } by {
+    if position < last or position - last >= size {
+      numerals.zeros_outside(number, size, position - last)
+    } else if number == pow10(size - 1) {
+      numerals.digit_of_joined(1, 0, size - 1, position - last)
+    }
+  }
+}
+
+// Significant digits count from the first that isn't zero, or for zero from the units. Only zeros
+// that lead up to the point can follow them, even after a carry.
+pub proof fn shows_its_significant_digits(bits: u64, format: Format, count: DigitCount) {
+  require meaning.is_finite(bits), format.precision == :significant(count)
+
+  spec m = meaning.mantissa(bits)
+  spec twos = meaning.exponent(bits)
+  spec last = meaning.last_position(format, meaning.leading(m, twos))
+  spec number = rounded(m, twos, last)
+  spec first = numerals.first_position(number, last)
+  spec printed = meaning.unsigned(m, twos, format)
+  claim if m == 0 { first == 0 } else { reading.starts_at(printed, first) }
+  claim reading.places(printed) == max(reading.exponent(printed) - (first + 1 - count), 0)
+  claim every position: i32 {
+    position > first - count or reading.digit_at(printed, position) == '0'
+  }
+
+  shown = meaning.shown_exponent(format.notation, first)
+  whole = max(first - shown, 0) + 1
+  places = max(shown - meaning.last_position(format, first), 0)
+  size = meaning.digit_count(number)
+  reading.leading_is_in_range(m, twos)
+  scaling.has_more_digits(number, size)
+  if m > 0 {
+    reading.carries_to_a_power(m, twos, last)
+    reading.starts_with_nonzero(number)
+  } else {
+    scaling.zero_stays(twos, -last)
+  }
+
+  reading.finds_the_parts(number, shown - last, whole, places, format, shown)
+  reads_back_as_asked(bits, format)
+  prove every position: i32 {
+    first - count < position <= first or meaning.digit(number, position - last) == '0'
   } by {
     if position < last or position - last >= size {
       numerals.zeros_outside(number, size, position - last)

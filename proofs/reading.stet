@@ -31,6 +31,12 @@ pub spec fn digit_at(text: [u8], position: Int) -> u8 {
   if 0 <= at < digits_end(text) { text[at] } else { '0' }
 }
 
+// Whether the text's first digit that isn't zero is the one for this power of ten.
+pub spec fn starts_at(text: [u8], first: Int) -> Bool {
+  digit_at(text, first) != '0'
+    and every position: i32 { position <= first or digit_at(text, position) == '0' }
+}
+
 pub proof fn finds_the_parts(
   number: Int,
   units: Int,
