@@ -62,7 +62,7 @@ meaning.stet defines the text for a double and a format, in exact arithmetic and
 So the error bounds of the quick writers, the shortcut and the blocks are proved for all doubles. The prover checks the tables of both ways entry by entry. For each window of the block table, it also shows by Euclid's algorithm that no mantissa needs more bits.
 
 A slip in meaning.stet would leave all of that true, so proved.stet checks it from the other side.
-- A rounded number is never off by more than half of its last digit, and only an even one is off by that much.
+- A rounded number is never off by more than half of its last digit, and only an even one is off by that much. It's never rounded to fewer digits than were asked for.
 - The digits and the exponent read back as the rounded number, in the notation and to the `:places` or the `:significant` digits that were asked for, even after a carry.
 
 The lemmas are in proofs/. `stet prove` takes about a minute on a new machine.
@@ -73,6 +73,6 @@ The lemmas are in proofs/. `stet prove` takes about a minute on a new machine.
 - A program that adds the package has nothing to prove. To rely on no call panicking, it can put `claim never panics` on the function that calls `write`, and its first release then proves that again. `must not panic` doesn't accept the call.
 
 ## What's only tested
-- **That the rest of meaning.stet says what this page does:** how it reads a double's bits, which digit a format rounds at, and how it spells a sign, padding, an exponent or an infinity. The package is compared with a slow model that writes out the whole value, on generated doubles, ties and their neighbors, the doubles at every power of ten, and the extremes.
+- **That the rest of meaning.stet says what this page does:** how it reads a double's bits, and how it spells a sign, padding, an exponent or an infinity. The package is compared with a slow model that writes out the whole value, on generated doubles, ties and their neighbors, the doubles at every power of ten, and the extremes.
 - **That optimized and vector code does what the source says.** An optimized build is compared with Python on a million numbers, and on two with 100 million places.
 - **That the quick writers and the shortcut take the numbers that they're for.** One that declined them all would be right, and only slow.

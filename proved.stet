@@ -52,7 +52,11 @@ pub proof fn reads_back_as_asked(bits: u64, format: Format) {
     reading.digit_at(printed, position) == meaning.digit(number, position - last)
   }
 
-  claim if format.precision is :places(count) { reading.places(printed) == count }
+  // No digit that was asked for is lost to rounding, and then shown as a zero.
+  claim if format.precision is :places(count) {
+    reading.places(printed) == count and last <= reading.exponent(printed) - count
+  }
+
   claim match format.notation {
     :plain => reading.digits_end(printed) == printed.size
     :scientific => reading.point(printed) == 1
@@ -98,6 +102,7 @@ pub proof fn shows_its_significant_digits(bits: u64, format: Format, count: Digi
   spec printed = meaning.unsigned(m, twos, format)
   claim if m == 0 { first == 0 } else { reading.starts_at(printed, first) }
   claim reading.places(printed) == max(reading.exponent(printed) - (first + 1 - count), 0)
+  claim last <= first + 1 - count
   claim every position: i32 {
     position > first - count or reading.digit_at(printed, position) == '0'
   }
