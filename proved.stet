@@ -121,13 +121,13 @@ pub proof fn shows_its_significant_digits(bits: u64, format: Format, count: Digi
   }
 
   reading.finds_the_parts(number, shown - last, whole, places, format, shown)
-  reads_back_as_asked(bits, format)
   prove every position: i32 {
     first - count < position <= first or meaning.digit(number, position - last) == '0'
   } by {
     if position < last or position - last >= size {
       numerals.zeros_outside(number, size, position - last)
     } else if number == pow10(size - 1) {
+      // A carry leaves one digit too many, but the number is then a 1 and zeros.
       numerals.digit_of_joined(1, 0, size - 1, position - last)
     }
   }
