@@ -13,7 +13,10 @@ const rows = 1_000_000
 const columns = 10
 const repeats = 10
 const page_size = 1 << 16
-const row_room = 1024  // A page is sent when it has less room than this.
+
+// The most that a number has beyond the digits that were asked for: the smallest double's "-0."
+// and leading zeros.
+const max_extra = "-0.".size + 323
 
 const usual_formats: List<Text> = [
   "plain:places:2:14",
@@ -29,6 +32,7 @@ const usual_formats: List<Text> = [
 ]
 
 data BadFormats {}
+data RowTooLong { needed: Int }
 
 fn parse_format(text: Str) -> Format? {
   [notation, kind, count, width] = text.split(':').list() else return none
@@ -74,8 +78,23 @@ fn make_values() -> List<F64> {
   })
 }
 
+// No double needs more than this. It isn't measured, since a second call of `write` would stop the
+// timed one from being inlined.
+fn room_for(format: Format) -> Int {
+  count = match format.precision {
+    :places(places) => places
+    :significant(digits) => digits
+  }
+
+  max(count + max_extra, format.width)
+}
+
 // Returns the size of the report.
 fn write_report(values: [F64], formats: [Format], edit page: [u8], should_print: Bool) -> Int {
+  // A page is sent when it has less room than this, so every row fits, with its separators.
+  row_room = formats.sum(format => room_for(format) + 1)
+  if row_room > page.size { fail RowTooLong { needed: row_room } }
+
   var at = 0, sent = 0
   for row in values.chunks(formats.size) {
     if at > page.size - row_room {
