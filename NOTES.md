@@ -3,6 +3,7 @@
 ## Open questions
 - **What is the "padding" that a carry corrects?** It could be the zeros that fill out the digits, or the spaces that fill out a column. The package has both, and works both out after rounding.
 - **How are exponents, infinities and a negative zero spelled?** SPEC.md doesn't say. They follow C's `printf`, so that a report can change over without its text changing. The one difference is that a NaN never has a sign.
+- **What should zero significant digits, or a negative width, do?** A `Format` can't hold them, so a caller who builds one panics. `printf` would print one digit, and pad on the right.
 
 ## Rules that must always hold
 1. The digits that I get are those of the double's exact value, rounded once, however many I ask for.

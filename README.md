@@ -27,6 +27,8 @@ A `Format` has a `precision`, and a `notation` that's `:plain` by default. For 1
 
 It can also have a `width`, which is filled out as `padding` says: `:spaces_before` (the default), `:spaces_after`, or `:zeros` after the sign. A longer number is never cut.
 
+`:significant` needs at least one digit, no count or width can be negative, and none can be above 2^56. Building a `Format` with any other number panics in your own code, so check one that comes from input with `DigitCount.of` or `Size.of`.
+
 Infinities and NaNs are `inf`, `-inf` and `nan`. A negative number that rounds to zero keeps its sign, as in `-0.00`.
 
 ## How it works
@@ -57,11 +59,11 @@ meaning.stet defines the text for a double and a format, in exact arithmetic and
 - **The characters are right.** If the buffer is long enough, the call succeeds, and every byte of the size that it returns is that text's. That covers the digits, ties, carries, exponent, sign and padding, whichever writer takes the number.
 - **A buffer that's too short is left as it was,** and the size that's asked for is the text's, so a buffer that long will do.
 - A number takes at least its width, and nothing in the buffer after it changes.
-- **No call panics,** and every call ends. In a native build none allocates, which the compiler checks.
+- **No call panics,** once its `Format` has been built, and every call ends. In a native build none allocates, which the compiler checks.
 
 So the error bounds of the quick writers, the shortcut and the blocks are proved for all doubles. The prover checks the tables of both ways entry by entry. For each window of the block table, it also shows by Euclid's algorithm that no mantissa needs more bits.
 
-A slip in meaning.stet would leave all of that true, so proved.stet checks it from the other side.
+A slip that meaning.stet shared with the code would leave all of that true. So proved.stet checks meaning.stet's digits and exponent from the other side, though not its sign or padding.
 - A rounded number is never off by more than half of its last digit, and only an even one is off by that much. It's never rounded to fewer digits than were asked for.
 - The digits and the exponent read back as the rounded number, in the notation and to the `:places` or the `:significant` digits that were asked for, even after a carry.
 
@@ -70,9 +72,10 @@ The lemmas are in proofs/. `stet prove` takes about a minute on a new machine.
 ### Where the proofs stop
 - They're about the source, and trust the compiler, the tables that it computes, and std's claims.
 - Some indexes and sums are still checked at run time, though those checks can't fail in a call of `write` or `write_bits`. `stet add` counts them as unproved guards, along with the checks and `panic` calls of the code that builds the tables, which only runs when the program is compiled.
-- A program that adds the package has nothing to prove. To rely on no call panicking, it can put `claim never panics` on the function that calls `write`, and its first release then proves that again. `must not panic` doesn't accept the call.
+- A program that adds the package has nothing to prove. To rely on no call panicking, it can put `claim never panics` on the function that calls `write`, and its first release then proves that again.
+- A program that says `must not panic` can't be released if it calls the package, even through such a function. It can say `must only panic explicitly` instead.
 
 ## What's only tested
 - **That the rest of meaning.stet says what this page does:** how it reads a double's bits, and how it spells a sign, padding, an exponent or an infinity. The package is compared with a slow model that writes out the whole value, on generated doubles, ties and their neighbors, the doubles at every power of ten, and the extremes.
-- **That optimized and vector code does what the source says.** An optimized build is compared with Python on a million numbers, and on two with 100 million places.
+- **That optimized and vector code does what the source says.** An optimized build is compared with Python on a million numbers, and on two with 100 million places. That compares just the text, on the processor that runs the test.
 - **That the quick writers and the shortcut take the numbers that they're for.** One that declined them all would be right, and only slow.
