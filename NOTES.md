@@ -1,9 +1,7 @@
 # Notes
 
 ## Open questions
-- **What is the "padding" that a carry corrects?** It could be the zeros that fill out the digits, or the spaces that fill out a column. The package has both, and works both out after rounding.
-- **How are exponents, infinities and a negative zero spelled?** SPEC.md doesn't say. They follow C's `printf`, so that a report can change over without its text changing. The one difference is that a NaN never has a sign.
-- **What should zero significant digits, or a negative width, do?** A `Format` can't hold them, so a caller who builds one panics. `printf` would print one digit, and pad on the right.
+None.
 
 ## Rules that must always hold
 1. The digits that I get are those of the double's exact value, rounded once, however many I ask for.
@@ -12,8 +10,16 @@
 4. If my buffer is too short, it's left as it was, and I'm told the exact size that will do.
 5. Nothing in my buffer changes beyond the number that was written.
 6. Printing a number never allocates, hangs or crashes, whatever its bits.
+7. My choice of mark, separator, sign style and unsigned zero never changes a digit. Apart from separators, mark, sign and padding, I get the same digits and exponent as without them.
+8. My column lines up. With one format in plain notation, to a set number of places and padded in front, every finite number that fits the width has its last digit in the same position, whatever its sign, and even after a carry.
+9. A negative number always reads as negative, unless I asked for unsigned zero and every digit shown is zero. No other number ever does.
 
 ## Other rules
-- An exponent always has its sign, and at least two digits.
+- An exponent always has its sign, and at least two digits. The sign style doesn't change that sign, and parentheses enclose the exponent.
 - Zero has the exponent `e+00`, and its first zero counts as a significant digit, so three digits give `0.00`.
 - An infinity or a NaN is padded with spaces before it where a number would get zeros.
+- A NaN never has a sign. It gets a space where a positive number would get a plus or a space.
+- Minus infinity stays negative with unsigned zero, since it isn't a zero.
+- Separators go between the rounded number's whole digits, including the zeros that follow significant digits. They never go among or next to the zeros that pad to a width.
+- A format can't have the same character as separator and mark, even with no places.
+- Signs, their spaces, parentheses and separators count toward the width and the size. Padding with spaces goes outside them, and padding with zeros goes after the sign, space or opening parenthesis.
