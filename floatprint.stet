@@ -8,6 +8,7 @@ part proofs/floatprint
 
 import ./double
 import ./layout { Layout }
+import ./ledger
 import ./meaning { exponent, mantissa }
 import ./proofs/numerals { first_position }
 import ./proofs/scaling
@@ -22,6 +23,7 @@ pub type Notation = layout.Notation
 pub type Precision = layout.Precision
 pub type DigitCount = layout.DigitCount
 pub type Padding = layout.Padding
+pub type SignStyle = layout.SignStyle
 
 // The number would take `needed` bytes. None of it has been written.
 pub data ShortBuffer { needed: Int }
@@ -60,13 +62,14 @@ pub fn write_bits(bits: u64, format: Format, edit buffer: [u8]) -> Size fails Sh
   claim if succeeds { format.width <= result <= buffer.size }
   claim if succeeds { buffer[result..] == (old buffer)[result..] }
 
+  if not format.is_bare() { return ledger.write(bits, format, edit buffer) }
   size = quick.write(bits, format, edit buffer)
   if size == 0 { return write_general(bits, format, edit buffer) }
   if size > buffer.size { fail ShortBuffer { needed: size } }
   size
 }
 
-// Writes any double in any format.
+// Writes any double in any bare format.
 simd fn write_general(bits: u64, format: Format, edit buffer: [u8]) -> Size fails ShortBuffer {
   spec text = meaning.text(bits, format)
   claim if succeeds { result == text.size <= buffer.size }
@@ -182,7 +185,7 @@ inline fn write_frame(
   (start, size)
 }
 
-inline fn write_exponent(parts: Layout, edit out: [u8]) {
+internal inline fn write_exponent(parts: Layout, edit out: [u8]) {
   spec suffix = meaning.suffix(:scientific, parts.exponent)
   claim if out.size == parts.suffix == suffix.size { out == suffix }
 

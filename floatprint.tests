@@ -2,7 +2,7 @@ import random
 import ./exact { Sample, bits_of }
 import ./model
 
-fn printed_bits(bits: u64, format: Format) -> Text {
+pub fn printed_bits(bits: u64, format: Format) -> Text {
   var buffer = [u8(0); 2048]
   size = write_bits(bits, format, edit buffer) catch e { panic("{e}") }
   buffer[..size].utf8_lossy()
@@ -127,7 +127,7 @@ test "a short buffer is told the size, however many places were asked for" {
 
 // Compares the text with the model's, in a buffer that's too short, one that just fits, and one
 // with room to spare.
-fn check(bits: u64, format: Format) {
+pub fn check(bits: u64, format: Format) {
   expected = model.print(bits, format)
   for room in [0, expected.size - 1, expected.size, expected.size + 32] {
     var buffer = List.filled(room, u8('?'))
@@ -280,11 +280,15 @@ test "the quick writers match the general way to many places" (sample: Sample) {
   }
 }
 
-test "the quick writers match the general way at every width" (sample: Sample, format: Format) {
+test "the quick writers match the general way at every width" (
+  sample: Sample,
+  notation: Notation,
+  padding: Padding,
+) {
   bits = Sample { ..sample, biased: 1023 - 15 + sample.seed % 70 }.bits()
   for precision in [Precision.places(Int(sample.biased % 66)), :places(2), :significant(4)] {
     for width in 0..=66 {
-      check_against_general(bits, Format { ..format, precision, width })
+      check_against_general(bits, Format { notation, precision, width, padding })
     }
   }
 }

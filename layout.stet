@@ -13,12 +13,20 @@ pub type Notation = plain | scientific | engineering
 // How a number is brought up to its width. These give "  -1.5", "-1.5  " and "-001.5".
 pub type Padding = spaces_before | spaces_after | zeros
 
+// For 1.5 and -1.5, these give "1.5" and "-1.5", "+1.5" and "-1.5", " 1.5" and "-1.5", and "1.5 "
+// and "(1.5)".
+pub type SignStyle = minus | plus | space | parentheses
+
 pub data Format {
   notation: Notation = :plain,
   precision: Precision,
   width: Size = 0,  // The least size, with the sign and the exponent. A longer number isn't cut.
   padding: Padding = :spaces_before,
+  sign: SignStyle = :minus,
 }
+
+// Whether it makes none of the choices that ledger.stet is for.
+internal inline fn Format.is_bare(self) -> Bool { @sign is :minus }
 
 // The position to round at, for a number whose first digit is at `leading`.
 pub fn last_position(format: Format, leading: Int) -> Int {

@@ -3,21 +3,26 @@
 //
 // A finite double's value is mantissa × 2^exponent. A digit's *position* is its power of ten.
 
-import ./layout { Format, Notation, Padding }
+import ./layout { Format, Notation, Padding, SignStyle }
 
 // The whole text for a double.
 pub spec fn text(bits: u64, format: Format) -> [u8] {
   opaque
 
   if not is_finite(bits) { return not_finite(bits, format) }
-  padded(sign(bits), unsigned(mantissa(bits), exponent(bits), format), format)
+  styled(has_sign_bit(bits), unsigned(mantissa(bits), exponent(bits), format), format)
 }
 
 // An infinity or a NaN is never padded with zeros, and a NaN has no sign.
 pub spec fn not_finite(bits: u64, format: Format) -> [u8] {
   padding: Padding = if format.padding is :zeros { :spaces_before } else { format.padding }
   spaced = Format { ..format, padding }
-  if is_nan(bits) { padded([], "nan", spaced) } else { padded(sign(bits), "inf", spaced) }
+  if not is_nan(bits) { return styled(has_sign_bit(bits), "inf", spaced) }
+  match format.sign {
+    :minus => padded([], "nan", spaced)
+    :plus | :space => padded([], " nan", spaced)
+    :parentheses => padded([], "nan ", spaced)
+  }
 }
 
 // The fields of an IEEE 754 double.
@@ -25,6 +30,7 @@ pub spec fn sign(bits: u64) -> [u8] {
   if bits >= 1 << 63 { "-" } else { "" }
 }
 
+pub spec fn has_sign_bit(bits: u64) -> Bool { bits >= 1 << 63 }
 pub spec fn stored_exponent(bits: u64) -> Int { bits / (1 << 52) % 2048 }
 pub spec fn is_finite(bits: u64) -> Bool { stored_exponent(bits) != 2047 }
 pub spec fn is_nan(bits: u64) -> Bool { not is_finite(bits) and bits % (1 << 52) != 0 }
@@ -32,6 +38,24 @@ pub spec fn exponent(bits: u64) -> Int { max(stored_exponent(bits), 1) - 1075 }
 
 pub spec fn mantissa(bits: u64) -> Int {
   bits % (1 << 52) + if stored_exponent(bits) == 0 { 0 } else { 1 << 52 }
+}
+
+// Gives a number its sign and its padding.
+pub spec fn styled(is_negative: Bool, body: [u8], format: Format) -> [u8] {
+  padded(opening(format.sign, is_negative), body + closing(format.sign, is_negative), format)
+}
+
+pub spec fn opening(style: SignStyle, is_negative: Bool) -> [u8] {
+  match style {
+    :minus => if is_negative { "-" } else { "" }
+    :plus => if is_negative { "-" } else { "+" }
+    :space => if is_negative { "-" } else { " " }
+    :parentheses => if is_negative { "(" } else { "" }
+  }
+}
+
+pub spec fn closing(style: SignStyle, is_negative: Bool) -> [u8] {
+  if style is not :parentheses { "" } else if is_negative { ")" } else { " " }
 }
 
 pub spec fn padded(sign: [u8], body: [u8], format: Format) -> [u8] {

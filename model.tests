@@ -6,13 +6,23 @@ import ./layout { Format, Notation, Precision }
 
 pub fn print(bits: u64, format: Format) -> Text {
   value = F64.from_bits(bits)
-  sign = if bits >= 1 << 63 and not value.is_nan() { "-" } else { "" }
+  is_negative = bits >= 1 << 63 and not value.is_nan()
+  (before, after) = match format.sign {
+    :parentheses => if is_negative { ("(", ")") } else { ("", " ") }
+    _ if is_negative => ("-", "")
+    :minus => ("", "")
+    :plus if not value.is_nan() => ("+", "")
+    :plus | :space => (" ", "")
+  }
+
   word = if value.is_nan() { "nan" } else { "inf" }
   body: Text = if value.is_finite() { print_magnitude(bits, format) } else { word }
   match format.padding {
-    :zeros if value.is_finite() => sign + body.pad_start(max(format.width - sign.size, 0), '0')
-    :spaces_before | :zeros => (sign + body).pad_start(format.width)
-    :spaces_after => (sign + body).pad_end(format.width)
+    :zeros if value.is_finite() => {
+      before + (body + after).pad_start(max(format.width - before.size, 0), '0')
+    }
+    :spaces_before | :zeros => (before + body + after).pad_start(format.width)
+    :spaces_after => (before + body + after).pad_end(format.width)
   }
 }
 

@@ -1,0 +1,101 @@
+// Writes a number as a ledger does, in a format that isn't bare.
+
+import ./double { Magnitude, max_leading }
+import ./floatprint { ShortBuffer, write_exponent }
+import ./layout { Format, Padding, SignStyle }
+import ./rounding
+
+pub simd fn write(bits: u64, format: Format, edit buffer: [u8]) -> Size fails ShortBuffer {
+  value = double.magnitude_of(bits) else return write_not_finite(bits, format, edit buffer)
+  write_blocks(bits, value, format, edit buffer)
+}
+
+// The places can be any number, so they go straight into the buffer.
+fn write_blocks(bits: u64, value: Magnitude, format: Format, edit buffer: [u8]) -> Size
+    fails ShortBuffer {
+  leading = value.leading_position()
+  rounded = rounding.round(value, leading, layout.last_position(format, leading))
+  parts = layout.arrange(format, rounded.leading)
+  var whole = [u8(0); max_leading + 2]
+  rounded.write_digits(parts.exponent + parts.whole - 1, edit whole[..parts.whole])
+
+  gap = parts.size() - parts.whole
+  (start, size) =
+    write_around(double.is_negative(bits), whole[..parts.whole], gap, format, edit buffer)
+  edit out = buffer[start..start + gap]
+  if parts.fraction > 0 {
+    out[0] = '.'
+    rounded.write_digits(parts.exponent - 1, edit out[1..1 + parts.fraction])
+  }
+
+  write_exponent(parts, edit out[gap - parts.suffix..])
+  size
+}
+
+fn write_not_finite(bits: u64, format: Format, edit buffer: [u8]) -> Size fails ShortBuffer {
+  is_nan = double.is_nan(bits)
+  word = if is_nan { "nan" } else { "inf" }
+  is_negative = double.is_negative(bits) and not is_nan
+  sign: SignStyle = if is_nan and format.sign is :plus { :space } else { format.sign }
+  padding: Padding = if format.padding is :zeros { :spaces_before } else { format.padding }
+  (_, size) = write_around(is_negative, word, 0, Format { ..format, sign, padding }, edit buffer)
+  size
+}
+
+// Checks that there's room, and writes all of a number but the `gap` bytes that follow its whole
+// digits. Returns where the gap starts, and the number's size.
+inline fn write_around(
+  is_negative: Bool,
+  whole: [u8],
+  gap: Int,
+  format: Format,
+  edit buffer: [u8],
+) -> (Size, Size) fails ShortBuffer {
+  require whole.size >= 1, gap >= 0
+
+  (start, size) = write_frame(is_negative, whole.size + gap, format, edit buffer)
+  buffer[start..start + whole.size].copy_from(whole)
+  (start + whole.size, size)
+}
+
+// Checks that there's room, and writes the sign and the padding around a gap of `gap` bytes.
+// Returns where the gap starts, and the size of the whole.
+inline fn write_frame(
+  is_negative: Bool,
+  gap: Int,
+  format: Format,
+  edit buffer: [u8],
+) -> (Size, Size) fails ShortBuffer {
+  require gap >= 1
+
+  is_enclosed = format.sign is :parentheses
+  opening_size = Int(is_negative or format.sign is :plus | :space)
+  unpadded = opening_size + gap + Int(is_enclosed)
+  size = max(unpadded, format.width)
+  if size > buffer.size { fail ShortBuffer { needed: size } }
+
+  // Filling the whole width is quicker than filling what's spare, whose size is hard to predict.
+  spare = size - unpadded
+  if spare > 0 {
+    buffer[..size].fill(if format.padding is :zeros { '0' } else { ' ' })
+  }
+
+  start = opening_size + if format.padding is :spaces_after { 0 } else { spare }
+
+  if opening_size > 0 {
+    buffer[if format.padding is :zeros { 0 } else { start - 1 }] = opening(format.sign, is_negative)
+  }
+
+  if is_enclosed {
+    buffer[start + gap] = if is_negative { ')' } else { ' ' }
+  }
+
+  (start, size)
+}
+
+table opening(style: SignStyle, is_negative: Bool) -> u8 {
+  :parentheses | _     => '('
+  :plus        | false => '+'
+  :space       | false => ' '
+  _            | _     => '-'
+}
