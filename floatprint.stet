@@ -23,6 +23,8 @@ pub type Notation = layout.Notation
 pub type Precision = layout.Precision
 pub type DigitCount = layout.DigitCount
 pub type Padding = layout.Padding
+pub type Mark = layout.Mark
+pub type Separator = layout.Separator
 pub type SignStyle = layout.SignStyle
 
 // The number would take `needed` bytes. None of it has been written.

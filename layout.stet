@@ -13,6 +13,21 @@ pub type Notation = plain | scientific | engineering
 // How a number is brought up to its width. These give "  -1.5", "-1.5  " and "-001.5".
 pub type Padding = spaces_before | spaces_after | zeros
 
+// What comes between a number's whole digits and its places.
+pub table Mark | byte: u8 {
+  point        | '.'
+  comma        | ','
+}
+
+// What comes between each three of its whole digits.
+pub table Separator | byte: u8 {
+  no_separator      | 0
+  comma             | ','
+  point             | '.'
+  space             | ' '
+  apostrophe        | '\''
+}
+
 // For 1.5 and -1.5, these give "1.5" and "-1.5", "+1.5" and "-1.5", " 1.5" and "-1.5", and "1.5 "
 // and "(1.5)".
 pub type SignStyle = minus | plus | space | parentheses
@@ -22,11 +37,30 @@ pub data Format {
   precision: Precision,
   width: Size = 0,  // The least size, with the sign and the exponent. A longer number isn't cut.
   padding: Padding = :spaces_before,
+  mark: Mark = :point,
+  separator: Separator = :no_separator,
   sign: SignStyle = :minus,
+} where separator.byte != mark.byte
+
+// Returns the format with this separator and mark, or none if they're the same character. Use it
+// for those that come from input, since building such a Format panics.
+pub fn Format.with_punctuation(self, separator: Separator, mark: Mark) -> Format? {
+  claim (result is none)
+    == ((separator is :comma and mark is :comma) or (separator is :point and mark is :point))
+
+  claim if result is some(format) { format == Format { ..self, separator, mark } }
+
+  if separator.byte == mark.byte { return none }
+  Format { ..self, separator, mark }
 }
 
-// Whether it makes none of the choices that ledger.stet is for.
-internal inline fn Format.is_bare(self) -> Bool { @sign is :minus }
+// Whether it makes none of the choices that ledger.stet is for. Every number pays for this test,
+// so it takes one branch, and relies on each default being its type's first case.
+internal inline fn Format.is_bare(self) -> Bool {
+  claim result == (@mark is :point and @separator is :no_separator and @sign is :minus)
+
+  (Int(@mark) | Int(@separator) | Int(@sign)) == 0
+}
 
 // The position to round at, for a number whose first digit is at `leading`.
 pub fn last_position(format: Format, leading: Int) -> Int {

@@ -24,7 +24,7 @@ fn write_blocks(bits: u64, value: Magnitude, format: Format, edit buffer: [u8]) 
     write_around(double.is_negative(bits), whole[..parts.whole], gap, format, edit buffer)
   edit out = buffer[start..start + gap]
   if parts.fraction > 0 {
-    out[0] = '.'
+    out[0] = format.mark.byte
     rounded.write_digits(parts.exponent - 1, edit out[1..1 + parts.fraction])
   }
 
@@ -53,9 +53,25 @@ inline fn write_around(
 ) -> (Size, Size) fails ShortBuffer {
   require whole.size >= 1, gap >= 0
 
-  (start, size) = write_frame(is_negative, whole.size + gap, format, edit buffer)
-  buffer[start..start + whole.size].copy_from(whole)
-  (start + whole.size, size)
+  separators = if format.separator is :no_separator { 0 } else { (whole.size - 1) / 3 }
+  grouped_size = whole.size + separators
+  (start, size) = write_frame(is_negative, grouped_size + gap, format, edit buffer)
+  write_groups(whole, separators, format.separator.byte, edit buffer[start..start + grouped_size])
+  (start + grouped_size, size)
+}
+
+// Fills `out` with the digits, and puts a separator before each of their last `count` threes.
+inline fn write_groups(digits: [u8], count: Int, separator: u8, edit out: [u8]) {
+  require 0 <= 3 * count < digits.size, out.size == digits.size + count
+
+  first = digits.size - 3 * count
+  out[..first].copy_from(digits[..first])
+  for group in 0..count {
+    out[first + 4 * group] = separator
+    for k in 0..3 {
+      out[first + 4 * group + 1 + k] = digits[first + 3 * group + k]
+    }
+  }
 }
 
 // Checks that there's room, and writes the sign and the padding around a gap of `gap` bytes.

@@ -1,8 +1,12 @@
 import ./exact { Sample }
 import ./floatprint { check, printed_bits }
-import ./layout { Notation, Precision }
+import ./layout { Mark, Notation, Precision, Separator }
 
 const cents = Format { precision: :places(2) }
+
+const commas = Format { ..cents, separator: :comma }
+const continental = Format { ..cents, separator: :point, mark: :comma }
+const enclosed = Format { ..commas, sign: :parentheses }
 
 fn printed(value: F64, format: Format) -> Text { printed_bits(value.bits(), format) }
 
@@ -36,9 +40,79 @@ test "spaces pad outside the sign, and zeros inside it" {
   expect printed(-1.5, Format { ..format, padding: :zeros }) == "(001.50)"
 }
 
+test "separators and marks" {
+  expect printed(1_234_567.891, commas) == "1,234,567.89"
+  expect printed(1_234_567.891, Format { ..cents, separator: :apostrophe }) == "1'234'567.89"
+  expect printed(1_234_567.891, continental) == "1.234.567,89"
+  expect printed(1_234_567.891, Format { ..continental, separator: :space }) == "1 234 567,89"
+  expect printed(1_234_567.891, Format { ..cents, mark: :comma }) == "1234567,89"
+}
+
+test "the separator can't be the mark, even with no places" {
+  format = each(cents, Format { precision: :places(0) })
+  expect format.with_punctuation(:comma, :comma) is none
+  expect format.with_punctuation(:point, :point) is none
+  expect commas.with_punctuation(:point, :comma) == continental
+  expect continental.with_punctuation(:no_separator, :point) == cents
+}
+
+test "separators go only among the whole digits" {
+  expect printed(123.456, commas) == "123.46"
+  expect printed(1234.56789, Format { ..commas, precision: :places(6) }) == "1,234.567890"
+  expect printed(12_345.678, Format { ..commas, precision: :significant(2) }) == "12,000"
+  expect printed(1e22, Format { ..commas, precision: :places(0) })
+    == "10,000,000,000,000,000,000,000"
+  expect printed(12_345.678, Format { ..continental, notation: :engineering }) == "12,35e+03"
+}
+
+// The size that a buffer of this size is told, or none if the number fits or the buffer changes.
+fn told(value: F64, format: Format, room: Size) -> Int? {
+  var buffer = List.filled(room, u8('?'))
+  _ = floatprint.write(value, format, edit buffer) catch short {
+    return if buffer.all(byte => byte == '?') { short.needed } else { none }
+  }
+
+  none
+}
+
+test "a carry can add a separator" {
+  expect printed(999.994, Format { ..commas, width: 8 }) == "  999.99"
+  expect printed(999.996, Format { ..commas, width: 8 }) == "1,000.00"
+  expect printed(-999_999.5, Format { ..enclosed, precision: :places(0) }) == "(1,000,000)"
+  expect told(-999_999.5, Format { ..enclosed, precision: :places(0) }, 10) == 11
+}
+
+test "a ledger's column" {
+  column = Format { ..enclosed, width: 12 }
+  zeros = Format { ..column, padding: :zeros }
+  expect printed(-1234.5, column) == "  (1,234.50)" and printed(1234.5, column) == "   1,234.50 "
+  expect printed(-1234.5, zeros) == "(001,234.50)" and printed(1234.5, zeros) == "0001,234.50 "
+  expect printed(1234.5, Format { ..zeros, sign: :plus }) == "+0001,234.50"
+  for format in [column, zeros] {
+    expect printed(-F64.infinity(), format) == "       (inf)"
+    expect printed_bits(0x7ff8 << 48, format) == "        nan "
+    expect printed_bits(0xfff8 << 48, format) == "        nan "
+  }
+}
+
+test "the longest amounts" {
+  text = printed(-F64.max_value(), enclosed)
+  expect text.size == 416 and text.starts_with("(179,769,313,")
+  expect told(-F64.max_value(), enclosed, 0) == 416
+  expect told(-1234.5, Format { ..enclosed, precision: :places(1 << 56) }, 99) == (1 << 56) + 8
+}
+
 // Every combination of a ledger's choices, with the rest of the format as it's given.
 fn in_every_style(format: Format) -> List<Format> {
-  SignStyle.all.map(sign => Format { ..format, sign })
+  var formats = List<Format>()
+  for separator in Separator.all {
+    for mark in Mark.all {
+      punctuated = format.with_punctuation(separator, mark) else continue
+      for sign in SignStyle.all { formats.push(Format { ..punctuated, sign }) }
+    }
+  }
+
+  formats
 }
 
 type Few = Int where 0 <= it <= 24
@@ -64,6 +138,16 @@ test "every style matches the model, in every notation and padding" {
         check(value.bits(), format)
         check(value.bits() ^ (1 << 63), format)
       }
+    }
+  }
+}
+
+test "every count of whole digits matches the model" {
+  set_time_limit(120s)
+  power = F64.from_decimal(1, each(0..309))
+  for bits in [power.bits() - 1, power.bits(), (power * -1.234_567_891).bits()] {
+    for precision in [Precision.places(0), :places(2), :significant(5)] {
+      check(bits, Format { ..continental, precision, sign: :parentheses })
     }
   }
 }

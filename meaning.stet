@@ -3,14 +3,15 @@
 //
 // A finite double's value is mantissa × 2^exponent. A digit's *position* is its power of ten.
 
-import ./layout { Format, Notation, Padding, SignStyle }
+import ./layout { Format, Mark, Notation, Padding, Separator, SignStyle }
 
 // The whole text for a double.
 pub spec fn text(bits: u64, format: Format) -> [u8] {
   opaque
 
   if not is_finite(bits) { return not_finite(bits, format) }
-  styled(has_sign_bit(bits), unsigned(mantissa(bits), exponent(bits), format), format)
+  bare = unsigned(mantissa(bits), exponent(bits), format)
+  styled(has_sign_bit(bits), punctuated(bare, format), format)
 }
 
 // An infinity or a NaN is never padded with zeros, and a NaN has no sign.
@@ -67,8 +68,42 @@ pub spec fn padded(sign: [u8], body: [u8], format: Format) -> [u8] {
   }
 }
 
-// The text for mantissa × 2^twos. It's rounded once, and then laid out by what that gave, so a
-// carry moves the point and the exponent.
+// Puts separators among a number's whole digits, and the mark in place of its point.
+pub spec fn punctuated(bare: [u8], format: Format) -> [u8] {
+  opaque
+
+  whole = whole_size(bare)
+  grouped(bare[..whole], separator(format.separator))
+    + bare[whole..].map(byte => if byte == '.' { mark(format.mark) } else { byte })
+}
+
+pub spec fn whole_size(bare: [u8]) -> Int {
+  bare.find_where(byte => byte == '.' or byte == 'e') else bare.size
+}
+
+pub spec fn grouped(digits: [u8], between: [u8]) -> [u8] {
+  decreases digits.size
+
+  if digits.size <= 3 { return digits }
+  grouped(digits[..digits.size - 3], between) + between + digits[digits.size - 3..]
+}
+
+pub spec fn separator(choice: Separator) -> [u8] {
+  match choice {
+    :no_separator => ""
+    :comma => ","
+    :point => "."
+    :space => " "
+    :apostrophe => "'"
+  }
+}
+
+pub spec fn mark(choice: Mark) -> u8 {
+  if choice is :comma { ',' } else { '.' }
+}
+
+// The text for mantissa × 2^twos, with a point and no separators. It's rounded once, and then laid
+// out by what that gave, so a carry moves the point and the exponent.
 pub spec fn unsigned(mantissa: Int, twos: Int, format: Format) -> [u8] {
   opaque
 

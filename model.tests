@@ -16,7 +16,12 @@ pub fn print(bits: u64, format: Format) -> Text {
   }
 
   word = if value.is_nan() { "nan" } else { "inf" }
-  body: Text = if value.is_finite() { print_magnitude(bits, format) } else { word }
+  body: Text = if value.is_finite() {
+    punctuate(print_magnitude(bits, format), format)
+  } else {
+    word
+  }
+
   match format.padding {
     :zeros if value.is_finite() => {
       before + (body + after).pad_start(max(format.width - before.size, 0), '0')
@@ -24,6 +29,25 @@ pub fn print(bits: u64, format: Format) -> Text {
     :spaces_before | :zeros => (before + body + after).pad_start(format.width)
     :spaces_after => (before + body + after).pad_end(format.width)
   }
+}
+
+fn punctuate(bare: Str, format: Format) -> Text {
+  separator = match format.separator {
+    :no_separator => ""
+    :comma => ","
+    :point => "."
+    :space => " "
+    :apostrophe => "'"
+  }
+
+  whole = bare.cut('e').0.cut('.').0
+  var text = ""
+  for index, digit in whole.bytes {
+    if index > 0 and (whole.size - index) % 3 == 0 { text.add(separator) }
+    text.push_char(Char(digit))
+  }
+
+  text + bare[whole.size..].replace(".", if format.mark is :comma { "," } else { "." })
 }
 
 fn print_magnitude(bits: u64, format: Format) -> Text {
