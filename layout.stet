@@ -40,6 +40,7 @@ pub data Format {
   mark: Mark = :point,
   separator: Separator = :no_separator,
   sign: SignStyle = :minus,
+  unsigned_zero: Bool = false,  // Whether a negative number that shows only zeros loses its sign.
 } where separator.byte != mark.byte
 
 // Returns the format with this separator and mark, or none if they're the same character. Use it
@@ -57,9 +58,10 @@ pub fn Format.with_punctuation(self, separator: Separator, mark: Mark) -> Format
 // Whether it makes none of the choices that ledger.stet is for. Every number pays for this test,
 // so it takes one branch, and relies on each default being its type's first case.
 internal inline fn Format.is_bare(self) -> Bool {
-  claim result == (@mark is :point and @separator is :no_separator and @sign is :minus)
+  claim result
+    == (@mark is :point and @separator is :no_separator and @sign is :minus and not @unsigned_zero)
 
-  (Int(@mark) | Int(@separator) | Int(@sign)) == 0
+  (Int(@mark) | Int(@separator) | Int(@sign) | Int(@unsigned_zero)) == 0
 }
 
 // The position to round at, for a number whose first digit is at `leading`.

@@ -19,9 +19,11 @@ fn write_blocks(bits: u64, value: Magnitude, format: Format, edit buffer: [u8]) 
   var whole = [u8(0); max_leading + 2]
   rounded.write_digits(parts.exponent + parts.whole - 1, edit whole[..parts.whole])
 
+  // Of the numbers that lead with their units, only zero has a zero there.
+  is_zero = rounded.leading == 0 and whole[0] == '0'
+  is_negative = double.is_negative(bits) and not (format.unsigned_zero and is_zero)
   gap = parts.size() - parts.whole
-  (start, size) =
-    write_around(double.is_negative(bits), whole[..parts.whole], gap, format, edit buffer)
+  (start, size) = write_around(is_negative, whole[..parts.whole], gap, format, edit buffer)
   edit out = buffer[start..start + gap]
   if parts.fraction > 0 {
     out[0] = format.mark.byte

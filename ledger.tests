@@ -95,6 +95,34 @@ test "a ledger's column" {
   }
 }
 
+const unsigned = Format { ..cents, unsigned_zero: true }
+
+test "unsigned zero takes the sign only from a number that shows nothing but zeros" {
+  expect printed(-0.004, unsigned) == "0.00" and printed(-0.0, unsigned) == "0.00"
+  expect printed(-0.5, Format { ..unsigned, precision: :places(0) }) == "0"
+  expect printed(-0.0, Format { ..unsigned, notation: :scientific }) == "0.00e+00"
+  expect printed(-0.005, unsigned) == "-0.01" and printed(-0.996, unsigned) == "-1.00"
+  expect printed(-0.004, Format { ..unsigned, notation: :scientific }) == "-4.00e-03"
+  expect printed(-F64.infinity(), unsigned) == "-inf"
+}
+
+test "an unsigned zero is styled and measured as a positive one" {
+  expect printed(-0.004, Format { ..unsigned, sign: :plus }) == "+0.00"
+  expect printed(-0.004, Format { ..unsigned, sign: :parentheses }) == "0.00 "
+  expect told(-0.004, Format { ..unsigned, sign: :parentheses }, 4) == 5
+  expect printed(-0.004, Format { ..cents, sign: :parentheses }) == "(0.00)"
+}
+
+// Half of the last place is where a negative number stops showing only zeros.
+test "numbers that are nearly zero match the model, to any number of places" {
+  set_time_limit(120s)
+  places = each(0..326)
+  half = F64.from_decimal(5, -places - 1).bits()
+  for bits in [0, max(half, 1) - 1, half, half + 1, half + (1 << 52)] {
+    check(bits | (1 << 63), Format { ..unsigned, precision: :places(places) })
+  }
+}
+
 test "the longest amounts" {
   text = printed(-F64.max_value(), enclosed)
   expect text.size == 416 and text.starts_with("(179,769,313,")
@@ -108,7 +136,11 @@ fn in_every_style(format: Format) -> List<Format> {
   for separator in Separator.all {
     for mark in Mark.all {
       punctuated = format.with_punctuation(separator, mark) else continue
-      for sign in SignStyle.all { formats.push(Format { ..punctuated, sign }) }
+      for sign in SignStyle.all {
+        for unsigned_zero in [false, true] {
+          formats.push(Format { ..punctuated, sign, unsigned_zero })
+        }
+      }
     }
   }
 

@@ -11,7 +11,14 @@ pub spec fn text(bits: u64, format: Format) -> [u8] {
 
   if not is_finite(bits) { return not_finite(bits, format) }
   bare = unsigned(mantissa(bits), exponent(bits), format)
-  styled(has_sign_bit(bits), punctuated(bare, format), format)
+  is_negative = has_sign_bit(bits) and not (format.unsigned_zero and shows_only_zeros(bare))
+  styled(is_negative, punctuated(bare, format), format)
+}
+
+pub spec fn shows_only_zeros(bare: [u8]) -> Bool {
+  opaque
+
+  every i in 0..bare.size { not ('1' <= bare[i] <= '9') }
 }
 
 // An infinity or a NaN is never padded with zeros, and a NaN has no sign.

@@ -6,6 +6,11 @@ import ./layout { Format, Notation, Precision }
 
 pub fn print(bits: u64, format: Format) -> Text {
   value = F64.from_bits(bits)
+  if format.unsigned_zero and bits >= 1 << 63 and value.is_finite() {
+    digits = print_magnitude(bits, format).cut('e').0
+    if digits.replace("0", "").replace(".", "").is_empty() { return print(0, format) }
+  }
+
   is_negative = bits >= 1 << 63 and not value.is_nan()
   (before, after) = match format.sign {
     :parentheses => if is_negative { ("(", ")") } else { ("", " ") }
