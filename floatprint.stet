@@ -72,7 +72,8 @@ pub fn write_bits(bits: u64, format: Format, edit buffer: [u8]) -> Size fails Sh
 }
 
 // Writes any double in any bare format.
-simd fn write_general(bits: u64, format: Format, edit buffer: [u8]) -> Size fails ShortBuffer {
+internal simd fn write_general(bits: u64, format: Format, edit buffer: [u8]) -> Size
+    fails ShortBuffer {
   spec text = meaning.text(bits, format)
   claim if succeeds { result == text.size <= buffer.size }
   claim if fails ShortBuffer(refusal) { refusal.needed == text.size > buffer.size }

@@ -1,13 +1,49 @@
 // Writes a number as a ledger does, in a format that isn't bare.
+//
+// The digits are those of the bare number, from the same code. Only what goes around and between
+// them is decided here, and its size is known before a byte is written.
 
 import ./double { Magnitude, max_leading }
-import ./floatprint { ShortBuffer, write_exponent }
+import ./floatprint { ShortBuffer, write_exponent, write_general }
 import ./layout { Format, Padding, SignStyle }
+import ./quick
 import ./rounding
 
+// For each style in turn, what opens a positive number and a negative one, if anything does.
+const openings: [[u8; 2]; 4] = [[0, '-'], ['+', '-'], [' ', '-'], [0, '(']]
+const closings: [u8; 2] = [' ', ')']
+
+// Writes the bare number on the stack, if it's short enough, and copies it out.
 pub simd fn write(bits: u64, format: Format, edit buffer: [u8]) -> Size fails ShortBuffer {
-  value = double.magnitude_of(bits) else return write_not_finite(bits, format, edit buffer)
-  write_blocks(bits, value, format, edit buffer)
+  var line = [u8(0); quick.max_unpadded]
+  var size = quick.write_unpadded(bits, format, edit line)
+  if size == 0 {
+    value = double.magnitude_of(bits) else return write_not_finite(bits, format, edit buffer)
+    size = write_general(bits, Format { ..format, width: 0 }, edit line) catch _ {
+      return write_blocks(bits, value, format, edit buffer)
+    }
+  }
+
+  write_copy(bits, line[Int(bits >> 63)..size], format, edit buffer)
+}
+
+// `bare` is the number's text without its sign or any padding.
+inline fn write_copy(bits: u64, bare: [u8], format: Format, edit buffer: [u8]) -> Size
+    fails ShortBuffer {
+  // A search is slow, since where it ends is hard to predict.
+  whole = if format.notation is :plain and format.precision is :places(places) {
+    bare.size - places - Int(places > 0)
+  } else {
+    bare.find_where(byte => byte == '.' or byte == 'e') else bare.size
+  }
+
+  is_zero = bare[0] == '0' and bare.all(byte => byte is not '1'..='9')
+  is_negative = shows_negative(bits, is_zero, format)
+  rest = bare[whole..]
+  (start, size) = write_around(is_negative, bare[..whole], rest.size, format, edit buffer)
+  buffer[start..start + rest.size].copy_from(rest)
+  if rest.size > 0 and rest[0] == '.' { buffer[start] = format.mark.byte }
+  size
 }
 
 // The places can be any number, so they go straight into the buffer.
@@ -20,8 +56,7 @@ fn write_blocks(bits: u64, value: Magnitude, format: Format, edit buffer: [u8]) 
   rounded.write_digits(parts.exponent + parts.whole - 1, edit whole[..parts.whole])
 
   // Of the numbers that lead with their units, only zero has a zero there.
-  is_zero = rounded.leading == 0 and whole[0] == '0'
-  is_negative = double.is_negative(bits) and not (format.unsigned_zero and is_zero)
+  is_negative = shows_negative(bits, rounded.leading == 0 and whole[0] == '0', format)
   gap = parts.size() - parts.whole
   (start, size) = write_around(is_negative, whole[..parts.whole], gap, format, edit buffer)
   edit out = buffer[start..start + gap]
@@ -44,6 +79,15 @@ fn write_not_finite(bits: u64, format: Format, edit buffer: [u8]) -> Size fails 
   size
 }
 
+// `is_zero` is whether a finite number's digits are all zeros, once it's rounded.
+inline fn shows_negative(bits: u64, is_zero: Bool, format: Format) -> Bool {
+  double.is_negative(bits) & (not (format.unsigned_zero & is_zero))
+}
+
+inline fn separators_among(digits: Int, format: Format) -> Int {
+  if format.separator is :no_separator { 0 } else { (digits - 1) / 3 }
+}
+
 // Checks that there's room, and writes all of a number but the `gap` bytes that follow its whole
 // digits. Returns where the gap starts, and the number's size.
 inline fn write_around(
@@ -55,7 +99,7 @@ inline fn write_around(
 ) -> (Size, Size) fails ShortBuffer {
   require whole.size >= 1, gap >= 0
 
-  separators = if format.separator is :no_separator { 0 } else { (whole.size - 1) / 3 }
+  separators = separators_among(whole.size, format)
   grouped_size = whole.size + separators
   (start, size) = write_frame(is_negative, grouped_size + gap, format, edit buffer)
   write_groups(whole, separators, format.separator.byte, edit buffer[start..start + grouped_size])
@@ -86,8 +130,9 @@ inline fn write_frame(
 ) -> (Size, Size) fails ShortBuffer {
   require gap >= 1
 
+  opening = openings[Int(format.sign)][Int(is_negative)]
+  opening_size = Int(opening != 0)
   is_enclosed = format.sign is :parentheses
-  opening_size = Int(is_negative or format.sign is :plus | :space)
   unpadded = opening_size + gap + Int(is_enclosed)
   size = max(unpadded, format.width)
   if size > buffer.size { fail ShortBuffer { needed: size } }
@@ -100,20 +145,9 @@ inline fn write_frame(
 
   start = opening_size + if format.padding is :spaces_after { 0 } else { spare }
 
-  if opening_size > 0 {
-    buffer[if format.padding is :zeros { 0 } else { start - 1 }] = opening(format.sign, is_negative)
-  }
-
-  if is_enclosed {
-    buffer[start + gap] = if is_negative { ')' } else { ' ' }
-  }
-
+  // So are signs, so a number with no opening gets one too, in the gap, and writes over it.
+  opening_at = if (format.padding is :zeros) & (opening != 0) { 0 } else { start - opening_size }
+  buffer[opening_at] = opening
+  if is_enclosed { buffer[start + gap] = closings[Int(is_negative)] }
   (start, size)
-}
-
-table opening(style: SignStyle, is_negative: Bool) -> u8 {
-  :parentheses | _     => '('
-  :plus        | false => '+'
-  :space       | false => ' '
-  _            | _     => '-'
 }

@@ -174,6 +174,22 @@ test "every style matches the model, in every notation and padding" {
   }
 }
 
+// A bare number that's too long for the stack is written another way.
+test "long numbers match the model in every style" {
+  set_time_limit(120s)
+  notation = each(Notation.all)
+  for places in [76, 77, 78, 79, 80] {
+    for format in in_every_style(Format {
+      notation,
+      precision: :places(places),
+      width: 88,
+      padding: :zeros,
+    }) {
+      for value in [0.0, -0.0, -1e-90, -0.5, -1234.5] { check(value.bits(), format) }
+    }
+  }
+}
+
 test "every count of whole digits matches the model" {
   set_time_limit(120s)
   power = F64.from_decimal(1, each(0..309))

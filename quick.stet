@@ -20,7 +20,7 @@ import ./tables { tables }
 const max_width = 64
 
 // No writer here makes a longer number.
-const max_unpadded = "-.".size + long.max_whole_digits + long.max_places
+pub const max_unpadded = "-.".size + long.max_whole_digits + long.max_places
 
 // Returns the number's size, and writes it if the buffer is that long. Returns 0, and writes
 // nothing, to decline it. What's returned never depends on the buffer.
@@ -63,7 +63,7 @@ pub simd fn write_padded(bits: u64, format: Format, edit buffer: [u8]) -> Size {
   size
 }
 
-inline fn write_unpadded(bits: u64, format: Format, edit buffer: [u8]) -> Size {
+pub inline fn write_unpadded(bits: u64, format: Format, edit buffer: [u8]) -> Size {
   claim result == 0 or meaning.is_finite(bits)
   claim puts_or_declines(result, signed(bits, format), old buffer, buffer)
   claim result <= max_unpadded

@@ -46,6 +46,19 @@ fn main() {
     padding: :zeros,
   })
 
+  ledger = Format {
+    precision: :places(2),
+    separator: :comma,
+    sign: :parentheses,
+    unsigned_zero: true,
+  }
+
+  time("ledger amounts", amounts, ledger)
+  time("ledger amounts, in a column", amounts, Format { ..ledger, width: 18 })
+  time("ledger amounts, 6 digits", amounts, Format { ..ledger, precision: :significant(6) })
+  time("ledger amounts, 10 places", amounts, Format { ..ledger, precision: :places(10) })
+  time("ledger eighths (half are ties)", eighths, ledger)
+  time("amounts, 2 places, with a plus", amounts, Format { precision: :places(2), sign: :plus })
   time("amounts, 8 places", amounts, Format { precision: :places(8) })
   time("cents, 8 places", cents, Format { precision: :places(8) })
   time("amounts, 10 places", amounts, Format { precision: :places(10) })
