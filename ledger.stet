@@ -3,18 +3,60 @@
 // The digits are those of the bare number, from the same code. Only what goes around and between
 // them is decided here, and its size is known before a byte is written.
 
+import masks
 import ./double { Magnitude, max_leading }
 import ./floatprint { ShortBuffer, write_exponent, write_general }
 import ./layout { Format, Padding, SignStyle }
+import ./narrow { Aligned, Shuffle, Vector, max_size }
 import ./quick
 import ./rounding
+import ./tables { tables }
 
 // For each style in turn, what opens a positive number and a negative one, if anything does.
 const openings: [[u8; 2]; 4] = [[0, '-'], ['+', '-'], [' ', '-'], [0, '(']]
 const closings: [u8; 2] = [' ', ')']
 
-// Writes the bare number on the stack, if it's short enough, and copies it out.
+// Everyday amounts stay in a vector, where their length and sign cost no branch.
 pub simd fn write(bits: u64, format: Format, edit buffer: [u8]) -> Size fails ShortBuffer {
+  (body, is_zero) = align(bits, format) else return write_from_line(bits, format, edit buffer)
+  (start, size) = write_frame(shows_negative(bits, is_zero, format), body.size, format, edit buffer)
+  _ = narrow.store(tables, body, edit buffer[start..])
+  size
+}
+
+// Returns a number without its sign, and whether its digits are all zeros. Returns none if
+// narrow.stet declines it, or its separators don't fit.
+inline fn align(bits: u64, format: Format) -> (Aligned, Bool)? {
+  if format.notation is not :plain { return none }
+  bare = try narrow.align_plain(tables, bits, format.precision)
+  bare_size = bare.size - Int(bits >> 63)
+  size = bare_size + separators_among(bare_size - bare.tail, format)
+  if size > max_size { return none }
+
+  // Spaces, signs and points all come before the digits in ASCII.
+  is_zero = masks.bitmask_x16(k => bare.text[k] > '0') == 0
+  (Aligned { ..bare, text: punctuate(bare, format), size }, is_zero)
+}
+
+// Every fourth byte before the point becomes a separator, and the digits move left to make room.
+inline fn punctuate(bare: Aligned, format: Format) -> Vector {
+  end = if format.separator is :no_separator { 0 } else { u8(max_size - bare.tail) }
+  (separator, mark) = (format.separator.byte, format.mark.byte)
+  var distances: Vector = [0; max_size], order: Shuffle = [0; max_size]
+  for k in 0..max_size { distances[k] = end.saturating_sub(u8(k)) }
+  for k in 0..max_size { order[k] = u8(k) + distances[k] / 4 }
+
+  var text = narrow.shuffle(bare.text, order)
+  for k in 0..max_size {
+    is_between = (distances[k] > 0) & (distances[k] % 4 == 0)
+    text[k] = if is_between { separator } else if text[k] == '.' { mark } else { text[k] }
+  }
+
+  text
+}
+
+// Writes the bare number on the stack, if it's short enough, and copies it out.
+simd fn write_from_line(bits: u64, format: Format, edit buffer: [u8]) -> Size fails ShortBuffer {
   var line = [u8(0); quick.max_unpadded]
   var size = quick.write_unpadded(bits, format, edit line)
   if size == 0 {
@@ -85,6 +127,8 @@ inline fn shows_negative(bits: u64, is_zero: Bool, format: Format) -> Bool {
 }
 
 inline fn separators_among(digits: Int, format: Format) -> Int {
+  require digits >= 1
+
   if format.separator is :no_separator { 0 } else { (digits - 1) / 3 }
 }
 

@@ -199,3 +199,28 @@ test "every count of whole digits matches the model" {
     }
   }
 }
+
+// What's laid out in a vector, which is nothing for a number that's declined.
+fn aligned(value: F64, format: Format) -> Text {
+  (body, _) = align(value.bits(), format) else return ""
+  body.text[max_size - body.size..].utf8_lossy()
+}
+
+test "amounts of up to 16 bytes stay in a vector" {
+  expect aligned(-1_234_567_890.12, enclosed) == "1,234,567,890.12"
+  expect aligned(1234.5, continental) == "1.234,50" and aligned(-0.0, unsigned) == "0.00"
+  expect aligned(1.2e11, Format { ..commas, precision: :significant(2) }) == "120,000,000,000"
+  expect aligned(1.2e12, Format { ..commas, precision: :significant(2) }) == ""
+}
+
+test "numbers of every length in and around a vector match the model" (format: Format) {
+  set_time_limit(120s)
+  for position in -3..16 {
+    for count in [0, 1, 2, 5, 10, 13] {
+      bits = (F64.from_decimal(1_234_567_891_234, position - 12)).bits() | (u64(count % 2) << 63)
+      for precision in [Precision.places(count), :significant(count + 1)] {
+        check(bits, Format { ..format, notation: :plain, precision, width: format.width % 24 })
+      }
+    }
+  }
+}

@@ -8,7 +8,7 @@ part proofs/narrow
 
 import ./decades { first_bits, shift_for }
 import ./double { biased_exponent, exponent_bias, scaled_power, top_aligned_mantissa }
-import ./layout { Format }
+import ./layout { Format, Precision }
 import ./meaning { digit, exponent, mantissa, rounded, scaled }
 import ./proofs/numerals { after, nth, one, packed }
 import ./proofs/scaling
@@ -32,9 +32,9 @@ pub const max_significant = digits - 1
 const half: u64 = (1 << 63) / 1_000_000_000_000 + 3
 const margin_bits = 42
 
-type Vector = [u8; max_size]
+pub type Vector = [u8; max_size]
 type Lane = u8 where it < max_size
-type Shuffle = [Lane; max_size]  // For each byte of a new vector, where it comes from.
+pub type Shuffle = [Lane; max_size]  // For each byte of a new vector, where it comes from.
 
 // The digits start as four triples, and these go in the bytes between them.
 const marks: [u32; 4] = [u32('.') << 24, u32('0') << 24, 0, 0]
@@ -82,8 +82,10 @@ pub spec fn Layouts.is_right(self) -> Bool {
     and every size in 1..max_size + 1 { @gathers(size) }
 }
 
-// A number at the right-hand end of a vector, after spaces.
-data Aligned { text: Vector, size: Int } where 1 <= size <= max_size
+// A number at the right-hand end of a vector, after spaces. Its last `tail` bytes are the point and
+// the places.
+pub data Aligned { text: Vector, size: Int, tail: Int where 0 <= it < max_size }
+  where 1 <= size <= max_size
 
 // These return a size, or 0 to decline the number, as quick.stet describes.
 pub simd fn write_places(tables: Tables, bits: u64, places: Size, edit buffer: [u8]) -> Size {
@@ -124,6 +126,20 @@ pub simd fn write_column(
   number = align_places(tables, bits, places, width) else return 0
   if width <= buffer.size { store_column(tables, number.text, width, edit buffer) }
   width
+}
+
+// Lays out a number and its sign for a caller who has more to do before it's stored. Returns none
+// to decline it.
+pub inline fn align_plain(tables: Tables, bits: u64, precision: Precision) -> Aligned? {
+  claim if result is some(number) {
+    meaning.is_finite(bits) and number.holds(signed(bits, Format { precision }))
+  }
+
+  match precision {
+    :places(places) if places <= max_places => align_places(tables, bits, places, max_size)
+    :significant(count) if count <= max_significant => align_significant(tables, bits, count)
+    else => none
+  }
 }
 
 inline fn align_places(tables: Tables, bits: u64, places: Size, room: Size) -> Aligned? {
@@ -220,7 +236,11 @@ inline fn align(
     is_ordered(characters, fraction, places, max_size - 1 - k)
   }
 
-  Aligned { text: with_front(tables, ordered, sign_size, length), size: length + sign_size }
+  Aligned {
+    text: with_front(tables, ordered, sign_size, length),
+    size: length + sign_size,
+    tail: if places > 0 { 1 + places } else { 0 },
+  }
 }
 
 // Takes twelve digits off a fraction.
@@ -272,7 +292,7 @@ inline fn with_front(tables: Tables, ordered: Vector, sign_size: Int, length: In
   text
 }
 
-inline fn store(tables: Tables, number: Aligned, edit buffer: [u8]) -> Size {
+pub inline fn store(tables: Tables, number: Aligned, edit buffer: [u8]) -> Size {
   claim result == number.size
   claim has_put(number.text[max_size - number.size..], old buffer, buffer)
 
@@ -313,7 +333,7 @@ inline fn store_column(tables: Tables, text: Vector, width: Size, edit buffer: [
 // How far the middle two quarters are from the ends.
 inline fn inset_for(size: Int) -> Int { (size >> 3) << 2 }
 
-inline fn shuffle(from: Vector, order: Shuffle) -> Vector {
+pub inline fn shuffle(from: Vector, order: Shuffle) -> Vector {
   claim every k in 0..max_size { result[k] == from[order[k]] }
 
   var to: Vector = [0; max_size]

@@ -20,7 +20,7 @@ spec fn length_for(places: Int, count: Int) -> Int {
   max(count - places, 1) + if places > 0 { 1 + places } else { 0 }
 }
 
-spec fn Aligned.holds(self, text: [u8]) -> Bool {
+pub spec fn Aligned.holds(self, text: [u8]) -> Bool {
   start = max_size - @size
   @size == text.size and every k in 0..max_size {
     @text[k] == if k < start { ' ' } else { text[k - start] }
