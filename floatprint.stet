@@ -36,7 +36,10 @@ ShortBuffer is Shown {
 
 // Writes a number in ASCII at the start of the buffer, and returns its size. meaning.stet says what
 // the text is.
-pub fn write(value: F64, format: Format, edit buffer: [u8]) -> Size fails ShortBuffer {
+//
+// This only picks a writer, so it's inlined. That saves a call, and for a constant format the
+// choice.
+pub inline fn write(value: F64, format: Format, edit buffer: [u8]) -> Size fails ShortBuffer {
   spec text = meaning.text(value.bits(), format)
   claim succeeds == (text.size <= buffer.size)
   claim if succeeds { result == text.size and buffer[..result] == text }
@@ -52,7 +55,7 @@ pub fn write(value: F64, format: Format, edit buffer: [u8]) -> Size fails ShortB
 }
 
 // The same as `write`, for a double that's given as its IEEE 754 bits.
-pub fn write_bits(bits: u64, format: Format, edit buffer: [u8]) -> Size fails ShortBuffer {
+pub inline fn write_bits(bits: u64, format: Format, edit buffer: [u8]) -> Size fails ShortBuffer {
   spec text = meaning.text(bits, format)
   claim succeeds == (text.size <= buffer.size)
   claim if succeeds { result == text.size and buffer[..result] == text }

@@ -78,8 +78,7 @@ fn make_values() -> List<F64> {
   })
 }
 
-// No double needs more than this. It isn't measured, since a second call of `write` would stop the
-// timed one from being inlined.
+// No double needs more than this, in any format that `parse_format` gives.
 fn room_for(format: Format) -> Int {
   count = match format.precision {
     :places(places) => places
