@@ -37,8 +37,7 @@ ShortBuffer is Shown {
 // Writes a number in ASCII at the start of the buffer, and returns its size. meaning.stet says what
 // the text is.
 //
-// This only picks a writer, so it's inlined. That saves a call, and for a constant format the
-// choice.
+// This only picks a writer, so it's inlined. A constant format's is then picked at compile time.
 pub inline fn write(value: F64, format: Format, edit buffer: [u8]) -> Size fails ShortBuffer {
   spec text = meaning.text(value.bits(), format)
   claim succeeds == (text.size <= buffer.size)

@@ -1,14 +1,15 @@
 // Prints a number for each line of its input, for test/against_python.py. A line is:
 //
-//     BITS NOTATION places|significant COUNT WIDTH PADDING
+//     BITS NOTATION places|significant COUNT WIDTH PADDING SEPARATOR MARK SIGN signed|unsigned
 
-import floatprint { DigitCount, Format, Notation, Padding }
+import floatprint { DigitCount, Format, Mark, Notation, Padding, Separator, SignStyle }
 import io
 
 data BadLine { number: Int }
 
 fn parse(line: Str) -> (u64, Format)? {
-  [bits, notation, kind, count, width, padding] = line.words().list() else return none
+  [bits, notation, kind, count, width, padding, separator, mark, sign, zero] =
+    line.words().list() else return none
   format = Format {
     notation: try Notation.from_name(notation),
     precision: match kind {
@@ -18,9 +19,12 @@ fn parse(line: Str) -> (u64, Format)? {
     },
     width: try Size.of(try width.to_int()),
     padding: try Padding.from_name(padding),
+    sign: try SignStyle.from_name(sign),
+    unsigned_zero: zero == "unsigned",
   }
 
-  (try bits.to_u64(), format)
+  punctuated = format.with_punctuation(try Separator.from_name(separator), try Mark.from_name(mark))
+  (try bits.to_u64(), try punctuated)
 }
 
 fn main() {

@@ -1,16 +1,20 @@
 #!/usr/bin/env python3
 """Compares an optimized build with Python's own float formatting and its decimal module, on a
-million numbers and on a few with 100 million places. An argument sets how many numbers to try."""
+million bare numbers, 400,000 in a ledger's formats, and a few with 100 million places. An argument
+sets how many bare ones to try, and the ledger's follow in proportion."""
 
 import decimal
 import math
 import random
+import re
 import struct
 import subprocess
 import sys
 
 DRIVER = "tmp/driver"
 EXACT = decimal.Context(prec=decimal.MAX_PREC, rounding=decimal.ROUND_HALF_EVEN)
+SEPARATORS = {"no_separator": "", "comma": ",", "point": ".", "space": " ", "apostrophe": "'"}
+BARE = ("no_separator", "point", "minus", "signed")
 
 
 def from_bits(bits):
@@ -39,7 +43,24 @@ def by_decimal(value, notation, kind, count):
     return f"{text}e{exponent:+03}" if notation == "engineering" else text
 
 
-def expected(value, notation, kind, count, width, padding):
+def as_ledger(text, separator, mark, sign, zero):
+    """Returns what goes before any padding with zeros, and what goes after it."""
+    is_negative = text.startswith("-")
+    text = text.removeprefix("-")
+    if zero == "unsigned" and not text.partition("e")[0].strip("0."):
+        is_negative = False
+    if whole := re.match(r"\d*", text)[0]:
+        grouped = f"{int(whole):,}".replace(",", SEPARATORS[separator])
+        text = grouped + text[len(whole):].replace(".", SEPARATORS[mark])
+
+    if sign == "parentheses":
+        return ("(", text + ")") if is_negative else ("", text + " ")
+    if is_negative:
+        return "-", text
+    return {"minus": "", "plus": " " if text == "nan" else "+", "space": " "}[sign], text
+
+
+def expected(value, notation, kind, count, width, padding, *style):
     if notation == "scientific" or not math.isfinite(value):
         text = "%.*e" % (count if kind == "places" else count - 1, value)
     elif (notation, kind) == ("plain", "places"):
@@ -47,8 +68,10 @@ def expected(value, notation, kind, count, width, padding):
     else:
         text = by_decimal(value, notation, kind, count)
 
+    opening, rest = as_ledger(text, *style)
     if padding == "zeros" and math.isfinite(value):
-        return text.zfill(width)
+        return opening + rest.rjust(width - len(opening), "0")
+    text = opening + rest
     return text.ljust(width) if padding == "spaces_after" else text.rjust(width)
 
 
@@ -75,6 +98,16 @@ def any_case(rng):
     return any_value(rng), notation, kind, count, rng.choice([0, rng.randrange(40)]), padding
 
 
+def any_ledger_case(rng):
+    value, *layout = any_case(rng)
+    if rng.random() < 0.01:
+        value = rng.choice([math.inf, -math.inf, math.nan, -math.nan])
+    mark = rng.choice(["point", "comma"])
+    separator = rng.choice([name for name in SEPARATORS if name != mark])
+    sign = rng.choice(["minus", "plus", "space", "parentheses"])
+    return value, *layout, separator, mark, sign, rng.choice(["signed", "unsigned"])
+
+
 def compare(cases):
     lines = "".join(f"{to_bits(value)} {' '.join(map(str, rest))}\n" for value, *rest in cases)
     run = subprocess.run([DRIVER], input=lines, stdout=subprocess.PIPE, text=True, check=True)
@@ -87,7 +120,11 @@ subprocess.run(["stet", "build", "support/driver.stet", "-o", DRIVER], check=Tru
 rng = random.Random(1)
 total = int(sys.argv[1]) if len(sys.argv) > 1 else 1_000_000
 for done in range(0, total, 100_000):
-    compare([any_case(rng) for _ in range(min(100_000, total - done))])
+    compare([any_case(rng) + BARE for _ in range(min(100_000, total - done))])
+for done in range(0, total, 100_000):
+    compare([any_ledger_case(rng) for _ in range(min(100_000, total - done) * 2 // 5)])
 
-compare([(5e-324, "plain", "places", 100_000_000, 0, "zeros")])
-compare([(-sys.float_info.max, "scientific", "places", 100_000_000, 100_000_020, "zeros")])
+compare([(5e-324, "plain", "places", 100_000_000, 0, "zeros", *BARE)])
+compare([(-sys.float_info.max, "scientific", "places", 100_000_000, 100_000_020, "zeros", *BARE)])
+longest = ("point", "comma", "parentheses", "unsigned")
+compare([(-sys.float_info.max, "plain", "places", 100_000_000, 100_000_500, "zeros", *longest)])
