@@ -9,9 +9,17 @@ const columns = [
   Format { notation: :engineering, precision: :significant(3), width: 12 },
 ]
 
-fn print_row(value: F64) {
+const amount = Format { precision: :places(2), width: 16 }
+
+const ledger_columns = [
+  amount,
+  Format { ..amount, separator: :comma, sign: :parentheses, unsigned_zero: true },
+  Format { ..amount, separator: :point, mark: :comma, unsigned_zero: true },
+]
+
+fn print_row(value: F64, formats: [Format]) {
   var line = [u8(0); 80], size = 0
-  for format in columns { size += floatprint.write(value, format, edit line[size..]) }
+  for format in formats { size += floatprint.write(value, format, edit line[size..]) }
   Console.print(line[..size].utf8_lossy())
 }
 
@@ -29,7 +37,14 @@ fn print_in_full(value: F64, places: Size) {
 
 fn main() {
   Console.print("        2 places        3 digits  scientific engineering")
-  for value in [0.125, 0.375, 2.675, 9.996, -999.9, 0.000_047, 299_792_458.0] { print_row(value) }
+  for value in [0.125, 0.375, 2.675, 9.996, -999.9, 0.000_047, 299_792_458.0] {
+    print_row(value, columns)
+  }
+
+  // These balance, but their sum is just below zero.
+  entries = [1_234_567.89, -1_233_567.79, -999.9, -0.2]
+  Console.print("\n            bare         ledger      continental")
+  for value in entries[..] + [entries.sum()] { print_row(value, ledger_columns) }
 
   Console.print("\nWhat 0.1 really is:")
   print_in_full(0.1, 55)

@@ -14,6 +14,13 @@ test "the demo's report" {
     "            0.00       0.0000470    4.70e-05    47.0e-06",
     "    299792458.00       300000000    3.00e+08     300e+06",
     "",
+    "            bare         ledger      continental",
+    "      1234567.89   1,234,567.89     1.234.567,89",
+    "     -1233567.79  (1,233,567.79)   -1.233.567,79",
+    "         -999.90        (999.90)         -999,90",
+    "           -0.20          (0.20)           -0,20",
+    "           -0.00           0.00             0,00",
+    "",
     "What 0.1 really is:",
     "0.1000000000000000055511151231257827021181583404541015625",
   ]
