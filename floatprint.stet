@@ -11,8 +11,9 @@ import ./layout { Layout }
 import ./ledger
 import ./meaning { exponent, mantissa }
 import ./proofs/numerals { first_position }
+import ./proofs/punctuation
 import ./proofs/scaling
-import ./proofs/writing { has_put }
+import ./proofs/writing { bare_text, has_put }
 import ./quick
 import ./rounding { Rounded }
 import ./short
@@ -67,22 +68,23 @@ pub inline fn write_bits(bits: u64, format: Format, edit buffer: [u8]) -> Size f
   claim if succeeds { buffer[result..] == (old buffer)[result..] }
 
   if not format.is_bare() { return ledger.write(bits, format, edit buffer) }
+  proof punctuation.changes_nothing(bits, format)
   size = quick.write(bits, format, edit buffer)
   if size == 0 { return write_general(bits, format, edit buffer) }
   if size > buffer.size { fail ShortBuffer { needed: size } }
   size
 }
 
-// Writes any double in any bare format.
+// Writes any double in any format, but for the choices that ledger.stet is for.
 internal simd fn write_general(bits: u64, format: Format, edit buffer: [u8]) -> Size
     fails ShortBuffer {
-  spec text = meaning.text(bits, format)
+  spec text = bare_text(bits, format)
   claim if succeeds { result == text.size <= buffer.size }
   claim if fails ShortBuffer(refusal) { refusal.needed == text.size > buffer.size }
   claim has_put(text, old buffer, buffer)
 
-  prove meaning.is_finite(bits) or text == meaning.not_finite(bits, format) by {
-    unfold meaning.text(bits, format)
+  prove meaning.is_finite(bits) or text == writing.bare_not_finite(bits, format) by {
+    unfold bare_text(bits, format)
   }
 
   value = double.magnitude_of(bits) else return write_not_finite(bits, format, edit buffer)
@@ -109,7 +111,7 @@ fn write_blocks(bits: u64, rounded: Rounded, format: Format, edit buffer: [u8]) 
   spec number = number_of(bits, format)
   spec last = last_of(bits, format)
   spec is_valid = is_rounded_from(bits, format, rounded)
-  spec text = meaning.text(bits, format)
+  spec text = bare_text(bits, format)
   claim if is_valid and succeeds { result == text.size <= buffer.size }
   claim if is_valid and fails ShortBuffer(refusal) { refusal.needed == text.size > buffer.size }
   claim if is_valid { has_put(text, old buffer, buffer) }
@@ -206,7 +208,7 @@ internal inline fn write_exponent(parts: Layout, edit out: [u8]) {
 }
 
 fn write_not_finite(bits: u64, format: Format, edit buffer: [u8]) -> Size fails ShortBuffer {
-  spec text = meaning.not_finite(bits, format)
+  spec text = writing.bare_not_finite(bits, format)
   claim if succeeds { result == text.size <= buffer.size }
   claim if fails ShortBuffer(refusal) { refusal.needed == text.size > buffer.size }
   claim has_put(text, old buffer, buffer)

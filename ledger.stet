@@ -3,11 +3,18 @@
 // The digits are those of the bare number, from the same code. Only what goes around and between
 // them is decided here, and its size is known before a byte is written.
 
+part proofs/ledger
+
 import masks
-import ./double { Magnitude, max_leading }
+import ./blocks { block_digits, highest_block }
+import ./double { Magnitude }
 import ./floatprint { ShortBuffer, write_exponent, write_general }
 import ./layout { Format, Padding, SignStyle }
+import ./meaning { exponent, mantissa, punctuated, shows_only_zeros, styled, whole_size }
 import ./narrow { Aligned, Shuffle, Vector, max_size }
+import ./proofs/punctuation { bare_of, grouped_byte, has_whole_digits, marked, separator_count }
+import ./proofs/punctuation { is_shown_negative }
+import ./proofs/writing { asks_the_same, bare_text, has_put, signed }
 import ./quick
 import ./rounding
 import ./tables { tables }
@@ -18,20 +25,38 @@ const closings: [u8; 2] = [' ', ')']
 
 // Everyday amounts stay in a vector, where their length and sign cost no branch.
 pub simd fn write(bits: u64, format: Format, edit buffer: [u8]) -> Size fails ShortBuffer {
+  spec text = meaning.text(bits, format)
+  claim if succeeds { result == text.size <= buffer.size }
+  claim if fails ShortBuffer(refusal) { refusal.needed == text.size > buffer.size }
+  claim has_put(text, old buffer, buffer)
+
   (body, is_zero) = align(bits, format) else return write_from_line(bits, format, edit buffer)
-  (start, size) = write_frame(shows_negative(bits, is_zero, format), body.size, format, edit buffer)
+  is_negative = shows_negative(bits, is_zero, format)
+  proof is_the_text(bits, format)
+  (start, size) = write_frame(is_negative, body.size, format, edit buffer)
   _ = narrow.store(tables, body, edit buffer[start..])
+  proof fills_frame(is_negative, body_of(bits, format), format, old buffer, buffer)
   size
 }
 
 // Returns a number without its sign, and whether its digits are all zeros. Returns none if
 // narrow.stet declines it, or its separators don't fit.
 inline fn align(bits: u64, format: Format) -> (Aligned, Bool)? {
+  claim if result is some((body, is_zero)) {
+    meaning.is_finite(bits)
+      and body.text[max_size - body.size..] == body_of(bits, format)
+      and is_zero == shows_only_zeros(bare_of(bits, format))
+  }
+
   if format.notation is not :plain { return none }
   bare = try narrow.align_plain(tables, bits, format.precision)
+  proof asks_the_same(bits, format, Format { precision: format.precision })
+  proof reads_the_vector(bits, format, bare)
   bare_size = bare.size - Int(bits >> 63)
   size = bare_size + separators_among(bare_size - bare.tail, format)
   if size > max_size { return none }
+  proof punctuation.has_its_shape(bits, format)
+  proof lanes_are_punctuated(bare_of(bits, format), format, bare)
 
   // Spaces, signs and points all come before the digits in ASCII.
   is_zero = masks.bitmask_x16(k => bare.text[k] > '0') == 0
@@ -40,6 +65,8 @@ inline fn align(bits: u64, format: Format) -> (Aligned, Bool)? {
 
 // Every fourth byte before the point becomes a separator, and the digits move left to make room.
 inline fn punctuate(bare: Aligned, format: Format) -> Vector {
+  claim every k in 0..max_size { result[k] == lane_byte(bare, format, k) }
+
   end = if format.separator is :no_separator { 0 } else { u8(max_size - bare.tail) }
   (separator, mark) = (format.separator.byte, format.mark.byte)
   var distances: Vector = [0; max_size], order: Shuffle = [0; max_size]
@@ -57,21 +84,45 @@ inline fn punctuate(bare: Aligned, format: Format) -> Vector {
 
 // Writes the bare number on the stack, if it's short enough, and copies it out.
 simd fn write_from_line(bits: u64, format: Format, edit buffer: [u8]) -> Size fails ShortBuffer {
+  spec text = meaning.text(bits, format)
+  claim if succeeds { result == text.size <= buffer.size }
+  claim if fails ShortBuffer(refusal) { refusal.needed == text.size > buffer.size }
+  claim has_put(text, old buffer, buffer)
+
+  prove meaning.is_finite(bits) or text == meaning.not_finite(bits, format) by {
+    unfold meaning.text(bits, format)
+  }
+
   var line = [u8(0); quick.max_unpadded]
   var size = quick.write_unpadded(bits, format, edit line)
   if size == 0 {
     value = double.magnitude_of(bits) else return write_not_finite(bits, format, edit buffer)
+    proof is_unpadded(bits, format)
     size = write_general(bits, Format { ..format, width: 0 }, edit line) catch _ {
       return write_blocks(bits, value, format, edit buffer)
     }
   }
 
+  prove line[..size] == signed(bits, format)
+  prove line[Int(bits >> 63)..size] == bare_of(bits, format)
   write_copy(bits, line[Int(bits >> 63)..size], format, edit buffer)
 }
 
 // `bare` is the number's text without its sign or any padding.
 inline fn write_copy(bits: u64, bare: [u8], format: Format, edit buffer: [u8]) -> Size
     fails ShortBuffer {
+  spec is_valid = meaning.is_finite(bits) and bare == bare_of(bits, format)
+  spec text = meaning.text(bits, format)
+  claim if is_valid and succeeds { result == text.size <= buffer.size }
+  claim if is_valid and fails ShortBuffer(refusal) { refusal.needed == text.size > buffer.size }
+  claim if is_valid { has_put(text, old buffer, buffer) }
+
+  proof if is_valid {
+    is_the_text(bits, format)
+    punctuation.has_its_shape(bits, format)
+    punctuation.punctuated_by_index(bare, format)
+  }
+
   // A search is slow, since where it ends is hard to predict.
   whole = if format.notation is :plain and format.precision is :places(places) {
     bare.size - places - Int(places > 0)
@@ -80,25 +131,49 @@ inline fn write_copy(bits: u64, bare: [u8], format: Format, edit buffer: [u8]) -
   }
 
   is_zero = bare[0] == '0' and bare.all(byte => byte is not '1'..='9')
+  prove if is_valid { whole == whole_size(bare) }
+  prove if is_valid { is_zero == shows_only_zeros(bare) } by { unfold shows_only_zeros(bare) }
   is_negative = shows_negative(bits, is_zero, format)
   rest = bare[whole..]
   (start, size) = write_around(is_negative, bare[..whole], rest.size, format, edit buffer)
   buffer[start..start + rest.size].copy_from(rest)
   if rest.size > 0 and rest[0] == '.' { buffer[start] = format.mark.byte }
+  proof if is_valid { fills_around(is_negative, bare, format, old buffer, buffer) }
   size
 }
 
 // The places can be any number, so they go straight into the buffer.
 fn write_blocks(bits: u64, value: Magnitude, format: Format, edit buffer: [u8]) -> Size
     fails ShortBuffer {
+  spec m = mantissa(bits)
+  spec e = exponent(bits)
+  spec is_valid = meaning.is_finite(bits) and value.mantissa == m and value.exponent == e
+  spec text = meaning.text(bits, format)
+  claim if is_valid and succeeds { result == text.size <= buffer.size }
+  claim if is_valid and fails ShortBuffer(refusal) { refusal.needed == text.size > buffer.size }
+  claim if is_valid { has_put(text, old buffer, buffer) }
+
   leading = value.leading_position()
-  rounded = rounding.round(value, leading, layout.last_position(format, leading))
+  last = layout.last_position(format, leading)
+  rounded = rounding.round(value, leading, last)
   parts = layout.arrange(format, rounded.leading)
-  var whole = [u8(0); max_leading + 2]
+  spec number = meaning.rounded(m, e, last)
+  spec bare = bare_of(bits, format)
+  proof if is_valid {
+    writing.is_laid_out(m, e, format, last, rounded.leading)
+    is_laid_out(bare, number, last, format, parts)
+    is_the_text(bits, format)
+    punctuation.zeros_mean_zero(bits, format)
+    punctuation.punctuated_by_index(bare, format)
+  }
+
+  var whole = [u8(0); block_digits * (highest_block + 1)]
   rounded.write_digits(parts.exponent + parts.whole - 1, edit whole[..parts.whole])
+  prove if is_valid { whole[..parts.whole] == bare[..parts.whole] }
 
   // Of the numbers that lead with their units, only zero has a zero there.
   is_negative = shows_negative(bits, rounded.leading == 0 and whole[0] == '0', format)
+  prove if is_valid { is_negative == is_shown_negative(bits, format) }
   gap = parts.size() - parts.whole
   (start, size) = write_around(is_negative, whole[..parts.whole], gap, format, edit buffer)
   edit out = buffer[start..start + gap]
@@ -108,16 +183,31 @@ fn write_blocks(bits: u64, value: Magnitude, format: Format, edit buffer: [u8]) 
   }
 
   write_exponent(parts, edit out[gap - parts.suffix..])
+  prove if is_valid {
+    every i in 0..gap { out[i] == marked(bare[parts.whole + i], format) }
+  }
+
+  proof if is_valid { fills_around(is_negative, bare, format, old buffer, buffer) }
   size
 }
 
 fn write_not_finite(bits: u64, format: Format, edit buffer: [u8]) -> Size fails ShortBuffer {
+  spec text = meaning.not_finite(bits, format)
+  claim if succeeds { result == text.size <= buffer.size }
+  claim if fails ShortBuffer(refusal) { refusal.needed == text.size > buffer.size }
+  claim has_put(text, old buffer, buffer)
+
   is_nan = double.is_nan(bits)
   word = if is_nan { "nan" } else { "inf" }
   is_negative = double.is_negative(bits) and not is_nan
   sign: SignStyle = if is_nan and format.sign is :plus { :space } else { format.sign }
   padding: Padding = if format.padding is :zeros { :spaces_before } else { format.padding }
-  (_, size) = write_around(is_negative, word, 0, Format { ..format, sign, padding }, edit buffer)
+  spaced = Format { ..format, sign, padding }
+  prove text == styled(is_negative, word, spaced)
+  proof frame_has_its_size(is_negative, word, spaced)
+  (start, size) = write_frame(is_negative, word.size, spaced, edit buffer)
+  buffer[start..start + word.size].copy_from(word)
+  proof fills_frame(is_negative, word, spaced, old buffer, buffer)
   size
 }
 
@@ -142,6 +232,18 @@ inline fn write_around(
   edit buffer: [u8],
 ) -> (Size, Size) fails ShortBuffer {
   require whole.size >= 1, gap >= 0
+  spec body_size = whole.size + separator_count(whole.size, format) + gap
+  spec needed = framed_size(is_negative, body_size, format)
+  claim if fails ShortBuffer(refusal) {
+    refusal.needed == needed > buffer.size and buffer == old buffer
+  }
+
+  claim if succeeds {
+    result.0 == gap_start(is_negative, body_size, format) + body_size - gap
+      and result.1 == needed
+      and is_framed(is_negative, body_size, format, old buffer, buffer)
+      and has_groups(buffer, result.0, whole, format)
+  }
 
   separators = separators_among(whole.size, format)
   grouped_size = whole.size + separators
@@ -153,10 +255,15 @@ inline fn write_around(
 // Fills `out` with the digits, and puts a separator before each of their last `count` threes.
 inline fn write_groups(digits: [u8], count: Int, separator: u8, edit out: [u8]) {
   require 0 <= 3 * count < digits.size, out.size == digits.size + count
+  claim every i in 0..out.size { out[i] == byte_in_groups(digits, count, separator, i) }
 
   first = digits.size - 3 * count
   out[..first].copy_from(digits[..first])
   for group in 0..count {
+    invariant every i in 0..first + 4 * group {
+      out[i] == byte_in_groups(digits, count, separator, i)
+    }
+
     out[first + 4 * group] = separator
     for k in 0..3 {
       out[first + 4 * group + 1 + k] = digits[first + 3 * group + k]
@@ -173,6 +280,16 @@ inline fn write_frame(
   edit buffer: [u8],
 ) -> (Size, Size) fails ShortBuffer {
   require gap >= 1
+  spec needed = framed_size(is_negative, gap, format)
+  claim if fails ShortBuffer(refusal) {
+    refusal.needed == needed > buffer.size and buffer == old buffer
+  }
+
+  claim if succeeds {
+    result.0 == gap_start(is_negative, gap, format)
+      and result.1 == needed
+      and is_framed(is_negative, gap, format, old buffer, buffer)
+  }
 
   opening = openings[Int(format.sign)][Int(is_negative)]
   opening_size = Int(opening != 0)

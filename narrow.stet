@@ -132,7 +132,9 @@ pub simd fn write_column(
 // to decline it.
 pub inline fn align_plain(tables: Tables, bits: u64, precision: Precision) -> Aligned? {
   claim if result is some(number) {
-    meaning.is_finite(bits) and number.holds(signed(bits, Format { precision }))
+    meaning.is_finite(bits)
+      and number.holds(signed(bits, Format { precision }))
+      and number.has_its_tail()
   }
 
   match precision {
@@ -146,7 +148,7 @@ inline fn align_places(tables: Tables, bits: u64, places: Size, room: Size) -> A
   require places <= max_places, room <= max_size
   spec text = signed(bits, Format { precision: :places(places) })
   claim if result is some(number) {
-    meaning.is_finite(bits) and number.size <= room and number.holds(text)
+    meaning.is_finite(bits) and number.size <= room and number.holds(text) and number.has_its_tail()
   }
 
   (fraction, shift) = try round(tables, bits, places)
@@ -160,7 +162,9 @@ inline fn align_places(tables: Tables, bits: u64, places: Size, room: Size) -> A
 inline fn align_significant(tables: Tables, bits: u64, count: Size) -> Aligned? {
   require 1 <= count <= max_significant
   spec text = signed(bits, Format { precision: :significant(layout.DigitCount(count)) })
-  claim if result is some(number) { meaning.is_finite(bits) and number.holds(text) }
+  claim if result is some(number) {
+    meaning.is_finite(bits) and number.holds(text) and number.has_its_tail()
+  }
 
   // This also rules out zeros, subnormals, infinities and NaNs.
   places = count - 1 - tables.decades.leading_position(bits, biased_exponent(bits) - exponent_bias)
@@ -222,6 +226,8 @@ inline fn align(
       and number.size <= room
       and number.holds(laid_out(bits, fraction, places, count))
   }
+
+  claim if result is some(number) { number.has_its_tail() }
 
   entry = tables.layouts.for_places(places)
   length = Int(entry.lengths[count])

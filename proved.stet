@@ -3,8 +3,11 @@
 import ./floatprint { DigitCount, Format, write_bits }
 import ./meaning { factor, rounded, text }
 import ./proofs/numerals
+import ./proofs/punctuation { bare_of }
 import ./proofs/reading
+import ./proofs/reading_ledger { exponent_sign, figures, is_digit }
 import ./proofs/scaling
+import ./proofs/writing
 
 // A number has one size, whether it's written or refused, and any buffer of that size will do. So a
 // caller who tries again with `needed` bytes succeeds, and fills them.
@@ -133,6 +136,68 @@ pub proof fn shows_its_significant_digits(bits: u64, format: Format, count: Digi
   }
 }
 
+// A ledger's choices never change a digit, move the point or change the exponent. Only padding with
+// zeros can add a digit, in front.
+pub proof fn choices_keep_the_digits(bits: u64, format: Format) {
+  require meaning.is_finite(bits)
+
+  spec without = Format { notation: format.notation, precision: format.precision }
+  spec printed = figures(text(bits, format), if format.mark is :comma { ',' } else { '.' })
+  spec bare = figures(text(bits, without), '.')
+  spec zeros = if format.padding is :zeros { printed.size - bare.size } else { 0 }
+  claim printed == repeated_byte('0', zeros) + bare
+  claim exponent_sign(text(bits, format)) == exponent_sign(text(bits, without))
+
+  writing.asks_the_same(bits, format, without)
+  prove bare_of(bits, format) == bare_of(bits, without)
+  reading_ledger.keeps_figures(bits, format)
+  reading_ledger.keeps_figures(bits, without)
+}
+
+// In a column, every number that fits has its last digit at a position that only the format sets.
+pub proof fn column_lines_up(bits: u64, format: Format) {
+  require meaning.is_finite(bits), format.notation is :plain, format.precision is :places(_)
+  require format.padding is not :spaces_after
+  require text(bits, Format { ..format, width: 0 }).size <= format.width
+
+  spec printed = text(bits, format)
+  spec at = format.width - if format.sign is :parentheses { 2 } else { 1 }
+  claim printed.size == format.width and at >= 0 and is_digit(printed[at])
+  claim every i in at + 1..printed.size { not is_digit(printed[i]) }
+
+  unpadded = Format { ..format, width: 0 }
+  writing.asks_the_same(bits, format, unpadded)
+  bare = bare_of(bits, format)
+  prove bare == bare_of(bits, unpadded)
+  punctuation.has_its_shape(bits, format)
+  punctuation.punctuated_by_index(bare, format)
+  punctuation.punctuated_by_index(bare, unpadded)
+  body = meaning.punctuated(bare, format)
+  prove is_digit(body[body.size - 1])
+  unfold text(bits, format)
+  unfold text(bits, unpadded)
+}
+
+// A negative number starts with a minus or a parenthesis, unless it's an unsigned zero. No other
+// number has a parenthesis anywhere, or a minus outside its exponent.
+pub proof fn only_negatives_read_as_negative(bits: u64, format: Format) {
+  spec printed = text(bits, format)
+  spec is_unsigned_zero = format.unsigned_zero
+    and meaning.is_finite(bits)
+    and not reading_ledger.has_nonzero_digit(printed)
+  claim if bits >= 1 << 63 and not meaning.is_nan(bits) and not is_unsigned_zero {
+    reading_ledger.starts_negative(printed)
+  } else {
+    not reading_ledger.looks_negative(printed)
+  }
+
+  if meaning.is_finite(bits) {
+    reading_ledger.reads_the_sign(bits, format)
+  } else {
+    reading_ledger.reads_a_word(bits, format)
+  }
+}
+
 // These are 9.99609375, -0.125, 999.5 and the smallest double.
 pub proof fn examples_are_as_worked_by_hand() {
   claim text(0x4023_fe00_0000_0000, Format { precision: :places(2), width: 7 }) == "  10.00"
@@ -142,4 +207,14 @@ pub proof fn examples_are_as_worked_by_hand() {
   claim text(0x408f_3c00_0000_0000, Format { notation: :engineering, precision: :places(0) })
     == "1e+03"
   claim text(1, Format { notation: :scientific, precision: :significant(3) }) == "4.94e-324"
+}
+
+// These are -1234.5, 1234.5, 999.99609375 and -0.00390625.
+pub proof fn ledger_examples_are_as_worked_by_hand() {
+  spec column = Format { precision: :places(2), width: 12, separator: :comma, sign: :parentheses }
+  spec continental = Format { precision: :places(2), separator: :point, mark: :comma, sign: :plus }
+  claim text(0xc093_4a00_0000_0000, column) == "  (1,234.50)"
+  claim text(0x4093_4a00_0000_0000, Format { ..column, padding: :zeros }) == "0001,234.50 "
+  claim text(0x408f_3ff8_0000_0000, continental) == "+1.000,00"
+  claim text(0xbf70_0000_0000_0000, Format { ..continental, unsigned_zero: true }) == "+0,00"
 }

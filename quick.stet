@@ -13,7 +13,7 @@ import ./layout { DigitCount, Format }
 import ./long
 import ./meaning
 import ./narrow
-import ./proofs/writing { asks_the_same, puts_or_declines, signed }
+import ./proofs/writing { asks_the_same, bare_text, puts_or_declines, signed }
 import ./tables { tables }
 
 // A number with more padding than this goes the general way.
@@ -25,7 +25,7 @@ pub const max_unpadded = "-.".size + long.max_whole_digits + long.max_places
 // Returns the number's size, and writes it if the buffer is that long. Returns 0, and writes
 // nothing, to decline it. What's returned never depends on the buffer.
 pub inline fn write(bits: u64, format: Format, edit buffer: [u8]) -> Size {
-  claim puts_or_declines(result, meaning.text(bits, format), old buffer, buffer)
+  claim puts_or_declines(result, bare_text(bits, format), old buffer, buffer)
 
   if format.width == 0 { return write_unpadded(bits, format, edit buffer) }
   if format.notation is :plain
@@ -44,7 +44,7 @@ pub inline fn write(bits: u64, format: Format, edit buffer: [u8]) -> Size {
 // size of that copy is nearly always the width, so it's easy to predict.
 pub simd fn write_padded(bits: u64, format: Format, edit buffer: [u8]) -> Size {
   require format.width <= max_width
-  spec text = meaning.text(bits, format)
+  spec text = bare_text(bits, format)
   claim puts_or_declines(result, text, old buffer, buffer)
 
   filler = if format.padding is :zeros { u8('0') } else { ' ' }

@@ -27,6 +27,11 @@ pub spec fn Aligned.holds(self, text: [u8]) -> Bool {
   }
 }
 
+// Its only point is where its tail starts.
+pub spec fn Aligned.has_its_tail(self) -> Bool {
+  @tail < @size and every k in 0..max_size { (@text[k] == '.') == (k == max_size - @tail) }
+}
+
 // Which of the number's digits is `back` bytes before the text's last.
 spec fn position_at(places: Int, back: Int) -> Int {
   if places > 0 { back - Int(back > places) } else { back + places }

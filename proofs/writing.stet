@@ -1,7 +1,7 @@
 // What the writers claim of a buffer, and the lemmas that they share.
 
-import ../layout { Format }
-import ../meaning { digit, digit_count, exponent, mantissa, numeral, rounded, scaled }
+import ../layout { Format, Padding }
+import ../meaning { digit, digit_count, exponent, mantissa, numeral, padded, rounded, scaled }
 import ./numerals { one }
 import ./scaling
 
@@ -20,6 +20,24 @@ pub spec fn puts_or_declines(size: Int, text: [u8], before: [u8], now: [u8]) -> 
 // A finite double's text, without any padding.
 pub spec fn signed(bits: u64, format: Format) -> [u8] {
   meaning.sign(bits) + meaning.unsigned(mantissa(bits), exponent(bits), format)
+}
+
+// The text without a ledger's choices, which is what all the writers but ledger.stet's give.
+pub spec fn bare_text(bits: u64, format: Format) -> [u8] {
+  opaque
+
+  if not meaning.is_finite(bits) { return bare_not_finite(bits, format) }
+  padded(meaning.sign(bits), meaning.unsigned(mantissa(bits), exponent(bits), format), format)
+}
+
+pub spec fn bare_not_finite(bits: u64, format: Format) -> [u8] {
+  padding: Padding = if format.padding is :zeros { :spaces_before } else { format.padding }
+  spaced = Format { ..format, padding }
+  if meaning.is_nan(bits) {
+    padded([], "nan", spaced)
+  } else {
+    padded(meaning.sign(bits), "inf", spaced)
+  }
 }
 
 pub proof fn numeral_by_index(number: Int, units: Int, whole: Int, places: Int) {

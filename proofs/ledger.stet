@@ -1,0 +1,189 @@
+// How a ledger's pieces make up the whole text.
+
+part of ledger
+
+spec fn body_of(bits: u64, format: Format) -> [u8] { punctuated(bare_of(bits, format), format) }
+
+spec fn opening_size_of(is_negative: Bool, format: Format) -> Int {
+  Int(is_negative or format.sign is :plus | :space)
+}
+
+spec fn unpadded_size(is_negative: Bool, gap: Int, format: Format) -> Int {
+  opening_size_of(is_negative, format) + gap + Int(format.sign is :parentheses)
+}
+
+spec fn framed_size(is_negative: Bool, gap: Int, format: Format) -> Int {
+  max(unpadded_size(is_negative, gap, format), format.width)
+}
+
+spec fn gap_start(is_negative: Bool, gap: Int, format: Format) -> Int {
+  spare = max(format.width - unpadded_size(is_negative, gap, format), 0)
+  opening_size_of(is_negative, format) + if format.padding is :spaces_after { 0 } else { spare }
+}
+
+// The byte at a position in the number that's outside the gap.
+spec fn frame_byte(is_negative: Bool, gap: Int, format: Format, at: Int) -> u8 {
+  start = gap_start(is_negative, gap, format)
+  opening_at = if format.padding is :zeros { 0 } else { start - 1 }
+  if opening_size_of(is_negative, format) == 1 and at == opening_at {
+    if format.sign is :parentheses {
+      '('
+    } else if is_negative {
+      '-'
+    } else if format.sign is :plus {
+      '+'
+    } else {
+      ' '
+    }
+  } else if format.sign is :parentheses and at == start + gap {
+    if is_negative { ')' } else { ' ' }
+  } else if format.padding is :zeros {
+    '0'
+  } else {
+    ' '
+  }
+}
+
+// The sign and the padding are around a gap, and what follows them hasn't changed.
+spec fn is_framed(is_negative: Bool, gap: Int, format: Format, before: [u8], now: [u8]) -> Bool {
+  size = framed_size(is_negative, gap, format)
+  start = gap_start(is_negative, gap, format)
+  size <= now.size == before.size and every i in 0..now.size {
+    start <= i < start + gap
+      or now[i] == if i >= size { before[i] } else { frame_byte(is_negative, gap, format, i) }
+  }
+}
+
+proof fn fills_frame(is_negative: Bool, body: [u8], format: Format, before: [u8], now: [u8]) {
+  require is_framed(is_negative, body.size, format, before, now)
+  require appears_at(now, body, gap_start(is_negative, body.size, format))
+  claim has_put(styled(is_negative, body, format), before, now) by {
+    cases format.padding, format.sign, is_negative
+  }
+}
+
+proof fn frame_has_its_size(is_negative: Bool, body: [u8], format: Format) {
+  claim styled(is_negative, body, format).size == framed_size(is_negative, body.size, format)
+}
+
+proof fn is_the_text(bits: u64, format: Format) {
+  require meaning.is_finite(bits)
+
+  spec is_negative = is_shown_negative(bits, format)
+  spec body = body_of(bits, format)
+  claim meaning.text(bits, format) == styled(is_negative, body, format)
+  claim meaning.text(bits, format).size == framed_size(is_negative, body.size, format)
+
+  unfold meaning.text(bits, format)
+  frame_has_its_size(is_negative, body, format)
+}
+
+// What a vector that holds a plain number says about its text.
+proof fn reads_the_vector(bits: u64, format: Format, number: Aligned) {
+  require format.notation is :plain, number.holds(signed(bits, format)), number.has_its_tail()
+
+  spec bare = bare_of(bits, format)
+  claim bare.size == number.size - Int(bits >= 1 << 63)
+  claim whole_size(bare) == bare.size - number.tail >= 1
+  claim every i in 0..bare.size { bare[i] == number.text[max_size - bare.size + i] }
+  claim shows_only_zeros(bare) == every k in 0..max_size { number.text[k] <= '0' }
+
+  punctuation.has_its_shape(bits, format)
+  start = max_size - bare.size
+  prove every i in 0..bare.size { bare[i] == number.text[start + i] }
+  prove every k in 0..max_size {
+    if k < start { number.text[k] < '.' } else { number.text[k] == bare[k - start] }
+  }
+
+  unfold shows_only_zeros(bare)
+}
+
+// What `punctuate` puts in a lane.
+spec fn lane_byte(bare: Aligned, format: Format, k: Int) -> u8 {
+  require 0 <= k < max_size
+
+  distance = if format.separator is :no_separator { 0 } else { max(max_size - bare.tail - k, 0) }
+  if distance > 0 and distance % 4 == 0 { return format.separator.byte }
+  marked(bare.text[k + distance / 4], format)
+}
+
+proof fn lanes_are_punctuated(bare: [u8], format: Format, number: Aligned) {
+  spec whole = whole_size(bare)
+  spec text = punctuated(bare, format)
+
+  require has_whole_digits(bare, whole), whole == bare.size - number.tail
+  require bare.size + separator_count(whole, format) <= max_size
+  require every i in 0..bare.size { bare[i] == number.text[max_size - bare.size + i] }
+
+  claim text.size == bare.size + separator_count(whole, format)
+  claim every i in 0..text.size {
+    text[i] == lane_byte(number, format, max_size - text.size + i)
+  }
+
+  punctuation.punctuated_by_index(bare, format)
+}
+
+// What `write_groups` puts at a position.
+spec fn byte_in_groups(digits: [u8], count: Int, separator: u8, at: Int) -> u8 {
+  past = at - (digits.size - 3 * count)
+  if past >= 0 and past % 4 == 0 { return separator }
+  digits.get(if past < 0 { at } else { at - past / 4 - 1 }) else 0
+}
+
+// The whole digits and their separators end at `end`.
+spec fn has_groups(now: [u8], end: Int, whole: [u8], format: Format) -> Bool {
+  start = end - whole.size - separator_count(whole.size, format)
+  0 <= start
+    and end <= now.size
+    and every i in start..end { now[i] == grouped_byte(whole, end - i, format) }
+}
+
+proof fn fills_around(is_negative: Bool, bare: [u8], format: Format, before: [u8], now: [u8]) {
+  spec whole = whole_size(bare)
+  spec size = bare.size + separator_count(whole, format)
+  spec end = gap_start(is_negative, size, format) + whole + separator_count(whole, format)
+
+  require whole >= 1, is_framed(is_negative, size, format, before, now)
+  require has_groups(now, end, bare[..whole], format)
+  require every i in end..end + bare.size - whole {
+    now[i] == marked(bare[whole + i - end], format)
+  }
+
+  claim has_put(styled(is_negative, punctuated(bare, format), format), before, now)
+
+  punctuation.punctuated_by_index(bare, format)
+  fills_frame(is_negative, punctuated(bare, format), format, before, now)
+}
+
+proof fn is_unpadded(bits: u64, format: Format) {
+  require meaning.is_finite(bits)
+  claim bare_text(bits, Format { ..format, width: 0 }) == signed(bits, format)
+
+  asks_the_same(bits, format, Format { ..format, width: 0 })
+  unfold bare_text(bits, Format { ..format, width: 0 })
+}
+
+// Each byte of a bare number, in terms of its layout.
+proof fn is_laid_out(bare: [u8], number: Int, last: Int, format: Format, parts: layout.Layout) {
+  spec units = parts.exponent - last
+  spec suffix = meaning.suffix(format.notation, parts.exponent)
+  spec end = parts.whole + Int(parts.fraction > 0) + parts.fraction
+
+  require parts.whole >= 1, parts.fraction >= 0
+  require bare == meaning.numeral(number, units, parts.whole, parts.fraction) + suffix
+
+  claim has_whole_digits(bare, parts.whole) and bare.size == end + suffix.size
+  claim every i in 0..parts.whole {
+    bare[i] == meaning.digit(number, units + parts.whole - 1 - i)
+  }
+
+  claim parts.fraction == 0 or bare[parts.whole] == '.'
+  claim every i in parts.whole + 1..end {
+    bare[i] == meaning.digit(number, units + parts.whole - i)
+  }
+
+  claim every i in end..bare.size { bare[i] == suffix[i - end] and bare[i] != '.' }
+
+  writing.numeral_by_index(number, units, parts.whole, parts.fraction)
+  punctuation.parts_are_found(number, units, parts.whole, parts.fraction, format, parts.exponent)
+}

@@ -1,0 +1,294 @@
+// Reads a ledger's number as a person would, with its sign, separators and padding. proved.stet
+// uses this to check meaning.stet from the other side.
+
+import ../layout { Format }
+import ../meaning { closing, grouped, opening, punctuated, shows_only_zeros, styled, whole_size }
+import ./punctuation { bare_of, has_whole_digits, marked, separator_count }
+import ./writing
+
+pub spec fn is_digit(byte: u8) -> Bool { '0' <= byte <= '9' }
+
+// Just the digits, the "e" of an exponent, and a point for the mark.
+pub spec fn figures(text: [u8], mark: u8) -> [u8] {
+  text
+    .filter(byte => is_digit(byte) or byte == 'e' or byte == mark)
+    .map(byte => if byte == mark { '.' } else { byte })
+}
+
+// The sign that follows the "e", if there is one.
+pub spec fn exponent_sign(text: [u8]) -> u8? {
+  at = try text.find_where(byte => byte == 'e')
+  text.get(at + 1)
+}
+
+// Whether a minus or an opening parenthesis comes first, after any spaces.
+pub spec fn starts_negative(text: [u8]) -> Bool {
+  at = text.find_where(byte => byte != ' ') else return false
+  text[at] == '-' or text[at] == '('
+}
+
+// Whether there's a parenthesis anywhere, or a minus that isn't an exponent's.
+pub spec fn looks_negative(text: [u8]) -> Bool {
+  any i in 0..text.size {
+    text[i] == '(' or text[i] == ')' or (text[i] == '-' and (i == 0 or text[i - 1] != 'e'))
+  }
+}
+
+pub spec fn has_nonzero_digit(text: [u8]) -> Bool {
+  any i in 0..text.size { '1' <= text[i] <= '9' }
+}
+
+// Where a number is, in its text.
+pub spec fn body_start(is_negative: Bool, size: Int, format: Format) -> Int {
+  before = opening(format.sign, is_negative).size
+  spare = max(format.width - before - size - closing(format.sign, is_negative).size, 0)
+  before + if format.padding is :spaces_after { 0 } else { spare }
+}
+
+// What's around a number has no digits but zeros, and looks negative only if it's meant to.
+pub proof fn reads_the_frame(is_negative: Bool, body: [u8], format: Format) {
+  require body.size >= 1, body[0] != ' ' and body[0] != '-' and body[0] != '('
+
+  spec text = styled(is_negative, body, format)
+  spec start = body_start(is_negative, body.size, format)
+  claim appears_at(text, body, start)
+  claim starts_negative(text) == is_negative by { cases format.padding, format.sign, is_negative }
+  claim every i in 0..text.size {
+    start <= i < start + body.size
+      or text[i] is ' ' | '+' | '0'
+      or (is_negative and text[i] is '-' | '(' | ')')
+  }
+}
+
+// It starts with a digit, and its only minus is an exponent's.
+pub spec fn is_unsigned(text: [u8]) -> Bool {
+  text.size >= 1 and is_digit(text[0]) and every i in 1..text.size {
+    text[i] != '(' and text[i] != ')' and (text[i] != '-' or text[i - 1] == 'e')
+  }
+}
+
+pub spec fn is_well_formed(bare: [u8]) -> Bool {
+  has_whole_digits(bare, whole_size(bare)) and is_unsigned(bare) and every i in 0..bare.size {
+    bare[i] != ',' and (bare[i] != 'e' or (i + 1 < bare.size and bare[i + 1] != '.'))
+  }
+}
+
+pub proof fn is_always_well_formed(bits: u64, format: Format) {
+  claim is_well_formed(bare_of(bits, format))
+
+  (m, twos) = (meaning.mantissa(bits), meaning.exponent(bits))
+  last = meaning.last_position(format, meaning.leading(m, twos))
+  number = meaning.rounded(m, twos, last)
+  first = if number == 0 { 0 } else { last + meaning.digit_count(number) - 1 }
+  shown = meaning.shown_exponent(format.notation, first)
+  places = max(shown - meaning.last_position(format, first), 0)
+  punctuation.has_its_shape(bits, format)
+  writing.is_laid_out(m, twos, format, last, first)
+  writing.numeral_by_index(number, shown - last, max(first - shown, 0) + 1, places)
+}
+
+pub proof fn reads_the_body(bare: [u8], format: Format) {
+  require is_well_formed(bare)
+
+  spec body = punctuated(bare, format)
+  claim is_unsigned(body)
+  claim has_nonzero_digit(body) == not shows_only_zeros(bare)
+
+  punctuation.punctuated_by_index(bare, format)
+  whole = whole_size(bare)
+  count = separator_count(whole, format)
+  prove every i in 0..bare.size {
+    at = if i >= whole or count == 0 { i + count } else { i + count - (whole - 1 - i) / 3 }
+    0 <= at < body.size and body[at] == marked(bare[i], format)
+  }
+
+  unfold shows_only_zeros(bare)
+}
+
+proof fn figures_of_joined(a: [u8], b: [u8], mark: u8) {
+  claim figures(a + b, mark) == figures(a, mark) + figures(b, mark)
+}
+
+proof fn figures_of_digits(digits: [u8], mark: u8) {
+  require not is_digit(mark), every i in 0..digits.size { is_digit(digits[i]) }
+  claim figures(digits, mark) == digits
+}
+
+proof fn figures_of_others(text: [u8], mark: u8) {
+  require every i in 0..text.size { not is_digit(text[i]) and text[i] != 'e' and text[i] != mark }
+  claim figures(text, mark).size == 0
+}
+
+proof fn figures_of_groups(digits: [u8], format: Format) {
+  require every i in 0..digits.size { is_digit(digits[i]) }
+  decreases digits.size
+
+  spec between = meaning.separator(format.separator)
+  spec mark = meaning.mark(format.mark)
+  claim figures(grouped(digits, between), mark) == digits
+
+  if digits.size <= 3 {
+    figures_of_digits(digits, mark)
+  } else {
+    (front, back) = (digits[..digits.size - 3], digits[digits.size - 3..])
+    figures_of_groups(front, format)
+    figures_of_others(between, mark)
+    figures_of_digits(back, mark)
+    figures_of_joined(grouped(front, between), between, mark)
+    figures_of_joined(grouped(front, between) + between, back, mark)
+  }
+}
+
+proof fn figures_of_marked(text: [u8], mark: u8) {
+  require mark == '.' or mark == ',', every i in 0..text.size { text[i] != ',' }
+  decreases text.size
+  claim figures(text.map(byte => if byte == '.' { mark } else { byte }), mark) == figures(text, '.')
+
+  if text.size > 0 {
+    (front, back) = (text[..text.size - 1], text[text.size - 1..])
+    figures_of_marked(front, mark)
+    figures_of_joined(front, back, '.')
+    figures_of_joined(
+      front.map(byte => if byte == '.' { mark } else { byte }),
+      back.map(byte => if byte == '.' { mark } else { byte }),
+      mark,
+    )
+  }
+}
+
+pub proof fn punctuation_keeps_figures(bare: [u8], format: Format) {
+  require is_well_formed(bare)
+
+  spec mark = meaning.mark(format.mark)
+  claim figures(punctuated(bare, format), mark) == figures(bare, '.')
+
+  (whole, rest) = (bare[..whole_size(bare)], bare[whole_size(bare)..])
+  figures_of_groups(whole, format)
+  figures_of_digits(whole, '.')
+  figures_of_marked(rest, mark)
+  figures_of_joined(whole, rest, '.')
+  figures_of_joined(
+    grouped(whole, meaning.separator(format.separator)),
+    rest.map(byte => if byte == '.' { mark } else { byte }),
+    mark,
+  )
+  unfold punctuated(bare, format)
+}
+
+pub proof fn frame_keeps_figures(is_negative: Bool, body: [u8], format: Format) {
+  spec mark = meaning.mark(format.mark)
+  spec text = styled(is_negative, body, format)
+  spec before = opening(format.sign, is_negative)
+  spec after = closing(format.sign, is_negative)
+  spec spare = format.width - before.size - body.size - after.size
+  claim figures(text, mark)
+    == repeated_byte('0', if format.padding is :zeros { spare } else { 0 }) + figures(body, mark)
+
+  (spaces, zeros) = (repeated_byte(' ', spare), repeated_byte('0', spare))
+  figures_of_others(before, mark)
+  figures_of_others(after, mark)
+  figures_of_others(spaces, mark)
+  figures_of_digits(zeros, mark)
+  figures_of_joined(body, after, mark)
+  match format.padding {
+    :spaces_before => {
+      figures_of_joined(spaces, before, mark)
+      figures_of_joined(spaces + before, body + after, mark)
+    }
+    :spaces_after => {
+      figures_of_joined(before, body + after, mark)
+      figures_of_joined(before + (body + after), spaces, mark)
+    }
+    :zeros => {
+      figures_of_joined(before, zeros, mark)
+      figures_of_joined(before + zeros, body + after, mark)
+    }
+  }
+}
+
+pub proof fn keeps_exponent_sign(is_negative: Bool, bare: [u8], format: Format) {
+  require is_well_formed(bare)
+  claim exponent_sign(styled(is_negative, punctuated(bare, format), format)) == exponent_sign(bare)
+
+  body = punctuated(bare, format)
+  text = styled(is_negative, body, format)
+  punctuation.punctuated_by_index(bare, format)
+  reads_the_body(bare, format)
+  reads_the_frame(is_negative, body, format)
+  offset = body_start(is_negative, body.size, format) + separator_count(whole_size(bare), format)
+  prove every i in whole_size(bare)..bare.size { text[offset + i] == marked(bare[i], format) }
+  prove every i in 0..text.size {
+    text[i] != 'e' or (whole_size(bare) <= i - offset < bare.size and bare[i - offset] == 'e')
+  }
+}
+
+pub proof fn keeps_figures(bits: u64, format: Format) {
+  require meaning.is_finite(bits)
+
+  spec bare = figures(bare_of(bits, format), '.')
+  spec printed = figures(meaning.text(bits, format), meaning.mark(format.mark))
+  claim printed
+    == repeated_byte('0', if format.padding is :zeros { printed.size - bare.size } else { 0 })
+      + bare
+  claim exponent_sign(meaning.text(bits, format)) == exponent_sign(bare_of(bits, format))
+
+  is_negative = punctuation.is_shown_negative(bits, format)
+  is_always_well_formed(bits, format)
+  punctuation_keeps_figures(bare_of(bits, format), format)
+  frame_keeps_figures(is_negative, punctuated(bare_of(bits, format), format), format)
+  keeps_exponent_sign(is_negative, bare_of(bits, format), format)
+  unfold meaning.text(bits, format)
+}
+
+proof fn reads_what_is_styled(is_negative: Bool, body: [u8], format: Format) {
+  require is_unsigned(body)
+
+  spec text = styled(is_negative, body, format)
+  claim if is_negative { starts_negative(text) } else { not looks_negative(text) }
+  claim has_nonzero_digit(text) == has_nonzero_digit(body)
+
+  reads_the_frame(is_negative, body, format)
+  start = body_start(is_negative, body.size, format)
+  prove every i in 0..body.size { text[start + i] == body[i] }
+  prove every i in start..start + body.size { text[i] == body[i - start] }
+}
+
+pub proof fn reads_the_sign(bits: u64, format: Format) {
+  require meaning.is_finite(bits)
+
+  spec text = meaning.text(bits, format)
+  claim if punctuation.is_shown_negative(bits, format) {
+    starts_negative(text)
+  } else {
+    not looks_negative(text)
+  }
+
+  claim has_nonzero_digit(text) == not shows_only_zeros(bare_of(bits, format))
+
+  is_always_well_formed(bits, format)
+  reads_the_body(bare_of(bits, format), format)
+  reads_what_is_styled(
+    punctuation.is_shown_negative(bits, format),
+    punctuated(bare_of(bits, format), format),
+    format,
+  )
+  unfold meaning.text(bits, format)
+}
+
+pub proof fn reads_a_word(bits: u64, format: Format) {
+  require not meaning.is_finite(bits)
+
+  spec text = meaning.text(bits, format)
+  claim if bits >= 1 << 63 and not meaning.is_nan(bits) {
+    starts_negative(text)
+  } else {
+    not looks_negative(text)
+  }
+
+  reads_the_frame(bits >= 1 << 63, "inf", Format {
+    ..format,
+    padding: if format.padding is :zeros { :spaces_before } else { format.padding },
+  })
+
+  unfold meaning.text(bits, format)
+}
