@@ -19,7 +19,7 @@ pub table Mark | byte: u8 {
   comma        | ','
 }
 
-// What comes between each three of its whole digits.
+// What comes between each three of its whole digits. The byte for no separator is never written.
 pub table Separator | byte: u8 {
   no_separator      | 0
   comma             | ','

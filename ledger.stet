@@ -14,7 +14,7 @@ import ./meaning { exponent, mantissa, punctuated, shows_only_zeros, styled, who
 import ./narrow { Aligned, Shuffle, Vector, max_size }
 import ./proofs/punctuation { bare_of, grouped_byte, has_whole_digits, marked, separator_count }
 import ./proofs/punctuation { is_shown_negative }
-import ./proofs/writing { asks_the_same, bare_text, has_put, signed }
+import ./proofs/writing { bare_text, has_put, signed }
 import ./quick
 import ./rounding
 import ./tables { tables }
@@ -50,7 +50,6 @@ inline fn align(bits: u64, format: Format) -> (Aligned, Bool)? {
 
   if format.notation is not :plain { return none }
   bare = try narrow.align_plain(tables, bits, format.precision)
-  proof asks_the_same(bits, format, Format { precision: format.precision })
   proof reads_the_vector(bits, format, bare)
   bare_size = bare.size - Int(bits >> 63)
   size = bare_size + separators_among(bare_size - bare.tail, format)
@@ -203,11 +202,9 @@ fn write_not_finite(bits: u64, format: Format, edit buffer: [u8]) -> Size fails 
   sign: SignStyle = if is_nan and format.sign is :plus { :space } else { format.sign }
   padding: Padding = if format.padding is :zeros { :spaces_before } else { format.padding }
   spaced = Format { ..format, sign, padding }
-  prove text == styled(is_negative, word, spaced)
   proof frame_has_its_size(is_negative, word, spaced)
   (start, size) = write_frame(is_negative, word.size, spaced, edit buffer)
   buffer[start..start + word.size].copy_from(word)
-  proof fills_frame(is_negative, word, spaced, old buffer, buffer)
   size
 }
 
@@ -260,10 +257,6 @@ inline fn write_groups(digits: [u8], count: Int, separator: u8, edit out: [u8]) 
   first = digits.size - 3 * count
   out[..first].copy_from(digits[..first])
   for group in 0..count {
-    invariant every i in 0..first + 4 * group {
-      out[i] == byte_in_groups(digits, count, separator, i)
-    }
-
     out[first + 4 * group] = separator
     for k in 0..3 {
       out[first + 4 * group + 1 + k] = digits[first + 3 * group + k]

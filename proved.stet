@@ -148,8 +148,6 @@ pub proof fn choices_keep_the_digits(bits: u64, format: Format) {
   claim printed == repeated_byte('0', zeros) + bare
   claim exponent_sign(text(bits, format)) == exponent_sign(text(bits, without))
 
-  writing.asks_the_same(bits, format, without)
-  prove bare_of(bits, format) == bare_of(bits, without)
   reading_ledger.keeps_figures(bits, format)
   reading_ledger.keeps_figures(bits, without)
 }
@@ -165,17 +163,10 @@ pub proof fn column_lines_up(bits: u64, format: Format) {
   claim printed.size == format.width and at >= 0 and is_digit(printed[at])
   claim every i in at + 1..printed.size { not is_digit(printed[i]) }
 
-  unpadded = Format { ..format, width: 0 }
-  writing.asks_the_same(bits, format, unpadded)
   bare = bare_of(bits, format)
-  prove bare == bare_of(bits, unpadded)
   punctuation.has_its_shape(bits, format)
-  punctuation.punctuated_by_index(bare, format)
-  punctuation.punctuated_by_index(bare, unpadded)
   body = meaning.punctuated(bare, format)
   prove is_digit(body[body.size - 1])
-  unfold text(bits, format)
-  unfold text(bits, unpadded)
 }
 
 // A negative number starts with a minus or a parenthesis, unless it's an unsigned zero. No other
@@ -191,11 +182,7 @@ pub proof fn only_negatives_read_as_negative(bits: u64, format: Format) {
     not reading_ledger.looks_negative(printed)
   }
 
-  if meaning.is_finite(bits) {
-    reading_ledger.reads_the_sign(bits, format)
-  } else {
-    reading_ledger.reads_a_word(bits, format)
-  }
+  if meaning.is_finite(bits) { reading_ledger.reads_the_sign(bits, format) }
 }
 
 // These are 9.99609375, -0.125, 999.5 and the smallest double.

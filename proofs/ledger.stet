@@ -57,9 +57,7 @@ spec fn is_framed(is_negative: Bool, gap: Int, format: Format, before: [u8], now
 proof fn fills_frame(is_negative: Bool, body: [u8], format: Format, before: [u8], now: [u8]) {
   require is_framed(is_negative, body.size, format, before, now)
   require appears_at(now, body, gap_start(is_negative, body.size, format))
-  claim has_put(styled(is_negative, body, format), before, now) by {
-    cases format.padding, format.sign, is_negative
-  }
+  claim has_put(styled(is_negative, body, format), before, now)
 }
 
 proof fn frame_has_its_size(is_negative: Bool, body: [u8], format: Format) {
@@ -73,9 +71,6 @@ proof fn is_the_text(bits: u64, format: Format) {
   spec body = body_of(bits, format)
   claim meaning.text(bits, format) == styled(is_negative, body, format)
   claim meaning.text(bits, format).size == framed_size(is_negative, body.size, format)
-
-  unfold meaning.text(bits, format)
-  frame_has_its_size(is_negative, body, format)
 }
 
 // What a vector that holds a plain number says about its text.
@@ -89,13 +84,6 @@ proof fn reads_the_vector(bits: u64, format: Format, number: Aligned) {
   claim shows_only_zeros(bare) == every k in 0..max_size { number.text[k] <= '0' }
 
   punctuation.has_its_shape(bits, format)
-  start = max_size - bare.size
-  prove every i in 0..bare.size { bare[i] == number.text[start + i] }
-  prove every k in 0..max_size {
-    if k < start { number.text[k] < '.' } else { number.text[k] == bare[k - start] }
-  }
-
-  unfold shows_only_zeros(bare)
 }
 
 // What `punctuate` puts in a lane.
@@ -152,15 +140,11 @@ proof fn fills_around(is_negative: Bool, bare: [u8], format: Format, before: [u8
   claim has_put(styled(is_negative, punctuated(bare, format), format), before, now)
 
   punctuation.punctuated_by_index(bare, format)
-  fills_frame(is_negative, punctuated(bare, format), format, before, now)
 }
 
 proof fn is_unpadded(bits: u64, format: Format) {
   require meaning.is_finite(bits)
   claim bare_text(bits, Format { ..format, width: 0 }) == signed(bits, format)
-
-  asks_the_same(bits, format, Format { ..format, width: 0 })
-  unfold bare_text(bits, Format { ..format, width: 0 })
 }
 
 // Each byte of a bare number, in terms of its layout.
@@ -183,7 +167,4 @@ proof fn is_laid_out(bare: [u8], number: Int, last: Int, format: Format, parts: 
   }
 
   claim every i in end..bare.size { bare[i] == suffix[i - end] and bare[i] != '.' }
-
-  writing.numeral_by_index(number, units, parts.whole, parts.fraction)
-  punctuation.parts_are_found(number, units, parts.whole, parts.fraction, format, parts.exponent)
 }

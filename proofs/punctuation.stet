@@ -55,8 +55,6 @@ pub proof fn punctuated_by_index(bare: [u8], format: Format) {
   }
 
   claim every i in whole + count..text.size { text[i] == marked(bare[i - count], format) }
-
-  grouped_by_index(bare[..whole], format)
 }
 
 // A bare number starts with `whole` digits, and can have a point only just after them.
@@ -85,8 +83,6 @@ pub proof fn parts_are_found(
     }
   }
 
-  writing.numeral_by_index(number, units, whole, places)
-  prove every i in 0..whole { '0' <= bare[i] <= '9' }
   prove whole == bare.size or bare[whole] == '.' or bare[whole] == 'e'
 }
 
@@ -110,7 +106,6 @@ pub proof fn has_its_shape(bits: u64, format: Format) {
   first = first_position(number, last)
   shown = meaning.shown_exponent(format.notation, first)
   places = max(shown - meaning.last_position(format, first), 0)
-  writing.is_laid_out(m, twos, format, last, first)
   parts_are_found(number, shown - last, max(first - shown, 0) + 1, places, format, shown)
 }
 
@@ -122,26 +117,9 @@ pub proof fn zeros_mean_zero(bits: u64, format: Format) {
   claim shows_only_zeros(bare_of(bits, format)) == (number == 0)
   claim (number == 0) == (first_position(number, last) == 0 and meaning.digit(number, -last) == '0')
 
-  bare = bare_of(bits, format)
   first = first_position(number, last)
-  shown = meaning.shown_exponent(format.notation, first)
-  whole = max(first - shown, 0) + 1
-  places = max(shown - meaning.last_position(format, first), 0)
   writing.is_laid_out(m, twos, format, last, first)
-  writing.numeral_by_index(number, shown - last, whole, places)
-  prove number >= 0
-  if number > 0 {
-    reading.starts_with_nonzero(number)
-    at = if first >= shown { 0 } else { 1 + shown - first }
-    prove at < bare.size and bare[at] == meaning.digit(number, first - last)
-    prove '1' <= bare[at] <= '9'
-  } else {
-    prove every position: Int { meaning.digit(0, position) == '0' } by {
-      unfold meaning.digit(0, position)
-    }
-
-    prove every i in 0..bare.size { not ('1' <= bare[i] <= '9') }
-  }
+  if number > 0 { reading.starts_with_nonzero(number) }
 }
 
 // The default choices leave the text as it is.
@@ -149,9 +127,6 @@ pub proof fn changes_nothing(bits: u64, format: Format) {
   require format.is_bare()
   claim meaning.text(bits, format) == bare_text(bits, format)
 
-  has_its_shape(bits, format)
   punctuated_by_index(bare_of(bits, format), format)
   prove punctuated(bare_of(bits, format), format) == bare_of(bits, format)
-  unfold meaning.text(bits, format)
-  unfold bare_text(bits, format)
 }

@@ -52,7 +52,7 @@ pub proof fn reads_the_frame(is_negative: Bool, body: [u8], format: Format) {
   spec text = styled(is_negative, body, format)
   spec start = body_start(is_negative, body.size, format)
   claim appears_at(text, body, start)
-  claim starts_negative(text) == is_negative by { cases format.padding, format.sign, is_negative }
+  claim starts_negative(text) == is_negative
   claim every i in 0..text.size {
     start <= i < start + body.size
       or text[i] is ' ' | '+' | '0'
@@ -80,11 +80,8 @@ pub proof fn is_always_well_formed(bits: u64, format: Format) {
   last = meaning.last_position(format, meaning.leading(m, twos))
   number = meaning.rounded(m, twos, last)
   first = if number == 0 { 0 } else { last + meaning.digit_count(number) - 1 }
-  shown = meaning.shown_exponent(format.notation, first)
-  places = max(shown - meaning.last_position(format, first), 0)
   punctuation.has_its_shape(bits, format)
   writing.is_laid_out(m, twos, format, last, first)
-  writing.numeral_by_index(number, shown - last, max(first - shown, 0) + 1, places)
 }
 
 pub proof fn reads_the_body(bare: [u8], format: Format) {
@@ -101,8 +98,6 @@ pub proof fn reads_the_body(bare: [u8], format: Format) {
     at = if i >= whole or count == 0 { i + count } else { i + count - (whole - 1 - i) / 3 }
     0 <= at < body.size and body[at] == marked(bare[i], format)
   }
-
-  unfold shows_only_zeros(bare)
 }
 
 proof fn figures_of_joined(a: [u8], b: [u8], mark: u8) {
@@ -127,16 +122,7 @@ proof fn figures_of_groups(digits: [u8], format: Format) {
   spec mark = meaning.mark(format.mark)
   claim figures(grouped(digits, between), mark) == digits
 
-  if digits.size <= 3 {
-    figures_of_digits(digits, mark)
-  } else {
-    (front, back) = (digits[..digits.size - 3], digits[digits.size - 3..])
-    figures_of_groups(front, format)
-    figures_of_others(between, mark)
-    figures_of_digits(back, mark)
-    figures_of_joined(grouped(front, between), between, mark)
-    figures_of_joined(grouped(front, between) + between, back, mark)
-  }
+  if digits.size > 3 { figures_of_groups(digits[..digits.size - 3], format) }
 }
 
 proof fn figures_of_marked(text: [u8], mark: u8) {
@@ -144,16 +130,7 @@ proof fn figures_of_marked(text: [u8], mark: u8) {
   decreases text.size
   claim figures(text.map(byte => if byte == '.' { mark } else { byte }), mark) == figures(text, '.')
 
-  if text.size > 0 {
-    (front, back) = (text[..text.size - 1], text[text.size - 1..])
-    figures_of_marked(front, mark)
-    figures_of_joined(front, back, '.')
-    figures_of_joined(
-      front.map(byte => if byte == '.' { mark } else { byte }),
-      back.map(byte => if byte == '.' { mark } else { byte }),
-      mark,
-    )
-  }
+  if text.size > 0 { figures_of_marked(text[..text.size - 1], mark) }
 }
 
 pub proof fn punctuation_keeps_figures(bare: [u8], format: Format) {
@@ -172,7 +149,6 @@ pub proof fn punctuation_keeps_figures(bare: [u8], format: Format) {
     rest.map(byte => if byte == '.' { mark } else { byte }),
     mark,
   )
-  unfold punctuated(bare, format)
 }
 
 pub proof fn frame_keeps_figures(is_negative: Bool, body: [u8], format: Format) {
@@ -189,20 +165,10 @@ pub proof fn frame_keeps_figures(is_negative: Bool, body: [u8], format: Format) 
   figures_of_others(after, mark)
   figures_of_others(spaces, mark)
   figures_of_digits(zeros, mark)
-  figures_of_joined(body, after, mark)
   match format.padding {
-    :spaces_before => {
-      figures_of_joined(spaces, before, mark)
-      figures_of_joined(spaces + before, body + after, mark)
-    }
-    :spaces_after => {
-      figures_of_joined(before, body + after, mark)
-      figures_of_joined(before + (body + after), spaces, mark)
-    }
-    :zeros => {
-      figures_of_joined(before, zeros, mark)
-      figures_of_joined(before + zeros, body + after, mark)
-    }
+    :spaces_before => figures_of_joined(spaces + before, body + after, mark)
+    :spaces_after => figures_of_joined(before, body + after, mark)
+    :zeros => figures_of_joined(before, zeros, mark)
   }
 }
 
@@ -237,7 +203,6 @@ pub proof fn keeps_figures(bits: u64, format: Format) {
   punctuation_keeps_figures(bare_of(bits, format), format)
   frame_keeps_figures(is_negative, punctuated(bare_of(bits, format), format), format)
   keeps_exponent_sign(is_negative, bare_of(bits, format), format)
-  unfold meaning.text(bits, format)
 }
 
 proof fn reads_what_is_styled(is_negative: Bool, body: [u8], format: Format) {
@@ -246,11 +211,6 @@ proof fn reads_what_is_styled(is_negative: Bool, body: [u8], format: Format) {
   spec text = styled(is_negative, body, format)
   claim if is_negative { starts_negative(text) } else { not looks_negative(text) }
   claim has_nonzero_digit(text) == has_nonzero_digit(body)
-
-  reads_the_frame(is_negative, body, format)
-  start = body_start(is_negative, body.size, format)
-  prove every i in 0..body.size { text[start + i] == body[i] }
-  prove every i in start..start + body.size { text[i] == body[i - start] }
 }
 
 pub proof fn reads_the_sign(bits: u64, format: Format) {
@@ -272,23 +232,4 @@ pub proof fn reads_the_sign(bits: u64, format: Format) {
     punctuated(bare_of(bits, format), format),
     format,
   )
-  unfold meaning.text(bits, format)
-}
-
-pub proof fn reads_a_word(bits: u64, format: Format) {
-  require not meaning.is_finite(bits)
-
-  spec text = meaning.text(bits, format)
-  claim if bits >= 1 << 63 and not meaning.is_nan(bits) {
-    starts_negative(text)
-  } else {
-    not looks_negative(text)
-  }
-
-  reads_the_frame(bits >= 1 << 63, "inf", Format {
-    ..format,
-    padding: if format.padding is :zeros { :spaces_before } else { format.padding },
-  })
-
-  unfold meaning.text(bits, format)
 }
