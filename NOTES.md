@@ -1,7 +1,7 @@
 # Notes
 
 ## Open questions
-None.
+- **Is it enough that an older program builds unless it takes a `Format` apart?** A pattern that lists the first four fields, with no `..`, doesn't compile now that there are eight. Stet has no way to add a field without that. Building, copying and reading a `Format` work as they did.
 
 ## Rules that must always hold
 1. The digits that I get are those of the double's exact value, rounded once, however many I ask for.

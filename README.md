@@ -1,5 +1,5 @@
 # floatprint
-Prints doubles to any number of decimal places or significant digits, in plain, scientific or engineering notation, into a buffer of yours. The digits are those of the exact binary value, rounded once, and only true ties go to even.
+Prints doubles to any number of decimal places or significant digits, in plain, scientific or engineering notation, into a buffer of yours. The digits are those of the exact binary value, rounded once, and only true ties go to even. It can punctuate amounts as a ledger does.
 
 Add it to a project with `stet add DIR local/floatprint`, where DIR is this folder.
 
@@ -13,7 +13,7 @@ fn main() {
 }
 ```
 
-`write` puts the number at the start of the buffer, in ASCII, and returns its size. `write_bits` does the same for a double's 64 bits. If the buffer is too short, they write nothing and fail with `ShortBuffer { needed }`, so an empty buffer measures a number. demo/main.stet builds the lines of a report, and grows a buffer when it has to.
+`write` puts the number at the start of the buffer, in ASCII, and returns its size. `write_bits` does the same for a double's 64 bits. If the buffer is too short, they write nothing and fail with `ShortBuffer { needed }`, so an empty buffer measures a number. demo/main.stet builds the lines of a report and a ledger, and grows a buffer when it has to.
 
 ## Formats
 A `Format` has a `precision`, and a `notation` that's `:plain` by default. For 12345.678:
@@ -29,7 +29,50 @@ It can also have a `width`, which is filled out as `padding` says: `:spaces_befo
 
 `:significant` needs at least one digit, no count or width can be negative, and none can be above 2^56. Building a `Format` with any other number panics in your own code, so check one that comes from input with `DigitCount.of` or `Size.of`.
 
-Infinities and NaNs are `inf`, `-inf` and `nan`. A negative number that rounds to zero keeps its sign, as in `-0.00`.
+The default spelling is `printf`'s, except that a NaN never has a sign. So infinities and NaNs are `inf`, `-inf` and `nan`, and a negative number that rounds to zero keeps its sign, as in `-0.00`.
+
+## Ledgers
+```stet
+import local/floatprint { Format }
+
+const column = Format {
+  precision: :places(2),
+  width: 16,
+  separator: :comma,
+  sign: :parentheses,
+  unsigned_zero: true,
+}
+
+fn main() {
+  var buffer = [u8(0); 32]
+  for amount in [1_234_567.891, -1234.5, -0.004] {
+    size = floatprint.write(amount, column, edit buffer)
+    Console.print("|{buffer[..size].utf8_lossy()}|")
+  }
+}
+```
+```text
+|   1,234,567.89 |
+|      (1,234.50)|
+|           0.00 |
+```
+
+These four choices combine with each other, and with every notation, precision, width and padding.
+- `mark` is `:point` (the default) or `:comma`.
+- `separator` is `:no_separator` (the default), `:comma`, `:point`, `:space` or `:apostrophe`. It goes between each three of the whole digits, but not among the zeros that pad to a width, as in `0001,234.50`.
+- `unsigned_zero: true` writes a negative number whose digits are all zeros just as it writes positive zero.
+- `sign` is one of these. Infinities take it as numbers do.
+
+| `sign` | 1.5 | -1.5 | NaN |
+|-|-|-|-|
+| `:minus` (the default) | `"1.5"` | `"-1.5"` | `"nan"` |
+| `:plus` | `"+1.5"` | `"-1.5"` | `" nan"` |
+| `:space` | `" 1.5"` | `"-1.5"` | `" nan"` |
+| `:parentheses` | `"1.5 "` | `"(1.5)"` | `"nan "` |
+
+Separators, signs, parentheses and the spaces in that table all count toward the width, and toward the size that a short buffer is told.
+
+The separator and the mark can't be the same character, and building a `Format` in which they are panics in your own code. If they come from input, call `format.with_punctuation(separator, mark)`, which returns the new format, or none if they clash.
 
 ## How it works
 Any block of nine digits takes one wide multiplication against a table of scaled powers of ten, without the digits before it (blocks.stet). The last digit is settled first, by testing the mantissa's factors for anything nonzero that follows (rounding.stet), so the size is known before a byte is written. Up to 18 digits come from a single multiplication (short.stet).
@@ -40,6 +83,8 @@ That's the general way, which can write anything. The usual formats first try a 
 - long.stet writes 9 to 64 places of a number between 2^-12 and 2^52.
 
 A quick writer declines what it can't settle, such as a near tie, and that number goes the general way. The tables take about 45 KB in all, and are built when the program is compiled.
+
+A format that makes none of a ledger's choices is *bare*. Any other goes to ledger.stet, which gets its digits from the same code. It punctuates a plain number of up to 16 bytes in narrow.stet's vector, copies a longer one from the stack, and writes the longest straight from the blocks.
 
 ## Speed
 bench/report.stet writes a million rows of ten doubles into a 64 KB page, with each column's format chosen at run time. That takes about 11 ns a number.
@@ -54,20 +99,34 @@ bench/main.stet times each kind of number alone. These are the best of many shor
 | Any double | scientific, 100 digits | 126 ns | 2,000 ns |
 | Any double | 1,074 places | 212 ns | 9,200 ns |
 
+Ledger amounts take two to three times as long as bare ones. These are the same amounts, in one later run, with comma separators, parentheses and unsigned zero.
+
+| Format | Bare | Ledger |
+|-|-:|-:|
+| 2 places | 8 ns | 17 ns |
+| 2 places, in a column | 7 ns | 19 ns |
+| 6 significant digits | 10 ns | 20 ns |
+| 10 places | 11 ns | 28 ns |
+
 ## What's proved
 meaning.stet defines the text for a double and a format, in exact arithmetic and without the code's help. These hold for `write` and `write_bits`, for every double, format and buffer.
-- **The characters are right.** If the buffer is long enough, the call succeeds, and every byte of the size that it returns is that text's. That covers the digits, ties, carries, exponent, sign and padding, whichever writer takes the number.
+- **The characters are right.** If the buffer is long enough, the call succeeds, and every byte of the size that it returns is that text's. That covers the digits, ties, carries, exponent, mark, separators, sign and padding, whichever writer takes the number.
 - **A buffer that's too short is left as it was,** and the size that's asked for is the text's, so a buffer that long will do.
 - A number takes at least its width, and nothing in the buffer after it changes.
 - **No call panics,** once its `Format` has been built, and every call ends. In a native build none allocates, which the compiler checks.
 
 So the error bounds of the quick writers, the shortcut and the blocks are proved for all doubles. The prover checks the tables of both ways entry by entry. For each window of the block table, it also shows by Euclid's algorithm that no mantissa needs more bits.
 
-A slip that meaning.stet shared with the code would leave all of that true. So proved.stet checks meaning.stet's digits and exponent from the other side, though not its sign or padding.
+A slip that meaning.stet shared with the code would leave all of that true. So proved.stet checks meaning.stet from the other side, by reading its text back.
 - A rounded number is never off by more than half of its last digit, and only an even one is off by that much. It's never rounded to fewer digits than were asked for.
 - The digits and the exponent read back as the rounded number, in the notation and to the `:places` or the `:significant` digits that were asked for, even after a carry.
+- A ledger's choices never change a finite number's digits, where its mark falls among them, or its exponent. Only padding with zeros adds any, in front.
+- In plain notation, to a set number of places and padded in front, every finite number that fits the width has its last digit in the same position.
+- A negative number starts with a minus or a parenthesis, after any spaces, unless unsigned zero is on and all of its digits are zeros. Negative zero and minus infinity count as negative. No other number has a parenthesis, or a minus outside its exponent.
 
-The lemmas are in proofs/. `stet prove` takes about a minute on a new machine.
+`with_punctuation` refuses just the pairs that clash, and changes nothing else in the format.
+
+The lemmas are in proofs/. `stet prove` takes a minute or two on a new machine.
 
 ### Where the proofs stop
 - They're about the source, and trust the compiler, the tables that it computes, and std's claims.
@@ -76,6 +135,6 @@ The lemmas are in proofs/. `stet prove` takes about a minute on a new machine.
 - A program that says `must not panic` can't be released if it calls the package, even through such a function. It can say `must only panic explicitly` instead.
 
 ## What's only tested
-- **That the rest of meaning.stet says what this page does:** how it reads a double's bits, and how it spells a sign, padding, an exponent or an infinity. The package is compared with a slow model that writes out the whole value, on generated doubles, ties and their neighbors, the doubles at every power of ten, and the extremes.
-- **That optimized and vector code does what the source says.** An optimized build is compared with Python on a million numbers, and on two with 100 million places. That compares just the text, on the processor that runs the test.
-- **That the quick writers and the shortcut take the numbers that they're for.** One that declined them all would be right, and only slow.
+- **That the rest of meaning.stet says what this page does:** how it reads a double's bits, which character is each separator and where it goes, and the rest of how it spells a sign, padding, an exponent or an infinity. The package is compared with a slow model that writes out the whole value, on generated doubles, ties and their neighbors, the doubles at every power of ten, and the extremes.
+- **That optimized and vector code does what the source says.** An optimized build is compared with Python on a million bare numbers, 400,000 in a ledger's formats, and three with 100 million places. That compares just the text, on the processor that runs the test.
+- **That the quick writers, the shortcut and the ledger's vector take the numbers that they're for.** One that declined them all would be right, and only slow.

@@ -1,5 +1,5 @@
 #!/bin/sh
-# Adds the package to a new program, and releases README.md's example.
+# Adds the package to a new program, and releases README.md's examples.
 set -eu
 
 # Each importer has to prove these, and with them much of the package.
@@ -17,7 +17,19 @@ stet new report tool empty
 cd report
 stet add "$package" local/floatprint
 rm -f src/main.tests
-sed -n '/^```stet$/,/^```$/{/^```/!p;}' "$package/README.md" > src/main.stet
 
+# Prints README.md's Nth block in a language.
+block() {
+  awk -v fence="\`\`\`$1" -v wanted="$2" '
+    /^```/ { is_inside = $0 == fence && ++seen == wanted; next }
+    is_inside
+  ' "$package/README.md"
+}
+
+block stet 1 > src/main.stet
 stet release
 test "$(out/main)" = "   10.00"
+
+block stet 2 > src/main.stet
+stet release
+test "$(out/main)" = "$(block text 1)"
