@@ -1,10 +1,7 @@
 # Notes
 
-## Open questions
-- **Is it enough that an older program builds unless it takes a `Format` apart?** A pattern that lists the first four fields, with no `..`, doesn't compile now that there are eight. Stet has no way to add a field without that. Building, copying and reading a `Format` work as they did.
-
 ## Rules that must always hold
-1. The digits that I get are those of the double's exact value, rounded once, however many I ask for.
+1. The digits that I get are those of the double's exact value, rounded once, however many I ask for. A percentage's are those of exactly a hundred times that value.
 2. Only a true tie goes to the even digit. Anything nonzero after the 5, however far away, rounds up.
 3. When rounding carries into a new digit, I still get the precision, the notation and the width that I asked for.
 4. If my buffer is too short, it's left as it was, and I'm told the exact size that will do.
@@ -13,6 +10,8 @@
 7. My choice of mark, separator, sign style and unsigned zero never changes a digit. Apart from separators, mark, sign and padding, I get the same digits and exponent as without them.
 8. My column lines up. With one format in plain notation, to a set number of places and padded in front, every finite number that fits the width has its last digit in the same position, whatever its sign, and even after a carry.
 9. A negative number always reads as negative, unless I asked for unsigned zero and every digit shown is zero. No other number ever does.
+10. Every finite percentage has exactly one `%`, and no other number has any.
+11. A format that doesn't ask for a percentage gives the same text as it did before there were percentages, as fast.
 
 ## Other rules
 - An exponent always has its sign, and at least two digits. The sign style doesn't change that sign, and parentheses enclose the exponent.
@@ -23,3 +22,6 @@
 - Separators go between the rounded number's whole digits, including the zeros that follow significant digits. They never go among or next to the zeros that pad to a width.
 - A format can't have the same character as separator and mark, even with no places.
 - Signs, their spaces, parentheses and separators count toward the width and the size. Padding with spaces goes outside them, and padding with zeros goes after the sign, space or opening parenthesis.
+- A percentage's places, significant digits, separators, exponent and unsigned zero all go by the number shown. Zero keeps the exponent `e+00`.
+- The `%` comes straight after the last digit or the exponent, before a closing parenthesis, its space or any padding. It counts toward the width and the size.
+- A finite value is a finite percentage, even if a hundred times it is too large for a double.
