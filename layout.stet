@@ -32,6 +32,9 @@ pub table Separator | byte: u8 {
 // and "(1.5)".
 pub type SignStyle = minus | plus | space | parentheses
 
+// A percentage has its value's digits, each this many positions higher.
+pub const percent_shift = 2
+
 pub data Format {
   notation: Notation = :plain,
   precision: Precision,
@@ -41,6 +44,7 @@ pub data Format {
   separator: Separator = :no_separator,
   sign: SignStyle = :minus,
   unsigned_zero: Bool = false,  // Whether a negative number that shows only zeros loses its sign.
+  percent: Bool = false,        // Whether to show a hundred times the value, and then a "%".
 } where separator.byte != mark.byte
 
 // Returns the format with this separator and mark, or none if they're the same character. Use it
@@ -58,10 +62,10 @@ pub fn Format.with_punctuation(self, separator: Separator, mark: Mark) -> Format
 // Whether it makes none of the choices that ledger.stet is for. Every number pays for this test,
 // so it takes one branch, and relies on each default being its type's first case.
 internal inline fn Format.is_bare(self) -> Bool {
-  claim result
-    == (@mark is :point and @separator is :no_separator and @sign is :minus and not @unsigned_zero)
+  spec has_no_punctuation = @mark is :point and @separator is :no_separator
+  claim result == (has_no_punctuation and @sign is :minus and not @unsigned_zero and not @percent)
 
-  (Int(@mark) | Int(@separator) | Int(@sign) | Int(@unsigned_zero)) == 0
+  (Int(@mark) | Int(@separator) | Int(@sign) | Int(@unsigned_zero) | Int(@percent)) == 0
 }
 
 // The position to round at, for a number whose first digit is at `leading`.

@@ -2,6 +2,9 @@
 //
 // The digits are those of the bare number, from the same code. Only what goes around and between
 // them is decided here, and its size is known before a byte is written.
+//
+// A percentage is never multiplied by a hundred, which would round it twice. Its value is rounded
+// two positions further right, and the mark goes two positions further right among those digits.
 
 part proofs/ledger
 
@@ -9,7 +12,7 @@ import masks
 import ./blocks { block_digits, highest_block }
 import ./double { Magnitude }
 import ./floatprint { ShortBuffer, write_exponent, write_general }
-import ./layout { Format, Padding, SignStyle }
+import ./layout { Format, Padding, SignStyle, percent_shift }
 import ./meaning { exponent, mantissa, punctuated, shows_only_zeros, styled, whole_size }
 import ./narrow { Aligned, Shuffle, Vector, max_size }
 import ./proofs/punctuation { bare_of, grouped_byte, has_whole_digits, marked, separator_count }
@@ -30,6 +33,7 @@ pub simd fn write(bits: u64, format: Format, edit buffer: [u8]) -> Size fails Sh
   claim if fails ShortBuffer(refusal) { refusal.needed == text.size > buffer.size }
   claim has_put(text, old buffer, buffer)
 
+  if format.percent { return write_percentage(bits, format, edit buffer) }
   (body, is_zero) = align(bits, format) else return write_from_line(bits, format, edit buffer)
   is_negative = shows_negative(bits, is_zero, format)
   proof is_the_text(bits, format)
@@ -37,6 +41,11 @@ pub simd fn write(bits: u64, format: Format, edit buffer: [u8]) -> Size fails Sh
   _ = narrow.store(tables, body, edit buffer[start..])
   proof fills_frame(is_negative, body_of(bits, format), format, old buffer, buffer)
   size
+}
+
+fn write_percentage(bits: u64, format: Format, edit buffer: [u8]) -> Size fails ShortBuffer {
+  value = double.magnitude_of(bits) else return write_not_finite(bits, format, edit buffer)
+  write_blocks(bits, value, format, edit buffer)
 }
 
 // Returns a number without its sign, and whether its digits are all zeros. Returns none if
@@ -152,10 +161,14 @@ fn write_blocks(bits: u64, value: Magnitude, format: Format, edit buffer: [u8]) 
   claim if is_valid and fails ShortBuffer(refusal) { refusal.needed == text.size > buffer.size }
   claim if is_valid { has_put(text, old buffer, buffer) }
 
+  // `last` and `parts` are of the number shown, where zero still leads with its units.
+  shift = if format.percent and value.mantissa > 0 { percent_shift } else { 0 }
   leading = value.leading_position()
-  last = layout.last_position(format, leading)
-  rounded = rounding.round(value, leading, last)
-  parts = layout.arrange(format, rounded.leading)
+  last = layout.last_position(format, leading + shift)
+  rounded = rounding.round(value, leading, last - shift)
+  is_zero = rounded.is_zero()
+  parts = layout.arrange(format, if is_zero { 0 } else { rounded.leading + shift })
+  units = parts.exponent - shift
   spec number = meaning.rounded(m, e, last)
   spec bare = bare_of(bits, format)
   proof if is_valid {
@@ -166,19 +179,20 @@ fn write_blocks(bits: u64, value: Magnitude, format: Format, edit buffer: [u8]) 
     punctuation.punctuated_by_index(bare, format)
   }
 
-  var whole = [u8(0); block_digits * (highest_block + 1)]
-  rounded.write_digits(parts.exponent + parts.whole - 1, edit whole[..parts.whole])
+  var whole = [u8(0); block_digits * (highest_block + 1) + percent_shift]
+  rounded.write_digits(units + parts.whole - 1, edit whole[..parts.whole])
   prove if is_valid { whole[..parts.whole] == bare[..parts.whole] }
 
-  // Of the numbers that lead with their units, only zero has a zero there.
-  is_negative = shows_negative(bits, rounded.leading == 0 and whole[0] == '0', format)
+  is_negative = shows_negative(bits, is_zero, format)
   prove if is_valid { is_negative == is_shown_negative(bits, format) }
   gap = parts.size() - parts.whole
-  (start, size) = write_around(is_negative, whole[..parts.whole], gap, format, edit buffer)
+  (start, size) =
+    write_around(is_negative, whole[..parts.whole], gap + Int(format.percent), format, edit buffer)
+  if format.percent { buffer[start + gap] = '%' }
   edit out = buffer[start..start + gap]
   if parts.fraction > 0 {
     out[0] = format.mark.byte
-    rounded.write_digits(parts.exponent - 1, edit out[1..1 + parts.fraction])
+    rounded.write_digits(units - 1, edit out[1..1 + parts.fraction])
   }
 
   write_exponent(parts, edit out[gap - parts.suffix..])

@@ -10,9 +10,18 @@ pub spec fn text(bits: u64, format: Format) -> [u8] {
   opaque
 
   if not is_finite(bits) { return not_finite(bits, format) }
-  bare = unsigned(mantissa(bits), exponent(bits), format)
+  bare = unsigned(shown_mantissa(bits, format), exponent(bits), format)
   is_negative = has_sign_bit(bits) and not (format.unsigned_zero and shows_only_zeros(bare))
-  styled(is_negative, punctuated(bare, format), format)
+  styled(is_negative, punctuated(bare, format) + percent_sign(format), format)
+}
+
+// A percentage is exactly a hundred times the value, which may well not be a double.
+pub spec fn shown_mantissa(bits: u64, format: Format) -> Int {
+  if format.percent { 100 * mantissa(bits) } else { mantissa(bits) }
+}
+
+pub spec fn percent_sign(format: Format) -> [u8] {
+  if format.percent { "%" } else { "" }
 }
 
 pub spec fn shows_only_zeros(bare: [u8]) -> Bool {

@@ -22,7 +22,7 @@ pub fn print(bits: u64, format: Format) -> Text {
 
   word = if value.is_nan() { "nan" } else { "inf" }
   body: Text = if value.is_finite() {
-    punctuate(print_magnitude(bits, format), format)
+    punctuate(print_magnitude(bits, format), format) + if format.percent { "%" } else { "" }
   } else {
     word
   }
@@ -56,7 +56,7 @@ fn punctuate(bare: Str, format: Format) -> Text {
 }
 
 fn print_magnitude(bits: u64, format: Format) -> Text {
-  full = expand(bits)
+  full = if format.percent { times_a_hundred(expand(bits)) } else { expand(bits) }
   rounded = full.round(match format.precision {
     :places(count) => exponent_of(full, format.notation) - count
     :significant(count) => full.leading() - count + 1
@@ -66,6 +66,10 @@ fn print_magnitude(bits: u64, format: Format) -> Text {
   text = print_plain(Expansion { ..rounded, last: rounded.last - exponent }, format.precision)
   if format.notation is :plain { return text }
   "{text}e{if exponent < 0 { "-" } else { "+" }}{exponent.abs().zero_pad(2)}"
+}
+
+fn times_a_hundred(number: Expansion) -> Expansion {
+  if number.digits == "0" { number } else { Expansion { ..number, digits: number.digits + "00" } }
 }
 
 fn exponent_of(number: Expansion, notation: Notation) -> Int {

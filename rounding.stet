@@ -105,6 +105,16 @@ pub fn round(value: Magnitude, leading: Int, last: Int) -> Rounded {
   Rounded { value, last_index: index, last_block: digits, leading: new_leading }
 }
 
+// Of the numbers that lead with their units, only zero has a zero there.
+pub fn Rounded.is_zero(self) -> Bool {
+  claim if @is_sound() { result == (@leading == 0 and @digit_at(0) == '0') }
+
+  if @leading != 0 { return false }
+  var units = [u8(0); 1]
+  @write_digits(0, edit units)
+  units[0] == '0'
+}
+
 // Fills `out` with the digits from the position `first` downward, and works out no other blocks.
 pub fn Rounded.write_digits(self, first: Int, edit out: [u8]) {
   claim if @is_sound() { @fills(out, out.size, first) }
