@@ -35,6 +35,10 @@ pub type SignStyle = minus | plus | space | parentheses
 // A percentage has its value's digits, each this many positions higher.
 pub const percent_shift = 2
 
+pub inline fn shift_if(percent: Bool) -> Int {
+  if percent { percent_shift } else { 0 }
+}
+
 pub data Format {
   notation: Notation = :plain,
   precision: Precision,

@@ -12,7 +12,7 @@ import masks
 import ./blocks { block_digits, highest_block }
 import ./double { Magnitude }
 import ./floatprint { ShortBuffer, write_exponent, write_general }
-import ./layout { Format, Padding, SignStyle, percent_shift }
+import ./layout { Format, Padding, SignStyle, percent_shift, shift_if }
 import ./meaning { exponent, mantissa, punctuated, shows_only_zeros, styled, whole_size }
 import ./narrow { Aligned, Shuffle, Vector, max_size }
 import ./proofs/punctuation { bare_of, grouped_byte, has_whole_digits, marked, separator_count }
@@ -28,13 +28,14 @@ const closings: [u8; 2] = [' ', ')']
 
 // Everyday amounts stay in a vector, where their length and sign cost no branch.
 pub simd fn write(bits: u64, format: Format, edit buffer: [u8]) -> Size fails ShortBuffer {
+  require not format.percent
   spec text = meaning.text(bits, format)
   claim if succeeds { result == text.size <= buffer.size }
   claim if fails ShortBuffer(refusal) { refusal.needed == text.size > buffer.size }
   claim has_put(text, old buffer, buffer)
 
-  if format.percent { return write_percentage(bits, format, edit buffer) }
-  (body, is_zero) = align(bits, format) else return write_from_line(bits, format, edit buffer)
+  (body, is_zero) =
+    align(bits, format, false) else return write_from_line(bits, format, edit buffer)
   is_negative = shows_negative(bits, is_zero, format)
   proof is_the_text(bits, format)
   (start, size) = write_frame(is_negative, body.size, format, edit buffer)
@@ -43,14 +44,28 @@ pub simd fn write(bits: u64, format: Format, edit buffer: [u8]) -> Size fails Sh
   size
 }
 
-fn write_percentage(bits: u64, format: Format, edit buffer: [u8]) -> Size fails ShortBuffer {
-  value = double.magnitude_of(bits) else return write_not_finite(bits, format, edit buffer)
-  write_blocks(bits, value, format, edit buffer)
+// This is apart from `write` so that other numbers don't pay for it. The bare writers can't move
+// the point, so what the vector declines goes straight to the blocks.
+pub simd fn write_percentage(bits: u64, format: Format, edit buffer: [u8]) -> Size
+    fails ShortBuffer {
+  require format.percent
+
+  (body, is_zero) = align(bits, format, true) else {
+    value = double.magnitude_of(bits) else return write_not_finite(bits, format, edit buffer)
+    return write_blocks(bits, value, format, edit buffer)
+  }
+
+  is_negative = shows_negative(bits, is_zero, format)
+  (start, size) = write_frame(is_negative, body.size + 1, format, edit buffer)
+  _ = narrow.store(tables, body, edit buffer[start..])
+  buffer[start + body.size] = '%'
+  size
 }
 
 // Returns a number without its sign, and whether its digits are all zeros. Returns none if
-// narrow.stet declines it, or its separators don't fit.
-inline fn align(bits: u64, format: Format) -> (Aligned, Bool)? {
+// narrow.stet declines it, or its separators don't fit. `percent` is the format's, as a constant.
+inline fn align(bits: u64, format: Format, percent: Bool) -> (Aligned, Bool)? {
+  require percent == format.percent
   claim if result is some((body, is_zero)) {
     meaning.is_finite(bits)
       and body.text[max_size - body.size..] == body_of(bits, format)
@@ -58,7 +73,7 @@ inline fn align(bits: u64, format: Format) -> (Aligned, Bool)? {
   }
 
   if format.notation is not :plain { return none }
-  bare = try narrow.align_plain(tables, bits, format.precision)
+  bare = try narrow.align_plain(tables, bits, format.precision, percent)
   proof reads_the_vector(bits, format, bare)
   bare_size = bare.size - Int(bits >> 63)
   size = bare_size + separators_among(bare_size - bare.tail, format)
@@ -162,7 +177,7 @@ fn write_blocks(bits: u64, value: Magnitude, format: Format, edit buffer: [u8]) 
   claim if is_valid { has_put(text, old buffer, buffer) }
 
   // `last` and `parts` are of the number shown, where zero still leads with its units.
-  shift = if format.percent and value.mantissa > 0 { percent_shift } else { 0 }
+  shift = shift_if(format.percent and value.mantissa > 0)
   leading = value.leading_position()
   last = layout.last_position(format, leading + shift)
   rounded = rounding.round(value, leading, last - shift)

@@ -282,7 +282,7 @@ test "every count of whole digits matches the model" {
 
 // What's laid out in a vector, which is nothing for a number that's declined.
 fn aligned(value: F64, format: Format) -> Text {
-  (body, _) = align(value.bits(), format) else return ""
+  (body, _) = align(value.bits(), format, format.percent) else return ""
   body.text[max_size - body.size..].utf8_lossy()
 }
 
@@ -291,6 +291,14 @@ test "amounts of up to 16 bytes stay in a vector" {
   expect aligned(1234.5, continental) == "1.234,50" and aligned(-0.0, unsigned) == "0.00"
   expect aligned(1.2e11, Format { ..commas, precision: :significant(2) }) == "120,000,000,000"
   expect aligned(1.2e12, Format { ..commas, precision: :significant(2) }) == ""
+}
+
+test "so do percentages, to 11 places" {
+  expect aligned(0.1234, percent) == "12.34" and aligned(-0.0, percent) == "0.00"
+  expect aligned(-12_345_678.9012, Format { ..enclosed, percent: true }) == "1,234,567,890.12"
+  expect aligned(12.3456, Format { ..percent, precision: :significant(2) }) == "1200"
+  expect aligned(0.05, Format { ..percent, precision: :places(11) }) == "5.00000000000"
+  expect aligned(0.0005, Format { ..percent, precision: :places(12) }) == ""
 }
 
 test "numbers of every length in and around a vector match the model" (format: Format) {

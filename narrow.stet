@@ -8,7 +8,7 @@ part proofs/narrow
 
 import ./decades { first_bits, shift_for }
 import ./double { biased_exponent, exponent_bias, scaled_power, top_aligned_mantissa }
-import ./layout { Format, Precision }
+import ./layout { Format, Precision, shift_if }
 import ./meaning { digit, exponent, mantissa, rounded, scaled }
 import ./proofs/numerals { after, nth, one, packed }
 import ./proofs/scaling
@@ -95,7 +95,7 @@ pub simd fn write_places(tables: Tables, bits: u64, places: Size, edit buffer: [
   claim puts_or_declines(result, text, old buffer, buffer)
   claim result <= max_size
 
-  number = align_places(tables, bits, places, max_size) else return 0
+  number = align_places(tables, bits, places, false, max_size) else return 0
   store(tables, number, edit buffer)
 }
 
@@ -106,7 +106,7 @@ pub simd fn write_significant(tables: Tables, bits: u64, count: Size, edit buffe
   claim puts_or_declines(result, text, old buffer, buffer)
   claim result <= max_size
 
-  number = align_significant(tables, bits, count) else return 0
+  number = align_significant(tables, bits, count, false) else return 0
   store(tables, number, edit buffer)
 }
 
@@ -123,14 +123,19 @@ pub simd fn write_column(
   claim result == 0 or meaning.is_finite(bits)
   claim puts_or_declines(result, repeated_byte(' ', width - text.size) + text, old buffer, buffer)
 
-  number = align_places(tables, bits, places, width) else return 0
+  number = align_places(tables, bits, places, false, width) else return 0
   if width <= buffer.size { store_column(tables, number.text, width, edit buffer) }
   width
 }
 
 // Lays out a number and its sign for a caller who has more to do before it's stored. Returns none
-// to decline it.
-pub inline fn align_plain(tables: Tables, bits: u64, precision: Precision) -> Aligned? {
+// to decline it. A percentage is laid out without its "%".
+pub inline fn align_plain(
+  tables: Tables,
+  bits: u64,
+  precision: Precision,
+  percent: Bool,
+) -> Aligned? {
   claim if result is some(number) {
     meaning.is_finite(bits)
       and number.holds(signed(bits, Format { precision }))
@@ -138,20 +143,30 @@ pub inline fn align_plain(tables: Tables, bits: u64, precision: Precision) -> Al
   }
 
   match precision {
-    :places(places) if places <= max_places => align_places(tables, bits, places, max_size)
-    :significant(count) if count <= max_significant => align_significant(tables, bits, count)
+    :places(places) if places + shift_if(percent) <= max_places => {
+      align_places(tables, bits, places, percent, max_size)
+    }
+    :significant(count) if count <= max_significant => {
+      align_significant(tables, bits, count, percent)
+    }
     else => none
   }
 }
 
-inline fn align_places(tables: Tables, bits: u64, places: Size, room: Size) -> Aligned? {
-  require places <= max_places, room <= max_size
+inline fn align_places(
+  tables: Tables,
+  bits: u64,
+  places: Size,
+  percent: Bool,
+  room: Size,
+) -> Aligned? {
+  require places + shift_if(percent) <= max_places, room <= max_size
   spec text = signed(bits, Format { precision: :places(places) })
   claim if result is some(number) {
     meaning.is_finite(bits) and number.size <= room and number.holds(text) and number.has_its_tail()
   }
 
-  (fraction, shift) = try round(tables, bits, places)
+  (fraction, shift) = try round(tables, bits, places + shift_if(percent))
   estimate = tables.layouts.estimates[shift]
   count = Int(estimate.count) + Int(fraction >= estimate.edge)
   prove estimate.is_right(shift)
@@ -159,7 +174,7 @@ inline fn align_places(tables: Tables, bits: u64, places: Size, room: Size) -> A
   align(tables, bits, fraction, places, count, room)
 }
 
-inline fn align_significant(tables: Tables, bits: u64, count: Size) -> Aligned? {
+inline fn align_significant(tables: Tables, bits: u64, count: Size, percent: Bool) -> Aligned? {
   require 1 <= count <= max_significant
   spec text = signed(bits, Format { precision: :significant(layout.DigitCount(count)) })
   claim if result is some(number) {
@@ -168,7 +183,7 @@ inline fn align_significant(tables: Tables, bits: u64, count: Size) -> Aligned? 
 
   // This also rules out zeros, subnormals, infinities and NaNs.
   places = count - 1 - tables.decades.leading_position(bits, biased_exponent(bits) - exponent_bias)
-  if not (min_places <= places <= max_places) { return none }
+  if not (min_places + shift_if(percent) <= places <= max_places) { return none }
   proof decades.normal_has_top_bit(bits)
 
   (fraction, _) = try round(tables, bits, places)
@@ -177,7 +192,7 @@ inline fn align_significant(tables: Tables, bits: u64, count: Size) -> Aligned? 
     is_the_text_to_digits(bits, fraction, places, layout.DigitCount(count))
   }
 
-  align(tables, bits, fraction, places, count, max_size)
+  align(tables, bits, fraction, places - shift_if(percent), count, max_size)
 }
 
 inline fn Layouts.for_places(self, places: Int) -> read Places {

@@ -106,10 +106,10 @@ pub fn round(value: Magnitude, leading: Int, last: Int) -> Rounded {
 }
 
 // Of the numbers that lead with their units, only zero has a zero there.
-pub fn Rounded.is_zero(self) -> Bool {
+pub inline fn Rounded.is_zero(self) -> Bool {
   claim if @is_sound() { result == (@leading == 0 and @digit_at(0) == '0') }
 
-  if @leading != 0 { return false }
+  if @last_block != 0 or @leading != 0 { return false }
   var units = [u8(0); 1]
   @write_digits(0, edit units)
   units[0] == '0'

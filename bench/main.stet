@@ -35,6 +35,8 @@ fn main() {
   eighths = List.filled_by(count, _ => F64(rng.below(80_000)) / 8.0)
   cents = amounts.map(amount => (amount * 100.0).round() / 100.0)
   doubles = List.filled_by(count, _ => F64.from_bits(u64(rng.below(0x7ff << 52))))
+  ratios = List.filled_by(count, _ => (rng.float() - 0.5) * F64(10).powi(rng.below(3) - 1))
+  thirty_seconds = List.filled_by(count, _ => F64(rng.below(33)) / 32.0)
 
   time("amounts, 2 places", amounts, Format { precision: :places(2) })
   time("amounts, 2 places, in a column", amounts, Format { precision: :places(2), width: 14 })
@@ -53,11 +55,19 @@ fn main() {
     unsigned_zero: true,
   }
 
+  percent = Format { ..ledger, percent: true }
+
   time("ledger amounts", amounts, ledger)
   time("ledger amounts, in a column", amounts, Format { ..ledger, width: 18 })
   time("ledger amounts, 6 digits", amounts, Format { ..ledger, precision: :significant(6) })
   time("ledger amounts, 10 places", amounts, Format { ..ledger, precision: :places(10) })
   time("ledger eighths (half are ties)", eighths, ledger)
+  time("percentages", ratios, percent)
+  time("percentages, in a column", ratios, Format { ..percent, width: 18 })
+  time("percentages, 6 digits", ratios, Format { ..percent, precision: :significant(6) })
+  time("percentages, 10 places", ratios, Format { ..percent, precision: :places(10) })
+  time("percentages, scientific", ratios, Format { ..percent, notation: :scientific })
+  time("percentages (half are ties)", thirty_seconds, percent)
   time("amounts, 2 places, with a plus", amounts, Format { precision: :places(2), sign: :plus })
   time("amounts, 8 places", amounts, Format { precision: :places(8) })
   time("cents, 8 places", cents, Format { precision: :places(8) })
