@@ -1,6 +1,7 @@
 // Prints a number for each line of its input, for test/against_python.py. A line is:
 //
 //     BITS NOTATION places|significant COUNT WIDTH PADDING SEPARATOR MARK SIGN signed|unsigned
+//     value|percent
 
 import floatprint { DigitCount, Format, Mark, Notation, Padding, Separator, SignStyle }
 import io
@@ -8,7 +9,7 @@ import io
 data BadLine { number: Int }
 
 fn parse(line: Str) -> (u64, Format)? {
-  [bits, notation, kind, count, width, padding, separator, mark, sign, zero] =
+  [bits, notation, kind, count, width, padding, separator, mark, sign, zero, unit] =
     line.words().list() else return none
   format = Format {
     notation: try Notation.from_name(notation),
@@ -21,6 +22,7 @@ fn parse(line: Str) -> (u64, Format)? {
     padding: try Padding.from_name(padding),
     sign: try SignStyle.from_name(sign),
     unsigned_zero: zero == "unsigned",
+    percent: unit == "percent",
   }
 
   punctuated = format.with_punctuation(try Separator.from_name(separator), try Mark.from_name(mark))

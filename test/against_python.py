@@ -1,7 +1,7 @@
 #!/usr/bin/env python3
 """Compares an optimized build with Python's own float formatting and its decimal module, on a
-million bare numbers, 400,000 in a ledger's formats, and a few with 100 million places. An argument
-sets how many bare ones to try, and the ledger's follow in proportion."""
+million bare numbers, 400,000 in a ledger's formats, 300,000 percentages, and a few with 100 million
+places. An argument sets how many bare ones to try, and the others follow in proportion."""
 
 import decimal
 import math
@@ -14,7 +14,7 @@ import sys
 DRIVER = "tmp/driver"
 EXACT = decimal.Context(prec=decimal.MAX_PREC, rounding=decimal.ROUND_HALF_EVEN)
 SEPARATORS = {"no_separator": "", "comma": ",", "point": ".", "space": " ", "apostrophe": "'"}
-BARE = ("no_separator", "point", "minus", "signed")
+BARE = ("no_separator", "point", "minus", "signed", "value")
 
 
 def from_bits(bits):
@@ -25,25 +25,26 @@ def to_bits(value):
     return struct.unpack("<Q", struct.pack("<d", value))[0]
 
 
-def by_decimal(value, notation, kind, count):
-    """Covers the formats that Python's floats don't have."""
+def by_decimal(exact, notation, kind, count):
+    """Covers the formats that Python's floats don't have, and percentages, which they round
+    twice."""
 
     def exponent_of(number):
-        return number.adjusted() // 3 * 3 if notation == "engineering" and number else 0
+        step = 3 if notation == "engineering" else 1
+        return number.adjusted() // step * step if notation != "plain" and number else 0
 
     def last_of(number):
         if kind == "places":
             return exponent_of(number) - count
         return (number.adjusted() if number else 0) + 1 - count
 
-    exact = decimal.Decimal(value)
     rounded = EXACT.quantize(exact, EXACT.scaleb(1, last_of(exact)))
     exponent = exponent_of(rounded)
     text = f"{EXACT.scaleb(rounded, -exponent):.{max(exponent - last_of(rounded), 0)}f}"
-    return f"{text}e{exponent:+03}" if notation == "engineering" else text
+    return text if notation == "plain" else f"{text}e{exponent:+03}"
 
 
-def as_ledger(text, separator, mark, sign, zero):
+def as_ledger(text, suffix, separator, mark, sign, zero):
     """Returns what goes before any padding with zeros, and what goes after it."""
     is_negative = text.startswith("-")
     text = text.removeprefix("-")
@@ -51,7 +52,7 @@ def as_ledger(text, separator, mark, sign, zero):
         is_negative = False
     if whole := re.match(r"\d*", text)[0]:
         grouped = f"{int(whole):,}".replace(",", SEPARATORS[separator])
-        text = grouped + text[len(whole):].replace(".", SEPARATORS[mark])
+        text = grouped + text[len(whole):].replace(".", SEPARATORS[mark]) + suffix
 
     if sign == "parentheses":
         return ("(", text + ")") if is_negative else ("", text + " ")
@@ -60,15 +61,18 @@ def as_ledger(text, separator, mark, sign, zero):
     return {"minus": "", "plus": " " if text == "nan" else "+", "space": " "}[sign], text
 
 
-def expected(value, notation, kind, count, width, padding, *style):
-    if notation == "scientific" or not math.isfinite(value):
+def expected(value, notation, kind, count, width, padding, separator, mark, sign, zero, unit):
+    is_percentage = unit == "percent" and math.isfinite(value)
+    if is_percentage:
+        text = by_decimal(EXACT.multiply(decimal.Decimal(value), 100), notation, kind, count)
+    elif notation == "scientific" or not math.isfinite(value):
         text = "%.*e" % (count if kind == "places" else count - 1, value)
     elif (notation, kind) == ("plain", "places"):
         text = "%.*f" % (count, value)
     else:
-        text = by_decimal(value, notation, kind, count)
+        text = by_decimal(decimal.Decimal(value), notation, kind, count)
 
-    opening, rest = as_ledger(text, *style)
+    opening, rest = as_ledger(text, "%" if is_percentage else "", separator, mark, sign, zero)
     if padding == "zeros" and math.isfinite(value):
         return opening + rest.rjust(width - len(opening), "0")
     text = opening + rest
@@ -98,14 +102,14 @@ def any_case(rng):
     return any_value(rng), notation, kind, count, rng.choice([0, rng.randrange(40)]), padding
 
 
-def any_ledger_case(rng):
+def any_ledger_case(rng, unit):
     value, *layout = any_case(rng)
     if rng.random() < 0.01:
         value = rng.choice([math.inf, -math.inf, math.nan, -math.nan])
     mark = rng.choice(["point", "comma"])
     separator = rng.choice([name for name in SEPARATORS if name != mark])
     sign = rng.choice(["minus", "plus", "space", "parentheses"])
-    return value, *layout, separator, mark, sign, rng.choice(["signed", "unsigned"])
+    return value, *layout, separator, mark, sign, rng.choice(["signed", "unsigned"]), unit
 
 
 def compare(cases):
@@ -122,9 +126,13 @@ total = int(sys.argv[1]) if len(sys.argv) > 1 else 1_000_000
 for done in range(0, total, 100_000):
     compare([any_case(rng) + BARE for _ in range(min(100_000, total - done))])
 for done in range(0, total, 100_000):
-    compare([any_ledger_case(rng) for _ in range(min(100_000, total - done) * 2 // 5)])
+    compare([any_ledger_case(rng, "value") for _ in range(min(100_000, total - done) * 2 // 5)])
+for done in range(0, total, 100_000):
+    compare([any_ledger_case(rng, "percent") for _ in range(min(100_000, total - done) * 3 // 10)])
 
 compare([(5e-324, "plain", "places", 100_000_000, 0, "zeros", *BARE)])
 compare([(-sys.float_info.max, "scientific", "places", 100_000_000, 100_000_020, "zeros", *BARE)])
 longest = ("point", "comma", "parentheses", "unsigned")
-compare([(-sys.float_info.max, "plain", "places", 100_000_000, 100_000_500, "zeros", *longest)])
+for unit in ["value", "percent"]:
+    layout = ("plain", "places", 100_000_000, 100_000_500, "zeros")
+    compare([(-sys.float_info.max, *layout, *longest, unit)])
