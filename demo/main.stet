@@ -17,6 +17,12 @@ const ledger_columns = [
   Format { ..amount, separator: :point, mark: :comma, unsigned_zero: true },
 ]
 
+const percentage_columns = [
+  Format { precision: :places(5), width: 16 },
+  Format { ..amount, percent: true, separator: :comma, sign: :parentheses, unsigned_zero: true },
+  Format { precision: :significant(2), width: 16, percent: true, sign: :plus },
+]
+
 fn print_row(value: F64, formats: [Format]) {
   var line = [u8(0); 80], size = 0
   for format in formats { size += floatprint.write(value, format, edit line[size..]) }
@@ -45,6 +51,9 @@ fn main() {
   entries = [1_234_567.89, -1_233_567.79, -999.9, -0.2]
   Console.print("\n            bare         ledger      continental")
   for value in entries[..] + [entries.sum()] { print_row(value, ledger_columns) }
+
+  Console.print("\n           ratio         margin           growth")
+  for ratio in [0.1234, -0.056, 12.3456, -0.000_04] { print_row(ratio, percentage_columns) }
 
   Console.print("\nWhat 0.1 really is:")
   print_in_full(0.1, 55)

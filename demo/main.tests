@@ -21,6 +21,12 @@ test "the demo's report" {
     "           -0.20          (0.20)           -0,20",
     "           -0.00           0.00             0,00",
     "",
+    "           ratio         margin           growth",
+    "         0.12340         12.34%             +12%",
+    "        -0.05600         (5.60%)           -5.6%",
+    "        12.34560      1,234.56%           +1200%",
+    "        -0.00004          0.00%         -0.0040%",
+    "",
     "What 0.1 really is:",
     "0.1000000000000000055511151231257827021181583404541015625",
   ]
