@@ -67,11 +67,7 @@ pub inline fn write_bits(bits: u64, format: Format, edit buffer: [u8]) -> Size f
   claim if succeeds { format.width <= result <= buffer.size }
   claim if succeeds { buffer[result..] == (old buffer)[result..] }
 
-  if not format.is_bare() {
-    if format.percent { return ledger.write_percentage(bits, format, edit buffer) }
-    return ledger.write(bits, format, edit buffer)
-  }
-
+  if not format.is_bare() { return ledger.write(bits, format, edit buffer) }
   proof punctuation.changes_nothing(bits, format)
   size = quick.write(bits, format, edit buffer)
   if size == 0 { return write_general(bits, format, edit buffer) }

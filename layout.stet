@@ -66,8 +66,12 @@ pub fn Format.with_punctuation(self, separator: Separator, mark: Mark) -> Format
 // Whether it makes none of the choices that ledger.stet is for. Every number pays for this test,
 // so it takes one branch, and relies on each default being its type's first case.
 internal inline fn Format.is_bare(self) -> Bool {
-  spec has_no_punctuation = @mark is :point and @separator is :no_separator
-  claim result == (has_no_punctuation and @sign is :minus and not @unsigned_zero and not @percent)
+  claim result
+    == (@mark is :point
+      and @separator is :no_separator
+      and @sign is :minus
+      and not @unsigned_zero
+      and not @percent)
 
   (Int(@mark) | Int(@separator) | Int(@sign) | Int(@unsigned_zero) | Int(@percent)) == 0
 }

@@ -13,11 +13,15 @@ import ./blocks { block_digits, highest_block }
 import ./double { Magnitude }
 import ./floatprint { ShortBuffer, write_exponent, write_general }
 import ./layout { Format, Padding, SignStyle, percent_shift, shift_if }
-import ./meaning { exponent, mantissa, punctuated, shows_only_zeros, styled, whole_size }
+import ./meaning {
+  exponent, mantissa, percent_sign, punctuated, shows_only_zeros, styled, whole_size,
+}
 import ./narrow { Aligned, Shuffle, Vector, max_size }
 import ./proofs/punctuation { bare_of, grouped_byte, has_whole_digits, marked, separator_count }
 import ./proofs/punctuation { is_shown_negative }
-import ./proofs/writing { bare_text, has_put, signed }
+import ./proofs/reading
+import ./proofs/scaling
+import ./proofs/writing { bare_text, has_put, signed, signed_as_shown }
 import ./quick
 import ./rounding
 import ./tables { tables }
@@ -26,13 +30,27 @@ import ./tables { tables }
 const openings: [[u8; 2]; 4] = [[0, '-'], ['+', '-'], [' ', '-'], [0, '(']]
 const closings: [u8; 2] = [' ', ')']
 
+// Percentages have a function of their own, so that other numbers don't pay for them. Each function
+// claims that it returns, since showing that for both at once is slow.
+pub inline fn write(bits: u64, format: Format, edit buffer: [u8]) -> Size fails ShortBuffer {
+  spec text = meaning.text(bits, format)
+  claim if succeeds { result == text.size <= buffer.size }
+  claim if fails ShortBuffer(refusal) { refusal.needed == text.size > buffer.size }
+  claim has_put(text, old buffer, buffer)
+
+  if format.percent { return write_percentage(bits, format, edit buffer) }
+  write_amount(bits, format, edit buffer)
+}
+
 // Everyday amounts stay in a vector, where their length and sign cost no branch.
-pub simd fn write(bits: u64, format: Format, edit buffer: [u8]) -> Size fails ShortBuffer {
+simd fn write_amount(bits: u64, format: Format, edit buffer: [u8]) -> Size fails ShortBuffer {
   require not format.percent
   spec text = meaning.text(bits, format)
   claim if succeeds { result == text.size <= buffer.size }
   claim if fails ShortBuffer(refusal) { refusal.needed == text.size > buffer.size }
   claim has_put(text, old buffer, buffer)
+  claim never panics
+  claim terminates
 
   (body, is_zero) =
     align(bits, format, false) else return write_from_line(bits, format, edit buffer)
@@ -40,15 +58,29 @@ pub simd fn write(bits: u64, format: Format, edit buffer: [u8]) -> Size fails Sh
   proof is_the_text(bits, format)
   (start, size) = write_frame(is_negative, body.size, format, edit buffer)
   _ = narrow.store(tables, body, edit buffer[start..])
-  proof fills_frame(is_negative, body_of(bits, format), format, old buffer, buffer)
+  proof fills_frame(
+    is_negative,
+    body_of(bits, format) + percent_sign(format),
+    format,
+    old buffer,
+    buffer,
+  )
   size
 }
 
-// This is apart from `write` so that other numbers don't pay for it. The bare writers can't move
-// the point, so what the vector declines goes straight to the blocks.
-pub simd fn write_percentage(bits: u64, format: Format, edit buffer: [u8]) -> Size
-    fails ShortBuffer {
+// The bare writers can't move the point, so what the vector declines goes straight to the blocks.
+simd fn write_percentage(bits: u64, format: Format, edit buffer: [u8]) -> Size fails ShortBuffer {
   require format.percent
+  spec text = meaning.text(bits, format)
+  claim if succeeds { result == text.size <= buffer.size }
+  claim if fails ShortBuffer(refusal) { refusal.needed == text.size > buffer.size }
+  claim has_put(text, old buffer, buffer)
+  claim never panics
+  claim terminates
+
+  prove meaning.is_finite(bits) or text == meaning.not_finite(bits, format) by {
+    unfold meaning.text(bits, format)
+  }
 
   (body, is_zero) = align(bits, format, true) else {
     value = double.magnitude_of(bits) else return write_not_finite(bits, format, edit buffer)
@@ -56,9 +88,17 @@ pub simd fn write_percentage(bits: u64, format: Format, edit buffer: [u8]) -> Si
   }
 
   is_negative = shows_negative(bits, is_zero, format)
+  proof is_the_text(bits, format)
   (start, size) = write_frame(is_negative, body.size + 1, format, edit buffer)
   _ = narrow.store(tables, body, edit buffer[start..])
   buffer[start + body.size] = '%'
+  proof fills_frame(
+    is_negative,
+    body_of(bits, format) + percent_sign(format),
+    format,
+    old buffer,
+    buffer,
+  )
   size
 }
 
@@ -107,6 +147,7 @@ inline fn punctuate(bare: Aligned, format: Format) -> Vector {
 
 // Writes the bare number on the stack, if it's short enough, and copies it out.
 simd fn write_from_line(bits: u64, format: Format, edit buffer: [u8]) -> Size fails ShortBuffer {
+  require not format.percent
   spec text = meaning.text(bits, format)
   claim if succeeds { result == text.size <= buffer.size }
   claim if fails ShortBuffer(refusal) { refusal.needed == text.size > buffer.size }
@@ -134,6 +175,7 @@ simd fn write_from_line(bits: u64, format: Format, edit buffer: [u8]) -> Size fa
 // `bare` is the number's text without its sign or any padding.
 inline fn write_copy(bits: u64, bare: [u8], format: Format, edit buffer: [u8]) -> Size
     fails ShortBuffer {
+  require not format.percent
   spec is_valid = meaning.is_finite(bits) and bare == bare_of(bits, format)
   spec text = meaning.text(bits, format)
   claim if is_valid and succeeds { result == text.size <= buffer.size }
@@ -182,12 +224,16 @@ fn write_blocks(bits: u64, value: Magnitude, format: Format, edit buffer: [u8]) 
   last = layout.last_position(format, leading + shift)
   rounded = rounding.round(value, leading, last - shift)
   is_zero = rounded.is_zero()
-  parts = layout.arrange(format, if is_zero { 0 } else { rounded.leading + shift })
+  first = if is_zero { 0 } else { rounded.leading + shift }
+  parts = layout.arrange(format, first)
   units = parts.exponent - shift
-  spec number = meaning.rounded(m, e, last)
+  spec number = meaning.rounded(m, e, last - shift)
   spec bare = bare_of(bits, format)
   proof if is_valid {
-    writing.is_laid_out(m, e, format, last, rounded.leading)
+    is_shifted(bits, format, shift, last)
+    if number > 0 { reading.starts_with_nonzero(number) }
+    prove is_zero == (number == 0)
+    writing.is_laid_out(meaning.shown_mantissa(bits, format), e, format, last, first)
     is_laid_out(bare, number, last, format, parts)
     is_the_text(bits, format)
     punctuation.zeros_mean_zero(bits, format)

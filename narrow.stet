@@ -12,7 +12,7 @@ import ./layout { Format, Precision, shift_if }
 import ./meaning { digit, exponent, mantissa, rounded, scaled }
 import ./proofs/numerals { after, nth, one, packed }
 import ./proofs/scaling
-import ./proofs/writing { has_put, puts_or_declines, signed }
+import ./proofs/writing { has_put, puts_or_declines, signed, signed_as_shown }
 import ./tables { Tables }
 
 const digits = 12
@@ -138,7 +138,7 @@ pub inline fn align_plain(
 ) -> Aligned? {
   claim if result is some(number) {
     meaning.is_finite(bits)
-      and number.holds(signed(bits, Format { precision }))
+      and number.holds(signed_as_shown(bits, Format { precision, percent }))
       and number.has_its_tail()
   }
 
@@ -161,7 +161,7 @@ inline fn align_places(
   room: Size,
 ) -> Aligned? {
   require places + shift_if(percent) <= max_places, room <= max_size
-  spec text = signed(bits, Format { precision: :places(places) })
+  spec text = signed_as_shown(bits, Format { precision: :places(places), percent })
   claim if result is some(number) {
     meaning.is_finite(bits) and number.size <= room and number.holds(text) and number.has_its_tail()
   }
@@ -170,13 +170,17 @@ inline fn align_places(
   estimate = tables.layouts.estimates[shift]
   count = Int(estimate.count) + Int(fraction >= estimate.edge)
   prove estimate.is_right(shift)
-  proof if is_clear(fraction) { is_the_text_to_places(bits, fraction, places, count) }
+  proof if is_clear(fraction) {
+    is_the_text_to_places(bits, fraction, places, count, percent)
+  }
+
   align(tables, bits, fraction, places, count, room)
 }
 
 inline fn align_significant(tables: Tables, bits: u64, count: Size, percent: Bool) -> Aligned? {
   require 1 <= count <= max_significant
-  spec text = signed(bits, Format { precision: :significant(layout.DigitCount(count)) })
+  spec text =
+    signed_as_shown(bits, Format { precision: :significant(layout.DigitCount(count)), percent })
   claim if result is some(number) {
     meaning.is_finite(bits) and number.holds(text) and number.has_its_tail()
   }
@@ -189,7 +193,7 @@ inline fn align_significant(tables: Tables, bits: u64, count: Size, percent: Boo
   (fraction, _) = try round(tables, bits, places)
   if fraction >= tables.layouts.edges[count] { return none }
   proof if is_clear(fraction) {
-    is_the_text_to_digits(bits, fraction, places, layout.DigitCount(count))
+    is_the_text_to_digits(bits, fraction, places, layout.DigitCount(count), percent)
   }
 
   align(tables, bits, fraction, places - shift_if(percent), count, max_size)

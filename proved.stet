@@ -42,15 +42,15 @@ pub proof fn rounding_is_to_nearest(mantissa: Size, twos: Int, last: Int) {
 }
 
 // Whether or not rounding carries, the text reads back as the rounded number, with the places and
-// the notation that were asked for.
+// the notation that were asked for. A percentage is rounded from exactly a hundred times the value.
 pub proof fn reads_back_as_asked(bits: u64, format: Format) {
   require meaning.is_finite(bits)
 
-  spec m = meaning.mantissa(bits)
+  spec m = meaning.mantissa(bits) * if format.percent { 100 } else { 1 }
   spec twos = meaning.exponent(bits)
   spec last = meaning.last_position(format, meaning.leading(m, twos))
   spec number = rounded(m, twos, last)
-  spec printed = meaning.unsigned(m, twos, format)
+  spec printed = bare_of(bits, format)
   claim every position: i32 {
     reading.digit_at(printed, position) == meaning.digit(number, position - last)
   }
@@ -76,7 +76,7 @@ pub proof fn reads_back_as_asked(bits: u64, format: Format) {
   whole = max(first - shown, 0) + 1
   places = max(shown - meaning.last_position(format, first), 0)
   size = meaning.digit_count(number)
-  reading.leading_is_in_range(m, twos)
+  reading.shown_leading_is_in_range(bits, format)
   scaling.has_more_digits(number, size)
   if m > 0 and meaning.leading(m, twos) >= last { reading.carries_to_a_power(m, twos, last) }
   if number > 0 { reading.starts_with_nonzero(number) }
@@ -97,12 +97,12 @@ pub proof fn reads_back_as_asked(bits: u64, format: Format) {
 pub proof fn shows_its_significant_digits(bits: u64, format: Format, count: DigitCount) {
   require meaning.is_finite(bits), format.precision == :significant(count)
 
-  spec m = meaning.mantissa(bits)
+  spec m = meaning.mantissa(bits) * if format.percent { 100 } else { 1 }
   spec twos = meaning.exponent(bits)
   spec last = meaning.last_position(format, meaning.leading(m, twos))
   spec number = rounded(m, twos, last)
   spec first = numerals.first_position(number, last)
-  spec printed = meaning.unsigned(m, twos, format)
+  spec printed = bare_of(bits, format)
   claim if m == 0 { first == 0 } else { reading.starts_at(printed, first) }
   claim reading.places(printed) == max(reading.exponent(printed) - (first + 1 - count), 0)
   claim last <= first + 1 - count
@@ -114,7 +114,7 @@ pub proof fn shows_its_significant_digits(bits: u64, format: Format, count: Digi
   whole = max(first - shown, 0) + 1
   places = max(shown - meaning.last_position(format, first), 0)
   size = meaning.digit_count(number)
-  reading.leading_is_in_range(m, twos)
+  reading.shown_leading_is_in_range(bits, format)
   scaling.has_more_digits(number, size)
   if m > 0 {
     reading.carries_to_a_power(m, twos, last)
@@ -141,7 +141,12 @@ pub proof fn shows_its_significant_digits(bits: u64, format: Format, count: Digi
 pub proof fn choices_keep_the_digits(bits: u64, format: Format) {
   require meaning.is_finite(bits)
 
-  spec without = Format { notation: format.notation, precision: format.precision }
+  spec without = Format {
+    notation: format.notation,
+    precision: format.precision,
+    percent: format.percent,
+  }
+
   spec printed = figures(text(bits, format), if format.mark is :comma { ',' } else { '.' })
   spec bare = figures(text(bits, without), '.')
   spec zeros = if format.padding is :zeros { printed.size - bare.size } else { 0 }
@@ -159,7 +164,7 @@ pub proof fn column_lines_up(bits: u64, format: Format) {
   require text(bits, Format { ..format, width: 0 }).size <= format.width
 
   spec printed = text(bits, format)
-  spec at = format.width - if format.sign is :parentheses { 2 } else { 1 }
+  spec at = format.width - Int(format.percent) - if format.sign is :parentheses { 2 } else { 1 }
   claim printed.size == format.width and at >= 0 and is_digit(printed[at])
   claim every i in at + 1..printed.size { not is_digit(printed[i]) }
 
@@ -183,6 +188,37 @@ pub proof fn only_negatives_read_as_negative(bits: u64, format: Format) {
   }
 
   if meaning.is_finite(bits) { reading_ledger.reads_the_sign(bits, format) }
+}
+
+// Every finite percentage has exactly one "%", and no other number has any. It's straight after the
+// last digit, and only a closing parenthesis and spaces can follow it.
+pub proof fn only_percentages_have_a_percent_sign(bits: u64, format: Format) {
+  spec printed = text(bits, format)
+  claim printed.count(byte => byte == '%') == Int(format.percent and meaning.is_finite(bits))
+  claim every at in 0..printed.size {
+    if printed[at] == '%' {
+      at >= 1
+        and is_digit(printed[at - 1])
+        and every i in at + 1..printed.size { printed[i] is ')' | ' ' }
+    }
+  }
+
+  if meaning.is_finite(bits) {
+    body = reading_ledger.body_for(bare_of(bits, format), format)
+    is_negative = punctuation.is_shown_negative(bits, format)
+    end = reading_ledger.body_start(is_negative, body.size, format) + body.size
+    reading_ledger.ends_with_a_digit(bits, format)
+    prove printed == meaning.styled(is_negative, body, format)
+    reading_ledger.counts_percent_signs(printed, if format.percent { end - 1 } else { -1 })
+  } else {
+    reading_ledger.counts_percent_signs(printed, -1)
+  }
+}
+
+// Asking for a percentage changes nothing about an infinity or a NaN.
+pub proof fn only_finite_numbers_are_percentages(bits: u64, format: Format) {
+  require not meaning.is_finite(bits)
+  claim text(bits, format) == text(bits, Format { ..format, percent: false })
 }
 
 // These are 9.99609375, -0.125, 999.5 and the smallest double.

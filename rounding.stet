@@ -9,6 +9,7 @@ import ./digits { write_number }
 import ./double { Magnitude, max_leading, min_leading, power_of_ten }
 import ./meaning { digit, is_whole, rounded, scaled }
 import ./proofs/numerals { first_position, is_same }
+import ./proofs/reading
 import ./proofs/scaling
 
 // Rounding changes one block and clears those after it, so that block is all that has to be kept.
@@ -109,6 +110,7 @@ pub fn round(value: Magnitude, leading: Int, last: Int) -> Rounded {
 pub inline fn Rounded.is_zero(self) -> Bool {
   claim if @is_sound() { result == (@leading == 0 and @digit_at(0) == '0') }
 
+  proof if @last_block != 0 { reading.starts_with_nonzero(@number()) }
   if @last_block != 0 or @leading != 0 { return false }
   var units = [u8(0); 1]
   @write_digits(0, edit units)

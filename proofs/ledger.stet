@@ -68,14 +68,16 @@ proof fn is_the_text(bits: u64, format: Format) {
   require meaning.is_finite(bits)
 
   spec is_negative = is_shown_negative(bits, format)
-  spec body = body_of(bits, format)
+  spec body = body_of(bits, format) + percent_sign(format)
   claim meaning.text(bits, format) == styled(is_negative, body, format)
   claim meaning.text(bits, format).size == framed_size(is_negative, body.size, format)
 }
 
 // What a vector that holds a plain number says about its text.
 proof fn reads_the_vector(bits: u64, format: Format, number: Aligned) {
-  require format.notation is :plain, number.holds(signed(bits, format)), number.has_its_tail()
+  require format.notation is :plain,
+    number.holds(signed_as_shown(bits, format)),
+    number.has_its_tail()
 
   spec bare = bare_of(bits, format)
   claim bare.size == number.size - Int(bits >= 1 << 63)
@@ -128,7 +130,7 @@ spec fn has_groups(now: [u8], end: Int, whole: [u8], format: Format) -> Bool {
 
 proof fn fills_around(is_negative: Bool, bare: [u8], format: Format, before: [u8], now: [u8]) {
   spec whole = whole_size(bare)
-  spec size = bare.size + separator_count(whole, format)
+  spec size = bare.size + separator_count(whole, format) + Int(format.percent)
   spec end = gap_start(is_negative, size, format) + whole + separator_count(whole, format)
 
   require whole >= 1, is_framed(is_negative, size, format, before, now)
@@ -137,14 +139,30 @@ proof fn fills_around(is_negative: Bool, bare: [u8], format: Format, before: [u8
     now[i] == marked(bare[whole + i - end], format)
   }
 
-  claim has_put(styled(is_negative, punctuated(bare, format), format), before, now)
+  require not format.percent or now[end + bare.size - whole] == '%'
+
+  spec body = punctuated(bare, format) + percent_sign(format)
+  claim has_put(styled(is_negative, body, format), before, now)
 
   punctuation.punctuated_by_index(bare, format)
+  fills_frame(is_negative, body, format, before, now)
 }
 
 proof fn is_unpadded(bits: u64, format: Format) {
   require meaning.is_finite(bits)
   claim bare_text(bits, Format { ..format, width: 0 }) == signed(bits, format)
+}
+
+// Rounding a value `shift` positions further right gives the digits of the number shown.
+proof fn is_shifted(bits: u64, format: Format, shift: Int, last: Int) {
+  spec (m, e, shown) = (mantissa(bits), exponent(bits), meaning.shown_mantissa(bits, format))
+
+  require shift == shift_if(format.percent and m > 0)
+
+  claim meaning.leading(shown, e) == meaning.leading(m, e) + shift
+  claim meaning.rounded(shown, e, last) == meaning.rounded(m, e, last - shift)
+
+  if shift > 0 { scaling.times_a_hundred(m, e, last - shift) }
 }
 
 // Each byte of a bare number, in terms of its layout.

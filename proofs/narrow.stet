@@ -156,25 +156,46 @@ proof fn fraction_is_right(bits: u64, layout: Places, places: Int, shift: Int, f
   }
 }
 
-proof fn is_the_text_to_places(bits: u64, fraction: u64, places: Size, count: Int) {
-  require rounded(mantissa(bits), exponent(bits), -places) == digits_of(fraction)
+proof fn is_the_text_to_places(bits: u64, fraction: u64, places: Size, count: Int, percent: Bool) {
+  spec format = Format { precision: :places(places), percent }
+
+  require rounded(mantissa(bits), exponent(bits), -places - shift_if(percent))
+    == digits_of(fraction)
   require count >= 0, digits_of(fraction) < pow10(count)
   require count == 0 or digits_of(fraction) >= pow10(count - 1)
-  claim signed(bits, Format { precision: :places(places) })
-    == laid_out(bits, fraction, places, count)
+
+  claim signed_as_shown(bits, format) == laid_out(bits, fraction, places, count)
 
   whole = max(count - places, 1)
-  writing.is_plain(mantissa(bits), exponent(bits), places, whole)
+  if percent {
+    scaling.times_a_hundred(mantissa(bits), exponent(bits), -places - 2)
+  }
+
+  writing.is_plain(meaning.shown_mantissa(bits, format), exponent(bits), places, whole)
 }
 
-proof fn is_the_text_to_digits(bits: u64, fraction: u64, places: Int, count: layout.DigitCount) {
+proof fn is_the_text_to_digits(
+  bits: u64,
+  fraction: u64,
+  places: Int,
+  count: layout.DigitCount,
+  percent: Bool,
+) {
   spec leading = meaning.leading(mantissa(bits), exponent(bits))
-  spec format = Format { precision: :significant(count) }
+  spec format = Format { precision: :significant(count), percent }
 
   require mantissa(bits) > 0, places == count - 1 - leading
   require rounded(mantissa(bits), exponent(bits), -places) == digits_of(fraction) < pow10(count)
 
-  claim signed(bits, format) == laid_out(bits, fraction, places, count)
+  claim signed_as_shown(bits, format) == laid_out(bits, fraction, places - shift_if(percent), count)
 
-  writing.keeps_its_leading(mantissa(bits), exponent(bits), -places)
+  if percent {
+    scaling.times_a_hundred(mantissa(bits), exponent(bits), -places)
+  }
+
+  writing.keeps_its_leading(
+    meaning.shown_mantissa(bits, format),
+    exponent(bits),
+    shift_if(percent) - places,
+  )
 }

@@ -1,15 +1,15 @@
 // Where meaning.stet's separators and mark go, byte by byte.
 
 import ../layout { Format }
-import ../meaning { exponent, grouped, mantissa, punctuated, shows_only_zeros, whole_size }
+import ../meaning { exponent, grouped, punctuated, shown_mantissa, shows_only_zeros, whole_size }
 import ./numerals { first_position }
 import ./reading
 import ./scaling
 import ./writing { bare_text }
 
-// A finite double's digits, point and exponent.
+// A finite double's digits, point and exponent, or its percentage's.
 pub spec fn bare_of(bits: u64, format: Format) -> [u8] {
-  meaning.unsigned(mantissa(bits), exponent(bits), format)
+  meaning.unsigned(shown_mantissa(bits, format), exponent(bits), format)
 }
 
 pub spec fn is_shown_negative(bits: u64, format: Format) -> Bool {
@@ -100,7 +100,7 @@ pub proof fn has_its_shape(bits: u64, format: Format) {
     bare.size == whole + Int(count > 0) + count
   }
 
-  (m, twos) = (mantissa(bits), exponent(bits))
+  (m, twos) = (shown_mantissa(bits, format), exponent(bits))
   last = meaning.last_position(format, meaning.leading(m, twos))
   number = meaning.rounded(m, twos, last)
   first = first_position(number, last)
@@ -111,7 +111,7 @@ pub proof fn has_its_shape(bits: u64, format: Format) {
 
 // A number shows only zeros just when it has been rounded to zero.
 pub proof fn zeros_mean_zero(bits: u64, format: Format) {
-  spec (m, twos) = (mantissa(bits), exponent(bits))
+  spec (m, twos) = (shown_mantissa(bits, format), exponent(bits))
   spec last = meaning.last_position(format, meaning.leading(m, twos))
   spec number = meaning.rounded(m, twos, last)
   claim shows_only_zeros(bare_of(bits, format)) == (number == 0)

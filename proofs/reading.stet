@@ -89,6 +89,14 @@ pub proof fn starts_with_nonzero(number: Int) {
   scaling.has_more_digits(number, count)
 }
 
+pub proof fn shown_leading_is_in_range(bits: u64, format: Format) {
+  require meaning.is_finite(bits)
+  claim -324 <= leading(meaning.shown_mantissa(bits, format), meaning.exponent(bits)) <= 310
+
+  leading_is_in_range(meaning.mantissa(bits), meaning.exponent(bits))
+  scaling.times_a_hundred(meaning.mantissa(bits), meaning.exponent(bits), 0)
+}
+
 pub proof fn leading_is_in_range(m: Int, twos: Int) {
   require 0 <= m < 1 << 53, -1074 <= twos <= 971
   claim -324 <= leading(m, twos) <= 308

@@ -38,6 +38,11 @@ pub spec fn has_nonzero_digit(text: [u8]) -> Bool {
   any i in 0..text.size { '1' <= text[i] <= '9' }
 }
 
+// All that's inside the sign and the padding.
+pub spec fn body_for(bare: [u8], format: Format) -> [u8] {
+  punctuated(bare, format) + meaning.percent_sign(format)
+}
+
 // Where a number is, in its text.
 pub spec fn body_start(is_negative: Bool, size: Int, format: Format) -> Int {
   before = opening(format.sign, is_negative).size
@@ -76,7 +81,7 @@ pub spec fn is_well_formed(bare: [u8]) -> Bool {
 pub proof fn is_always_well_formed(bits: u64, format: Format) {
   claim is_well_formed(bare_of(bits, format))
 
-  (m, twos) = (meaning.mantissa(bits), meaning.exponent(bits))
+  (m, twos) = (meaning.shown_mantissa(bits, format), meaning.exponent(bits))
   last = meaning.last_position(format, meaning.leading(m, twos))
   number = meaning.rounded(m, twos, last)
   first = if number == 0 { 0 } else { last + meaning.digit_count(number) - 1 }
@@ -87,7 +92,7 @@ pub proof fn is_always_well_formed(bits: u64, format: Format) {
 pub proof fn reads_the_body(bare: [u8], format: Format) {
   require is_well_formed(bare)
 
-  spec body = punctuated(bare, format)
+  spec body = body_for(bare, format)
   claim is_unsigned(body)
   claim has_nonzero_digit(body) == not shows_only_zeros(bare)
 
@@ -137,8 +142,10 @@ pub proof fn punctuation_keeps_figures(bare: [u8], format: Format) {
   require is_well_formed(bare)
 
   spec mark = meaning.mark(format.mark)
-  claim figures(punctuated(bare, format), mark) == figures(bare, '.')
+  claim figures(body_for(bare, format), mark) == figures(bare, '.')
 
+  figures_of_others(meaning.percent_sign(format), mark)
+  figures_of_joined(punctuated(bare, format), meaning.percent_sign(format), mark)
   (whole, rest) = (bare[..whole_size(bare)], bare[whole_size(bare)..])
   figures_of_groups(whole, format)
   figures_of_digits(whole, '.')
@@ -174,9 +181,9 @@ pub proof fn frame_keeps_figures(is_negative: Bool, body: [u8], format: Format) 
 
 pub proof fn keeps_exponent_sign(is_negative: Bool, bare: [u8], format: Format) {
   require is_well_formed(bare)
-  claim exponent_sign(styled(is_negative, punctuated(bare, format), format)) == exponent_sign(bare)
+  claim exponent_sign(styled(is_negative, body_for(bare, format), format)) == exponent_sign(bare)
 
-  body = punctuated(bare, format)
+  body = body_for(bare, format)
   text = styled(is_negative, body, format)
   punctuation.punctuated_by_index(bare, format)
   reads_the_body(bare, format)
@@ -201,8 +208,34 @@ pub proof fn keeps_figures(bits: u64, format: Format) {
   is_negative = punctuation.is_shown_negative(bits, format)
   is_always_well_formed(bits, format)
   punctuation_keeps_figures(bare_of(bits, format), format)
-  frame_keeps_figures(is_negative, punctuated(bare_of(bits, format), format), format)
+  frame_keeps_figures(is_negative, body_for(bare_of(bits, format), format), format)
   keeps_exponent_sign(is_negative, bare_of(bits, format), format)
+}
+
+// A number has no percent sign but the one that's put after it, and it ends with a digit.
+pub proof fn ends_with_a_digit(bits: u64, format: Format) {
+  spec number = punctuated(bare_of(bits, format), format)
+  claim number.size >= 1 and is_digit(number[number.size - 1])
+  claim every i in 0..number.size { number[i] != '%' }
+
+  (m, twos) = (meaning.shown_mantissa(bits, format), meaning.exponent(bits))
+  last = meaning.last_position(format, meaning.leading(m, twos))
+  rounded = meaning.rounded(m, twos, last)
+  first = if rounded == 0 { 0 } else { last + meaning.digit_count(rounded) - 1 }
+  bare = bare_of(bits, format)
+  punctuation.has_its_shape(bits, format)
+  writing.is_laid_out(m, twos, format, last, first)
+  prove is_digit(bare[bare.size - 1])
+  prove every i in 0..bare.size { bare[i] != '%' }
+  punctuation.punctuated_by_index(bare, format)
+}
+
+pub proof fn counts_percent_signs(text: [u8], at: Int) {
+  require every i in 0..text.size { (text[i] == '%') == (i == at) }
+  decreases text.size
+  claim text.count(byte => byte == '%') == Int(0 <= at < text.size)
+
+  if text.size > 0 { counts_percent_signs(text[..text.size - 1], at) }
 }
 
 proof fn reads_what_is_styled(is_negative: Bool, body: [u8], format: Format) {
@@ -229,7 +262,7 @@ pub proof fn reads_the_sign(bits: u64, format: Format) {
   reads_the_body(bare_of(bits, format), format)
   reads_what_is_styled(
     punctuation.is_shown_negative(bits, format),
-    punctuated(bare_of(bits, format), format),
+    body_for(bare_of(bits, format), format),
     format,
   )
 }

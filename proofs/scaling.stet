@@ -210,6 +210,26 @@ pub proof fn rounds_to(mantissa: Int, twos: Int, last: Int, extra: Int, number: 
   fewer_twos(mantissa, twos + extra, -last, extra - 1)
 }
 
+// A hundred times a value has the value's own digits, two positions higher.
+pub proof fn times_a_hundred(mantissa: Int, twos: Int, last: Int) {
+  require mantissa >= 0, twos >= -1074
+  claim rounded(100 * mantissa, twos, last + 2) == rounded(mantissa, twos, last)
+  claim mantissa == 0 or leading(100 * mantissa, twos) == leading(mantissa, twos) + 2
+
+  prove pow2(0) == 1 and pow10(2) == 100
+
+  move_powers(mantissa, twos + 1, -last - 2, 0, 2)
+  if mantissa > 0 {
+    first = leading(mantissa, twos)
+    move_powers(mantissa, twos, -first - 2, 0, 2)
+    move_powers(mantissa, twos, -first - 3, 0, 2)
+    reaches(mantissa, twos, first)
+    reaches(mantissa, twos, first + 1)
+    reaches(100 * mantissa, twos, first + 2)
+    reaches(100 * mantissa, twos, first + 3)
+  }
+}
+
 // Zero, at any scale.
 pub proof fn zero_stays(twos: Int, tens: Int) {
   claim scaled(0, twos, tens) == 0 and is_whole(0, twos, tens)

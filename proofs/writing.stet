@@ -22,6 +22,12 @@ pub spec fn signed(bits: u64, format: Format) -> [u8] {
   meaning.sign(bits) + meaning.unsigned(mantissa(bits), exponent(bits), format)
 }
 
+// The same, but of a hundred times the value for a percentage. It has no "%".
+pub spec fn signed_as_shown(bits: u64, format: Format) -> [u8] {
+  meaning.sign(bits)
+    + meaning.unsigned(meaning.shown_mantissa(bits, format), exponent(bits), format)
+}
+
 // The text without a ledger's choices, which is what all the writers but ledger.stet's give.
 pub spec fn bare_text(bits: u64, format: Format) -> [u8] {
   opaque
