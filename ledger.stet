@@ -277,7 +277,6 @@ fn write_not_finite(bits: u64, format: Format, edit buffer: [u8]) -> Size fails 
   sign: SignStyle = if is_nan and format.sign is :plus { :space } else { format.sign }
   padding: Padding = if format.padding is :zeros { :spaces_before } else { format.padding }
   spaced = Format { ..format, sign, padding }
-  proof frame_has_its_size(is_negative, word, spaced)
   (start, size) = write_frame(is_negative, word.size, spaced, edit buffer)
   buffer[start..start + word.size].copy_from(word)
   size

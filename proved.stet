@@ -169,7 +169,6 @@ pub proof fn column_lines_up(bits: u64, format: Format) {
   claim every i in at + 1..printed.size { not is_digit(printed[i]) }
 
   bare = bare_of(bits, format)
-  punctuation.has_its_shape(bits, format)
   body = meaning.punctuated(bare, format)
   prove is_digit(body[body.size - 1])
 }
@@ -210,8 +209,6 @@ pub proof fn only_percentages_have_a_percent_sign(bits: u64, format: Format) {
     reading_ledger.ends_with_a_digit(bits, format)
     prove printed == meaning.styled(is_negative, body, format)
     reading_ledger.counts_percent_signs(printed, if format.percent { end - 1 } else { -1 })
-  } else {
-    reading_ledger.counts_percent_signs(printed, -1)
   }
 }
 

@@ -60,10 +60,6 @@ proof fn fills_frame(is_negative: Bool, body: [u8], format: Format, before: [u8]
   claim has_put(styled(is_negative, body, format), before, now)
 }
 
-proof fn frame_has_its_size(is_negative: Bool, body: [u8], format: Format) {
-  claim styled(is_negative, body, format).size == framed_size(is_negative, body.size, format)
-}
-
 proof fn is_the_text(bits: u64, format: Format) {
   require meaning.is_finite(bits)
 

@@ -144,7 +144,6 @@ pub proof fn punctuation_keeps_figures(bare: [u8], format: Format) {
   spec mark = meaning.mark(format.mark)
   claim figures(body_for(bare, format), mark) == figures(bare, '.')
 
-  figures_of_others(meaning.percent_sign(format), mark)
   figures_of_joined(punctuated(bare, format), meaning.percent_sign(format), mark)
   (whole, rest) = (bare[..whole_size(bare)], bare[whole_size(bare)..])
   figures_of_groups(whole, format)
@@ -186,7 +185,6 @@ pub proof fn keeps_exponent_sign(is_negative: Bool, bare: [u8], format: Format) 
   body = body_for(bare, format)
   text = styled(is_negative, body, format)
   punctuation.punctuated_by_index(bare, format)
-  reads_the_body(bare, format)
   reads_the_frame(is_negative, body, format)
   offset = body_start(is_negative, body.size, format) + separator_count(whole_size(bare), format)
   prove every i in whole_size(bare)..bare.size { text[offset + i] == marked(bare[i], format) }
@@ -223,7 +221,6 @@ pub proof fn ends_with_a_digit(bits: u64, format: Format) {
   rounded = meaning.rounded(m, twos, last)
   first = if rounded == 0 { 0 } else { last + meaning.digit_count(rounded) - 1 }
   bare = bare_of(bits, format)
-  punctuation.has_its_shape(bits, format)
   writing.is_laid_out(m, twos, format, last, first)
   prove is_digit(bare[bare.size - 1])
   prove every i in 0..bare.size { bare[i] != '%' }

@@ -216,8 +216,6 @@ pub proof fn times_a_hundred(mantissa: Int, twos: Int, last: Int) {
   claim rounded(100 * mantissa, twos, last + 2) == rounded(mantissa, twos, last)
   claim mantissa == 0 or leading(100 * mantissa, twos) == leading(mantissa, twos) + 2
 
-  prove pow2(0) == 1 and pow10(2) == 100
-
   move_powers(mantissa, twos + 1, -last - 2, 0, 2)
   if mantissa > 0 {
     first = leading(mantissa, twos)
