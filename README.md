@@ -1,5 +1,5 @@
 # floatprint
-Prints doubles to any number of decimal places or significant digits, in plain, scientific or engineering notation, into a buffer of yours. The digits are those of the exact binary value, rounded once, and only true ties go to even. It can punctuate amounts as a ledger does.
+Prints doubles to any number of decimal places or significant digits, in plain, scientific or engineering notation, into a buffer of yours. The digits are those of the exact binary value, rounded once, and only true ties go to even. It can punctuate amounts as a ledger does, and show ratios as percentages.
 
 Add it to a project with `stet add DIR local/floatprint`, where DIR is this folder.
 
@@ -13,7 +13,7 @@ fn main() {
 }
 ```
 
-`write` puts the number at the start of the buffer, in ASCII, and returns its size. `write_bits` does the same for a double's 64 bits. If the buffer is too short, they write nothing and fail with `ShortBuffer { needed }`, so an empty buffer measures a number. demo/main.stet builds the lines of a report and a ledger, and grows a buffer when it has to.
+`write` puts the number at the start of the buffer, in ASCII, and returns its size. `write_bits` does the same for a double's 64 bits. If the buffer is too short, they write nothing and fail with `ShortBuffer { needed }`, so an empty buffer measures a number. demo/main.stet builds the lines of a report, a ledger and a table of percentages, and grows a buffer when it has to.
 
 ## Formats
 A `Format` has a `precision`, and a `notation` that's `:plain` by default. For 12345.678:
@@ -30,6 +30,8 @@ It can also have a `width`, which is filled out as `padding` says: `:spaces_befo
 `:significant` needs at least one digit, no count or width can be negative, and none can be above 2^56. Building a `Format` with any other number panics in your own code, so check one that comes from input with `DigitCount.of` or `Size.of`.
 
 The default spelling is `printf`'s, except that a NaN never has a sign. So infinities and NaNs are `inf`, `-inf` and `nan`, and a negative number that rounds to zero keeps its sign, as in `-0.00`.
+
+A `Format` may gain fields in later versions, with defaults that leave your text as it is. So if you take one apart with a pattern, end the pattern with `..`. One that lists exactly today's fields would stop compiling.
 
 ## Ledgers
 ```stet
@@ -74,6 +76,31 @@ Separators, signs, parentheses and the spaces in that table all count toward the
 
 The separator and the mark can't be the same character, and building a `Format` in which they are panics in your own code. If they come from input, call `format.with_punctuation(separator, mark)`, which returns the new format, or none if they clash.
 
+## Percentages
+```stet
+import local/floatprint { Format }
+
+const margin = Format { precision: :places(2), width: 10, sign: :parentheses, percent: true }
+
+fn main() {
+  var buffer = [u8(0); 32]
+  for ratio in [0.1234, -0.056, 1.0] {
+    size = floatprint.write(ratio, margin, edit buffer)
+    Console.print("|{buffer[..size].utf8_lossy()}|")
+  }
+}
+```
+```text
+|   12.34% |
+|   (5.60%)|
+|  100.00% |
+```
+
+`percent: true` shows a hundred times the value, and combines with every other choice. Pass the ratio itself. Its exact value is scaled and then rounded once, where multiplying the double by 100 would round it twice, and could overflow.
+- The places or significant digits, the separators and the exponent are those of the number shown, and so are the digits that `unsigned_zero` looks at. So in scientific notation 0.1234 is `1.23e+01%`, and zero is `0.00e+00%`.
+- The `%` comes straight after the last digit or the exponent, inside any parentheses and padding. It counts toward the width, and toward the size that a short buffer is told.
+- Infinities and NaNs get no `%`.
+
 ## How it works
 Any block of nine digits takes one wide multiplication against a table of scaled powers of ten, without the digits before it (blocks.stet). The last digit is settled first, by testing the mantissa's factors for anything nonzero that follows (rounding.stet), so the size is known before a byte is written. Up to 18 digits come from a single multiplication (short.stet).
 
@@ -84,7 +111,7 @@ That's the general way, which can write anything. The usual formats first try a 
 
 A quick writer declines what it can't settle, such as a near tie, and that number goes the general way. The tables take about 45 KB in all, and are built when the program is compiled.
 
-A format that makes none of a ledger's choices is *bare*. Any other goes to ledger.stet, which gets its digits from the same code. It punctuates a plain number of up to 16 bytes in narrow.stet's vector, copies a longer one from the stack, and writes the longest straight from the blocks.
+A format that makes none of a ledger's choices, and isn't a percentage, is *bare*. Any other goes to ledger.stet, which gets its digits from the same code. It punctuates a plain number of up to 16 bytes in narrow.stet's vector, copies a longer one from the stack, and writes the longest straight from the blocks. A percentage has its value's own digits, rounded two positions further right. It comes from the vector if it can, and otherwise from the blocks.
 
 ## Speed
 bench/report.stet writes a million rows of ten doubles into a 64 KB page, with each column's format chosen at run time. That takes about 11 ns a number.
@@ -108,9 +135,20 @@ Ledger amounts take two to three times as long as bare ones. These are the same 
 | 6 significant digits | 10 ns | 20 ns |
 | 10 places | 11 ns | 28 ns |
 
+An everyday percentage takes about as long as a ledger amount. These are ratios between -5 and 5, with the same choices, next to the ledger amounts of a third run.
+
+| Format | Ledger | Percentage |
+|-|-:|-:|
+| 2 places | 18 ns | 20 ns |
+| 2 places, in a column | 21 ns | 22 ns |
+| 6 significant digits | 23 ns | 23 ns |
+| 10 places | 30 ns | 43 ns |
+
+A percentage that the vector declines takes about 85 ns. That includes a tie, one with more than 12 digits or 11 places, and any in scientific or engineering notation.
+
 ## What's proved
 meaning.stet defines the text for a double and a format, in exact arithmetic and without the code's help. These hold for `write` and `write_bits`, for every double, format and buffer.
-- **The characters are right.** If the buffer is long enough, the call succeeds, and every byte of the size that it returns is that text's. That covers the digits, ties, carries, exponent, mark, separators, sign and padding, whichever writer takes the number.
+- **The characters are right.** If the buffer is long enough, the call succeeds, and every byte of the size that it returns is that text's. That covers the digits, ties, carries, exponent, mark, separators, percent sign, sign and padding, whichever writer takes the number.
 - **A buffer that's too short is left as it was,** and the size that's asked for is the text's, so a buffer that long will do.
 - A number takes at least its width, and nothing in the buffer after it changes.
 - **No call panics,** once its `Format` has been built, and every call ends. In a native build none allocates, which the compiler checks.
@@ -119,10 +157,11 @@ So the error bounds of the quick writers, the shortcut and the blocks are proved
 
 A slip that meaning.stet shared with the code would leave all of that true. So proved.stet checks meaning.stet from the other side, by reading its text back.
 - A rounded number is never off by more than half of its last digit, and only an even one is off by that much. It's never rounded to fewer digits than were asked for.
-- The digits and the exponent read back as the rounded number, in the notation and to the `:places` or the `:significant` digits that were asked for, even after a carry.
+- The digits and the exponent read back as the rounded number, in the notation and to the `:places` or the `:significant` digits that were asked for, even after a carry. For a percentage, that number is rounded from exactly a hundred times the value.
 - A ledger's choices never change a finite number's digits, where its mark falls among them, or its exponent. Only padding with zeros adds any, in front.
 - In plain notation, to a set number of places and padded in front, every finite number that fits the width has its last digit in the same position.
 - A negative number starts with a minus or a parenthesis, after any spaces, unless unsigned zero is on and all of its digits are zeros. Negative zero and minus infinity count as negative. No other number has a parenthesis, or a minus outside its exponent.
+- Every finite percentage has exactly one `%`, and no other number has any. It's straight after a digit, and only a closing parenthesis and spaces can follow it. Asking for a percentage changes nothing about an infinity or a NaN.
 
 `with_punctuation` refuses just the pairs that clash, and changes nothing else in the format.
 
@@ -136,5 +175,5 @@ The lemmas are in proofs/. `stet prove` takes a minute or two on a new machine.
 
 ## What's only tested
 - **That the rest of meaning.stet says what this page does:** how it reads a double's bits, which character is each separator and where it goes, and the rest of how it spells a sign, padding, an exponent or an infinity. The package is compared with a slow model that writes out the whole value, on generated doubles, ties and their neighbors, the doubles at every power of ten, and the extremes.
-- **That optimized and vector code does what the source says.** An optimized build is compared with Python on a million bare numbers, 400,000 in a ledger's formats, and three with 100 million places. That compares just the text, on the processor that runs the test.
+- **That optimized and vector code does what the source says.** An optimized build is compared with Python on a million bare numbers, 400,000 in a ledger's formats, 300,000 percentages, and four with 100 million places. That compares just the text, on the processor that runs the test.
 - **That the quick writers, the shortcut and the ledger's vector take the numbers that they're for.** One that declined them all would be right, and only slow.

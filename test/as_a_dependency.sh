@@ -30,6 +30,8 @@ block stet 1 > src/main.stet
 stet release
 test "$(out/main)" = "   10.00"
 
-block stet 2 > src/main.stet
-stet release
-test "$(out/main)" = "$(block text 1)"
+for example in 2 3; do
+  block stet "$example" > src/main.stet
+  stet release
+  test "$(out/main)" = "$(block text $((example - 1)))"
+done
