@@ -148,18 +148,18 @@ A percentage that the vector declines takes about 85 ns. That includes a tie, on
 
 ## What's proved
 meaning.stet defines the text for a double and a format, in exact arithmetic and without the code's help. These hold for `write` and `write_bits`, for every double, format and buffer.
-- **The characters are right.** If the buffer is long enough, the call succeeds, and every byte of the size that it returns is that text's. That covers the digits, ties, carries, exponent, mark, separators, percent sign, sign and padding, whichever writer takes the number.
-- **A buffer that's too short is left as it was,** and the size that's asked for is the text's, so a buffer that long will do.
+- **The characters are right.** If the buffer is long enough, the call writes exactly that text, and returns its size. That covers the digits, ties, carries, exponent, mark, separators, percent sign, sign and padding, whichever writer takes the number.
+- **A buffer that's too short is left as it was,** and you're told the text's exact size, so a buffer that long will do.
 - A number takes at least its width, and nothing in the buffer after it changes.
 - **No call panics,** once its `Format` has been built, and every call ends. In a native build none allocates, which the compiler checks.
 
 So the error bounds of the quick writers, the shortcut and the blocks are proved for all doubles. The prover checks the tables of both ways entry by entry. For each window of the block table, it also shows by Euclid's algorithm that no mantissa needs more bits.
 
 A slip that meaning.stet shared with the code would leave all of that true. So proved.stet checks meaning.stet from the other side, by reading its text back.
-- A rounded number is never off by more than half of its last digit, and only an even one is off by that much. It's never rounded to fewer digits than were asked for.
+- A number is rounded to the nearest last digit, and a true tie goes to the even one. It's never rounded to fewer digits than were asked for.
 - The digits and the exponent read back as the rounded number, in the notation and to the `:places` or the `:significant` digits that were asked for, even after a carry. For a percentage, that number is rounded from exactly a hundred times the value.
 - A ledger's choices never change a finite number's digits, where its mark falls among them, or its exponent. Only padding with zeros adds any, in front.
-- In plain notation, to a set number of places and padded in front, every finite number that fits the width has its last digit in the same position.
+- With any one format in plain notation, to a set number of places and padded in front, every finite number that fits the width has its last digit in the same position.
 - A negative number starts with a minus or a parenthesis, after any spaces, unless unsigned zero is on and all of its digits are zeros. Negative zero and minus infinity count as negative. No other number has a parenthesis, or a minus outside its exponent.
 - Every finite percentage has exactly one `%`, and no other number has any. It's straight after a digit, and only a closing parenthesis and spaces can follow it. Asking for a percentage changes nothing about an infinity or a NaN.
 
