@@ -1,0 +1,54 @@
+#!/usr/bin/env python3
+"""Runs the programs that come with the package, with arguments that they take and with others."""
+
+import functools
+import os
+import subprocess
+import tempfile
+import unittest
+
+SCRATCH = tempfile.TemporaryDirectory()
+REPORT = "bench/report.stet"
+F = "plain:places:2:14"
+
+
+@functools.cache
+def built(source):
+    program = os.path.join(SCRATCH.name, source.replace("/", "-").removesuffix(".stet"))
+    subprocess.run(["stet", "build", source, "-o", program], check=True)
+    return program
+
+
+def run(source, *arguments):
+    command = [built(source), *arguments]
+    return subprocess.run(command, stdin=subprocess.DEVNULL, capture_output=True)
+
+
+class CommandLines(unittest.TestCase):
+    def expect_refusal(self, source, arguments, error):
+        with self.subTest(source=source, arguments=arguments):
+            outcome = run(source, *arguments)
+            self.assertNotEqual(outcome.returncode, 0)
+            self.assertEqual(len(outcome.stdout), 0)
+            self.assertIn(error, outcome.stderr.decode())
+
+    def test_the_report_quotes_the_first_argument_that_it_cannot_read(self):
+        misspelled, no_digits = "plian:places:9:0", "plain:significant:0:0"
+        self.expect_refusal(REPORT, ["-print", *[F] * 10], "-print")
+        self.expect_refusal(REPORT, [*[F] * 10, misspelled], misspelled)
+        self.expect_refusal(REPORT, [*[F] * 9, misspelled], misspelled)
+        self.expect_refusal(REPORT, ["--print", no_digits, "plain:places:2", *[F] * 10], no_digits)
+
+    def test_the_report_refuses_nine_formats_or_eleven(self):
+        self.expect_refusal(REPORT, [F] * 9, "error: BadFormats\n")
+        self.expect_refusal(REPORT, [F] * 11, "error: BadFormats\n")
+
+    def test_the_report_is_printed_in_full(self):
+        for formats, size in [([F] * 10, 290_245_022), ([], 172_417_831)]:
+            outcome = run(REPORT, *formats, "--print")
+            self.assertEqual(outcome.returncode, 0)
+            self.assertEqual((outcome.stdout.count(b"\n"), len(outcome.stdout)), (1_000_000, size))
+
+
+with SCRATCH:
+    unittest.main()
