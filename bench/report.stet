@@ -31,6 +31,8 @@ const usual_formats: List<Text> = [
   "plain:places:40:0",
 ]
 
+data Options { formats: List<Format>, should_print: Bool }
+
 data BadFormats {}
 data RowTooLong { needed: Int }
 
@@ -45,6 +47,13 @@ fn parse_format(text: Str) -> Format? {
     },
     width: try Size.of(try width.to_int()),
   }
+}
+
+fn parse_arguments(args: [Text]) -> Options {
+  given = args.filter(arg => arg != "--print")
+  formats = (if given.is_empty() { usual_formats } else { given }).filter_map(parse_format)
+  if formats.size != columns { fail BadFormats {} }
+  Options { formats, should_print: args.has("--print") }
 }
 
 // A number from 10^low to 10^high, with each power of ten as likely as the next.
@@ -116,12 +125,7 @@ fn write_report(values: [F64], formats: [Format], edit page: [u8], should_print:
 }
 
 fn main() {
-  args = Env.args().map(arg => "{arg}")
-  should_print = args.has("--print")
-  given = args.filter(arg => arg != "--print")
-  formats = (if given.is_empty() { usual_formats } else { given }).filter_map(parse_format)
-  if formats.size != columns { fail BadFormats {} }
-
+  Options { formats, should_print } = parse_arguments(Env.args().map(arg => "{arg}"))
   values = make_values()
   var page = List.filled(page_size, u8(0)), best = 24h, bytes = 0
   for _ in 0..if should_print { 1 } else { repeats } {

@@ -64,3 +64,78 @@ test "a report is whole or isn't begun, and is whole if the page is ample" (
     expect outcome == (expected, true) or outcome == ("", false)
   }
 }
+
+fn Column.argument(self) -> Text {
+  precision = if @is_significant { "significant:{@count}" } else { "places:{@count - 1}" }
+  "{@notation.name}:{precision}:{@width - 1}"
+}
+
+// The arguments for these columns, with a --print at each of these positions.
+fn command_line(drawn: [Column], prints: [u8]) -> List<Text> {
+  var args = drawn.map(column => column.argument())
+  for at in prints { args.insert(Int(at) % (args.size + 1), "--print") }
+  args
+}
+
+test "no formats or ten are taken as given, with --print anywhere among them" (
+  drawn: [Column; 12],
+  prints: List<u8>,
+) {
+  for count in 0..=drawn.size {
+    args = command_line(drawn[..count], prints)
+    should_print = not prints.is_empty()
+    if count == 0 {
+      formats = parse_arguments(usual_formats).formats
+      expect parse_arguments(args) == Options { formats, should_print }
+    } else if count == 10 {
+      formats = drawn[..count].map(column => column.format())
+      expect parse_arguments(args) == Options { formats, should_print }
+    } else {
+      expect parse_arguments(args) fails BadFormats {}
+    }
+  }
+}
+
+// Every way to leave out a character that isn't a digit, or to put in one that doesn't belong.
+fn misspellings(arg: Str) -> List<Text> {
+  var all = List<Text>()
+  for at in 0..=arg.size {
+    for extra in ["x", ":", " ", "."] { all.push("{arg[..at]}{extra}{arg[at..]}") }
+    if at < arg.size and not arg[at].is_digit() { all.push("{arg[..at]}{arg[at + 1..]}") }
+  }
+
+  all
+}
+
+const other_unreadable: List<Text> = [
+  "",
+  "--",
+  "plain:places:2",
+  "plain:significant:0:0",
+  "plain:places:-1:0",
+  "plain:places:2:-1",
+  "plain:places:{(1 << 56) + 1}:0",
+]
+
+// The error that these arguments get, or none if they're taken.
+fn refusal(args: [Text]) -> Text? {
+  _ = parse_arguments(args) catch e { return "{e}" }
+  none
+}
+
+test "the first argument that can't be read is quoted, whatever is around it" (
+  drawn: [Column; 11],
+  prints: List<u8>,
+  position: u8,
+  has_another: Bool,
+) {
+  unreadable = misspellings("--print") + misspellings(drawn[0].argument()) + other_unreadable
+  for count in [10, 0, 9, 11] {
+    for arg in unreadable {
+      var args = command_line(drawn[..count], prints)
+      args.insert(Int(position) % (args.size + 1), arg)
+      if has_another { args.push("another") }
+      expect refusal(args) is some(error) and error.contains("\"{arg}\"")
+    }
+  }
+}
