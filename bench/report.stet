@@ -3,7 +3,7 @@
 //     report [--print] [FORMAT × 10]
 //
 // A format is NOTATION:places|significant:COUNT:WIDTH. With --print, the report goes to standard
-// output, once, so that two builds can be compared.
+// output, once, so that two builds can be compared. Any other argument is refused.
 
 import floatprint { DigitCount, Format, Notation }
 import random { Rng }
@@ -33,6 +33,7 @@ const usual_formats: List<Text> = [
 
 data Options { formats: List<Format>, should_print: Bool }
 
+data BadArgument { argument: Text }
 data BadFormats {}
 data RowTooLong { needed: Int }
 
@@ -51,7 +52,8 @@ fn parse_format(text: Str) -> Format? {
 
 fn parse_arguments(args: [Text]) -> Options {
   given = args.filter(arg => arg != "--print")
-  formats = (if given.is_empty() { usual_formats } else { given }).filter_map(parse_format)
+  chosen = if given.is_empty() { usual_formats } else { given }
+  formats = chosen.map(argument => parse_format(argument) else fail BadArgument { argument })
   if formats.size != columns { fail BadFormats {} }
   Options { formats, should_print: args.has("--print") }
 }

@@ -70,8 +70,10 @@ fn Column.argument(self) -> Text {
   "{@notation.name}:{precision}:{@width - 1}"
 }
 
+type Positions = List<u8> where it.size <= 4
+
 // The arguments for these columns, with a --print at each of these positions.
-fn command_line(drawn: [Column], prints: [u8]) -> List<Text> {
+fn command_line(drawn: [Column], prints: Positions) -> List<Text> {
   var args = drawn.map(column => column.argument())
   for at in prints { args.insert(Int(at) % (args.size + 1), "--print") }
   args
@@ -79,7 +81,7 @@ fn command_line(drawn: [Column], prints: [u8]) -> List<Text> {
 
 test "no formats or ten are taken as given, with --print anywhere among them" (
   drawn: [Column; 12],
-  prints: List<u8>,
+  prints: Positions,
 ) {
   for count in 0..=drawn.size {
     args = command_line(drawn[..count], prints)
@@ -125,7 +127,7 @@ fn refusal(args: [Text]) -> Text? {
 
 test "the first argument that can't be read is quoted, whatever is around it" (
   drawn: [Column; 11],
-  prints: List<u8>,
+  prints: Positions,
   position: u8,
   has_another: Bool,
 ) {
