@@ -25,3 +25,57 @@ test "a line asks for a zero that's unsigned or signed, and for nothing else" {
   expect run("{minus_zero} signed value\n") == Outcome { printed: "-0.00\n" }
   expect run("{minus_zero} unsgned value\n") == refused_at(1)
 }
+
+// What can be in each of a line's columns. A 7 stands for any number.
+const columns: List<Text> = [
+  "7",
+  "plain scientific engineering",
+  "places significant",
+  "7",
+  "7",
+  "spaces_before spaces_after zeros",
+  "no_separator comma point space apostrophe",
+  "point comma",
+  "minus plus space parentheses",
+  "signed unsigned",
+  "value percent",
+]
+
+// The separator and the mark can't be the same.
+fn is_readable(line: Str) -> Bool {
+  words = line.words().list()
+  if words.size != columns.size or words[6] == words[7] { return false }
+  for at, word in words {
+    if not columns[at].words().has(word) { return false }
+  }
+
+  true
+}
+
+// The word, and what someone might type for it.
+fn with_slips(word: Str) -> List<Text> {
+  var all: List<Text> = [word, "", "{word} {word}", "{word}s", word.upper_ascii()]
+  for at in 0..word.size {
+    all.push("{word[..at]}{word[at + 1..]}")
+    all.push("{word[..at]}x{word[at..]}")
+  }
+
+  all
+}
+
+test "a line is refused by its number unless each word is one that its column has" {
+  column = each(0..columns.size)
+  good = "7 scientific places 7 7 zeros space point minus signed value"
+  printed = run(good).printed
+  var words = good.words().map(word => "{word}")
+  for word in columns.join(" ").words().list().flat_map(word => with_slips(word)) {
+    words[column] = word
+    line = words.join(" ")
+    outcome = run("{good}\n{line}\n{good}\n")
+    if is_readable(line) {
+      expect outcome.code == 0 and outcome.printed.lines().size == 3
+    } else {
+      expect outcome == Outcome { ..refused_at(2), printed }
+    }
+  }
+}
