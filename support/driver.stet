@@ -6,6 +6,9 @@
 import floatprint { DigitCount, Format, Mark, Notation, Padding, Separator, SignStyle }
 import io
 
+type Zero = signed | unsigned
+type Unit = value | percent
+
 data BadLine { number: Int }
 
 fn parse(line: Str) -> (u64, Format)? {
@@ -21,8 +24,8 @@ fn parse(line: Str) -> (u64, Format)? {
     width: try Size.of(try width.to_int()),
     padding: try Padding.from_name(padding),
     sign: try SignStyle.from_name(sign),
-    unsigned_zero: zero == "unsigned",
-    percent: unit == "percent",
+    unsigned_zero: (try Zero.from_name(zero)) is :unsigned,
+    percent: (try Unit.from_name(unit)) is :percent,
   }
 
   punctuated = format.with_punctuation(try Separator.from_name(separator), try Mark.from_name(mark))
