@@ -20,7 +20,7 @@ def built(source):
 
 
 def run(source, *arguments):
-    command = [built(source), *arguments]
+    command = [built(source) if source.endswith(".stet") else source, *arguments]
     return subprocess.run(command, stdin=subprocess.DEVNULL, capture_output=True)
 
 
@@ -48,6 +48,13 @@ class CommandLines(unittest.TestCase):
             outcome = run(REPORT, *formats, "--print")
             self.assertEqual(outcome.returncode, 0)
             self.assertEqual((outcome.stdout.count(b"\n"), len(outcome.stdout)), (1_000_000, size))
+
+    def test_the_driver_refuses_a_file_that_it_would_not_read(self):
+        self.expect_refusal("support/driver.stet", ["cases.txt"], "cases.txt")
+
+    def test_the_comparison_with_python_takes_one_count_and_no_more(self):
+        self.expect_refusal("test/against_python.py", ["-5"], "-5")
+        self.expect_refusal("test/against_python.py", ["1", "654321"], "654321")
 
 
 with SCRATCH:
