@@ -3,6 +3,8 @@
 
 import functools
 import os
+import pathlib
+import re
 import subprocess
 import tempfile
 import unittest
@@ -24,6 +26,16 @@ def run(source, *arguments):
     return subprocess.run(command, stdin=subprocess.DEVNULL, capture_output=True)
 
 
+def programs():
+    """Finds them, so that one that's added later is tried too. This script leaves itself out."""
+    for path in sorted(pathlib.Path().glob("**/*.stet")):
+        if path.parts[0] != "tmp" and re.search(rb"^(pub )?fn main\(", path.read_bytes(), re.M):
+            yield str(path)
+    for path in sorted(pathlib.Path("test").iterdir()):
+        if path.is_file() and path.read_bytes().startswith(b"#!") and not path.samefile(__file__):
+            yield str(path)
+
+
 class CommandLines(unittest.TestCase):
     def expect_refusal(self, source, arguments, error):
         with self.subTest(source=source, arguments=arguments):
@@ -31,6 +43,13 @@ class CommandLines(unittest.TestCase):
             self.assertNotEqual(outcome.returncode, 0)
             self.assertEqual(len(outcome.stdout), 0)
             self.assertIn(error, outcome.stderr.decode())
+
+    def test_every_program_refuses_an_argument_that_it_does_not_know(self):
+        sources = list(programs())
+        self.assertIn(REPORT, sources)
+        for source in sources:
+            for argument in ["--unheard-of", "unheard_of"]:
+                self.expect_refusal(source, [argument], argument)
 
     def test_the_report_quotes_the_first_argument_that_it_cannot_read(self):
         misspelled, no_digits = "plian:places:9:0", "plain:significant:0:0"
