@@ -12,6 +12,7 @@
 9. A negative number always reads as negative, unless I asked for unsigned zero and every digit shown is zero. No other number ever does.
 10. Every finite percentage has exactly one `%`, and no other number has any.
 11. A format that doesn't ask for a percentage gives the same text as it did before there were percentages, as fast.
+12. A program that comes with the package never ignores or guesses at an argument or a word that it can't read. It refuses, and says which argument or line.
 
 ## Other rules
 - An exponent always has its sign, and at least two digits. The sign style doesn't change that sign, and parentheses enclose the exponent.
@@ -25,3 +26,6 @@
 - A percentage's places, significant digits, separators, exponent and unsigned zero all go by the number shown. Zero keeps the exponent `e+00`.
 - The `%` comes straight after the last digit or the exponent, before a closing parenthesis, its space or any padding. It counts toward the width and the size.
 - A finite value is a finite percentage, even if a hundred times it is too large for a double.
+- bench/report.stet takes no formats or ten, with `--print` anywhere among them. It refuses anything else before it times or prints, and quotes the first argument that it can't read, even if the count is wrong too.
+- The demo, bench/main.stet and support/driver.stet take no arguments, and quote the first that they're given.
+- support/driver.stet stops at the first line that it can't read, and gives its number, counting from 1. The lines before it have been printed.

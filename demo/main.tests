@@ -1,8 +1,8 @@
-import system { FakeLog, FakeStdout }
+import system { FakeEnv, FakeLog, FakeStdout }
 
 test "the demo's report" {
   var stdout = FakeStdout.new()
-  code = with Console = edit stdout, Log = FakeLog.new() { main() }
+  code = with Console = edit stdout, Log = FakeLog.new(), Env = FakeEnv.new() { main() }
   expect code == 0
   expect stdout.out.utf8_lossy().lines() == [
     "        2 places        3 digits  scientific engineering",

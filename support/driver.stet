@@ -5,10 +5,12 @@
 
 import floatprint { DigitCount, Format, Mark, Notation, Padding, Separator, SignStyle }
 import io
+import system { Env }
 
 type Zero = signed | unsigned
 type Unit = value | percent
 
+data BadArgument { argument: Text }
 data BadLine { number: Int }
 
 fn parse(line: Str) -> (u64, Format)? {
@@ -33,6 +35,8 @@ fn parse(line: Str) -> (u64, Format)? {
 }
 
 fn main() {
+  if Env.args().first() is some(argument) { fail BadArgument { argument: "{argument}" } }
+
   var buffer = List<u8>()
   for index, line in io.read_stdin().utf8_lossy().lines() {
     (bits, format) = parse(line) else fail BadLine { number: index + 1 }

@@ -1,4 +1,6 @@
-import system { FakeLog, FakeStdin, FakeStdout }
+import system { FakeEnv, FakeLog, FakeStdin, FakeStdout }
+
+with Env = FakeEnv.new()
 
 data Outcome { code: u8 = 0, printed: Text = "", errors: List<Text> = [] }
 

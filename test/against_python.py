@@ -3,6 +3,7 @@
 million bare numbers, 400,000 in a ledger's formats, 300,000 percentages, and a few with 100 million
 places. An argument sets how many bare ones to try, and the others follow in proportion."""
 
+import argparse
 import decimal
 import math
 import random
@@ -120,9 +121,18 @@ def compare(cases):
             sys.exit(f"{case}: printed {printed[:1500]!r}, not {expected(*case)[:1500]!r}")
 
 
+def size(argument):
+    if int(argument) < 0:
+        raise ValueError
+    return int(argument)
+
+
+parser = argparse.ArgumentParser(description=__doc__)
+parser.add_argument("total", nargs="?", type=size, default=1_000_000)
+total = parser.parse_args().total
+
 subprocess.run(["stet", "build", "support/driver.stet", "-o", DRIVER], check=True)
 rng = random.Random(1)
-total = int(sys.argv[1]) if len(sys.argv) > 1 else 1_000_000
 for done in range(0, total, 100_000):
     compare([any_case(rng) + BARE for _ in range(min(100_000, total - done))])
 for done in range(0, total, 100_000):

@@ -2,6 +2,11 @@
 # Adds the package to a new program, and releases README.md's examples.
 set -eu
 
+if [ $# -gt 0 ]; then
+  printf 'this takes no arguments, but was given "%s"\n' "$1" >&2
+  exit 1
+fi
+
 # Each importer has to prove these, and with them much of the package.
 if grep -n '^ *proved require' ./*.stet proofs/*.stet; then
   echo "use a plain require, or make it a condition of the function's claims" >&2
