@@ -29,6 +29,8 @@ It can also have a `width`, which is filled out as `padding` says: `:spaces_befo
 
 `:significant` needs at least one digit, no count or width can be negative, and none can be above 2^56. Building a `Format` with any other number panics in your own code, so check one that comes from input with `DigitCount.of` or `Size.of`.
 
+**Those checks allow sizes that no machine can hold,** since a finite number is at least as long as its count and its width. A count of 2^50 places passes, and a short buffer is then told to grow to over a petabyte. So if you take a count or a width from input, set a limit of your own on it, or refuse too large a `needed` before you grow a buffer.
+
 The default spelling is `printf`'s, except that a NaN never has a sign. So infinities and NaNs are `inf`, `-inf` and `nan`, and a negative number that rounds to zero keeps its sign, as in `-0.00`.
 
 A `Format` may gain fields in later versions, with defaults that leave your text as it is. So if you take one apart with a pattern, end the pattern with `..`. One that lists exactly today's fields would stop compiling.

@@ -125,6 +125,30 @@ test "a short buffer is told the size, however many places were asked for" {
   expect "{ShortBuffer { needed: 5 }}" == "the number needs a buffer of 5 bytes"
 }
 
+test "a count that passes its check can need more than any machine holds" {
+  var buffer = [u8('?'); 32]
+  places = Size.of(1 << 50) else panic("2^50 is within the limit")
+  expect write(0.5, Format { precision: :places(places) }, edit buffer) fails ShortBuffer {
+    needed: 1_125_899_906_842_626,
+  }
+
+  expect buffer.utf8_lossy() == "?".repeat(32)
+}
+
+test "a finite number is at least as long as its count and its width" (
+  sample: Sample,
+  format: Format,
+) {
+  count = match format.precision {
+    :places(places) => places
+    :significant(digits) => digits
+  }
+
+  var empty = List<u8>()
+  needed = write_bits(sample.bits(), format, edit empty) catch e { e.needed }
+  expect needed >= max(count, format.width)
+}
+
 // Compares the text with the model's, in a buffer that's too short, one that just fits, and one
 // with room to spare.
 pub fn check(bits: u64, format: Format) {

@@ -32,7 +32,8 @@ fn print_row(value: F64, formats: [Format]) {
   Console.print(line[..size].utf8_lossy())
 }
 
-// A buffer that's too short is told how long to be.
+// A buffer that's too short is told how long to be. That can be more than any machine holds, so
+// if `places` came from input, this would need a limit on it or on `short.needed`.
 fn print_in_full(value: F64, places: Size) {
   format = Format { precision: :places(places) }
   var buffer = List.filled(16, u8(0))
