@@ -1,5 +1,8 @@
 # Notes
 
+## Open question
+Should support/driver.stet have a limit of its own on a count or a width? It takes both from input and grows its buffer, so a line that asks for 2^50 places ends it with "out of memory". It has none for now, since only tests use it, and they ask for very long numbers on purpose.
+
 ## Rules that must always hold
 1. The digits that I get are those of the double's exact value, rounded once, however many I ask for. A percentage's are those of exactly a hundred times that value.
 2. Only a true tie goes to the even digit. Anything nonzero after the 5, however far away, rounds up.

@@ -179,3 +179,4 @@ The lemmas are in proofs/. `stet prove` takes a minute or two on a new machine.
 - **That the rest of meaning.stet says what this page does:** how it reads a double's bits, which character is each separator and where it goes, and the rest of how it spells a sign, padding, an exponent or an infinity. The package is compared with a slow model that writes out the whole value, on generated doubles, ties and their neighbors, the doubles at every power of ten, and the extremes.
 - **That optimized and vector code does what the source says.** An optimized build is compared with Python on a million bare numbers, 400,000 in a ledger's formats, 300,000 percentages, and four with 100 million places. That compares just the text, on the processor that runs the test.
 - **That the quick writers, the shortcut and the ledger's vector take the numbers that they're for.** One that declined them all would be right, and only slow.
+- **That the benchmarks, the demo and the tests' own programs refuse what they can't read,** and say which argument or line it was.
