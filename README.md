@@ -76,7 +76,7 @@ These four choices combine with each other, and with every notation, precision, 
 
 Separators, signs, parentheses and the spaces in that table all count toward the width, and toward the size that a short buffer is told.
 
-The separator and the mark can't be the same character, and building a `Format` in which they are panics in your own code. If they come from input, call `format.with_punctuation(separator, mark)`, which returns the new format, or none if they clash.
+The separator and the mark can't be the same character, even with no places, and building a `Format` in which they are panics in your own code. If they come from input, call `format.with_punctuation(separator, mark)`, which returns the new format, or none if they clash.
 
 ## Percentages
 ```stet

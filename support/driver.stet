@@ -2,6 +2,8 @@
 //
 //     BITS NOTATION places|significant COUNT WIDTH PADDING SEPARATOR MARK SIGN signed|unsigned
 //     value|percent
+//
+// It has no limit of its own on a count or a width, since only tests use it.
 
 import floatprint { DigitCount, Format, Mark, Notation, Padding, Separator, SignStyle }
 import io
