@@ -40,6 +40,27 @@ test "spaces pad outside the sign, and zeros inside it" {
   expect printed(-1.5, Format { ..format, padding: :zeros }) == "(001.50)"
 }
 
+test "zeros go between the sign and a number that has an exponent" {
+  format = Format { ..cents, notation: :scientific, width: 12, padding: :zeros }
+  expect printed(-1234.5, format) == "-0001.23e+03"
+  expect printed(-1234.5, Format { ..format, sign: :parentheses, mark: :comma }) == "(001,23e+03)"
+  expect printed(1234.5, Format { ..format, sign: :plus }) == "+0001.23e+03"
+}
+
+test "infinities and NaNs are padded, but never with zeros" {
+  left = Format { ..cents, width: 7, padding: :spaces_after }
+  expect printed(-F64.infinity(), left) == "-inf   "
+  expect printed(-F64.infinity(), Format { ..left, sign: :parentheses }) == "(inf)  "
+  expect printed(F64.nan(), Format { ..left, sign: :plus }) == " nan   "
+  expect printed(F64.infinity(), Format { ..left, sign: :plus, padding: :zeros }) == "   +inf"
+}
+
+test "a tie goes to even among separators" {
+  format = Format { ..cents, separator: :apostrophe }
+  expect printed(1_234_567.125, format) == "1'234'567.12"
+  expect printed(1_234_567.375, format) == "1'234'567.38"
+}
+
 test "separators and marks" {
   expect printed(1_234_567.891, commas) == "1,234,567.89"
   expect printed(1_234_567.891, Format { ..cents, separator: :apostrophe }) == "1'234'567.89"
@@ -80,6 +101,17 @@ test "a carry can add a separator" {
   expect printed(999.996, Format { ..commas, width: 8 }) == "1,000.00"
   expect printed(-999_999.5, Format { ..enclosed, precision: :places(0) }) == "(1,000,000)"
   expect told(-999_999.5, Format { ..enclosed, precision: :places(0) }, 10) == 11
+}
+
+test "an infinity leaves a short buffer as it was" {
+  expect told(-F64.infinity(), cents, 3) == 4
+  expect told(-F64.infinity(), Format { ..cents, sign: :parentheses }, 4) == 5
+}
+
+test "a short buffer is told the widest width, whichever writer takes the number" {
+  wide = Format { ..cents, width: 1 << 56 }
+  format = each(wide, Format { ..wide, separator: :comma }, Format { ..wide, percent: true })
+  expect told(each(1.5, F64.infinity()), format, 32) == 72_057_594_037_927_936
 }
 
 test "a ledger's column" {
@@ -155,6 +187,21 @@ test "its significant digits, exponent and separators are those of the number sh
   expect printed(123.456, Format { ..continental, percent: true }) == "12.345,60%"
 }
 
+test "a percentage's exponent is that of the rounded number shown" {
+  engineering = Format { ..percent, notation: :engineering }
+  expect printed(9.9999, engineering) == "999.99e+00%"
+  expect printed(9.99996, engineering) == "1.00e+03%"
+  expect printed(1e98, engineering) == "10.00e+99%"
+
+  scientific = Format { ..percent, notation: :scientific }
+  expect printed(1e98, scientific) == "1.00e+100%" and printed(1e-101, scientific) == "1.00e-99%"
+}
+
+test "a carry can add a separator to a percentage" {
+  format = Format { ..percent, separator: :space, mark: :comma }
+  expect printed(9.99996, format) == "1 000,00%" and told(9.99996, format, 8) == 9
+}
+
 test "the percent sign counts toward the width and the size" {
   expect printed(0.99994, Format { ..percent, width: 7 }) == " 99.99%"
   expect printed(0.99996, Format { ..percent, width: 7 }) == "100.00%"
@@ -188,6 +235,7 @@ test "a percentage is rounded once, from the exact value" {
   whole = Format { ..percent, precision: :places(0) }
   expect printed(0.005, whole) == "1%" and printed(0.015, whole) == "1%"
   expect printed(0.125, whole) == "12%" and printed(0.375, whole) == "38%"
+  expect printed(0.03125, percent) == "3.12%" and printed(0.09375, percent) == "9.38%"
   expect printed(0.1, Format { ..percent, precision: :places(20) }) == "10.00000000000000055511%"
 
   scientific = Format { ..percent, notation: :scientific }
