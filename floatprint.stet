@@ -96,13 +96,13 @@ internal simd fn write_general(bits: u64, format: Format, edit buffer: [u8]) -> 
   parts = layout.arrange(format, leading)
   proof keeps_its_layout(bits, format, parts)
   proof has_its_size(bits, format, parts, leading)
-  proof pow10_grows(leading + 1 - last, 18)
+  proof pow10_grows(leading + 1 - last, short.max_digits)
   (start, size) = write_frame(double.is_negative(bits), parts.size(), format, edit buffer)
   edit out = buffer[start..start + parts.size()]
   short.write(digits, last, parts, edit out[..parts.digits_size()])
   write_exponent(parts, edit out[parts.digits_size()..])
   prove out == body_of(bits, format)
-  proof fills_frame(meaning.sign(bits), body_of(bits, format), format, old buffer, buffer)
+  proof fills_frame(writing.minus_of(bits), body_of(bits, format), format, old buffer, buffer)
   size
 }
 
@@ -139,7 +139,7 @@ fn write_blocks(bits: u64, rounded: Rounded, format: Format, edit buffer: [u8]) 
   write_exponent(parts, edit out[parts.digits_size()..])
   prove if is_valid { out == body_of(bits, format) }
   proof if is_valid {
-    fills_frame(meaning.sign(bits), body_of(bits, format), format, old buffer, buffer)
+    fills_frame(writing.minus_of(bits), body_of(bits, format), format, old buffer, buffer)
   }
 
   size

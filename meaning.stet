@@ -43,10 +43,6 @@ pub spec fn not_finite(bits: u64, format: Format) -> [u8] {
 }
 
 // The fields of an IEEE 754 double.
-pub spec fn sign(bits: u64) -> [u8] {
-  if bits >= 1 << 63 { "-" } else { "" }
-}
-
 pub spec fn has_sign_bit(bits: u64) -> Bool { bits >= 1 << 63 }
 pub spec fn stored_exponent(bits: u64) -> Int { bits / (1 << 52) % 2048 }
 pub spec fn is_finite(bits: u64) -> Bool { stored_exponent(bits) != 2047 }

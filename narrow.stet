@@ -8,7 +8,7 @@ part proofs/narrow
 
 import ./decades { first_bits, shift_for }
 import ./double { biased_exponent, exponent_bias, scaled_power, top_aligned_mantissa }
-import ./layout { Format, Precision, shift_if }
+import ./layout { DigitCount, Format, Precision, shift_if }
 import ./meaning { digit, exponent, mantissa, rounded, scaled }
 import ./proofs/numerals { after, nth, one, packed }
 import ./proofs/scaling
@@ -54,9 +54,9 @@ type Scale = u64 where it <= u64.max_value() - half
 type ScaleShift = Int where 0 <= it <= 2 * exponent_bias
 
 // A fraction that was shifted by a certain amount has `count` digits, or one more from `edge` up.
-data Estimate { edge: u64, count: DigitCount }
+data Estimate { edge: u64, count: EstimatedCount }
 
-type DigitCount = u64 where it < digits
+type EstimatedCount = u64 where it < digits
 
 pub type Layouts {
   places: [Places; max_places - min_places + 1],
@@ -101,7 +101,7 @@ pub simd fn write_places(tables: Tables, bits: u64, places: Size, edit buffer: [
 
 pub simd fn write_significant(tables: Tables, bits: u64, count: Size, edit buffer: [u8]) -> Size {
   require 1 <= count <= max_significant
-  spec text = signed(bits, Format { precision: :significant(layout.DigitCount(count)) })
+  spec text = signed(bits, Format { precision: :significant(DigitCount(count)) })
   claim result == 0 or meaning.is_finite(bits)
   claim puts_or_declines(result, text, old buffer, buffer)
   claim result <= max_size
@@ -179,8 +179,7 @@ inline fn align_places(
 
 inline fn align_significant(tables: Tables, bits: u64, count: Size, percent: Bool) -> Aligned? {
   require 1 <= count <= max_significant
-  spec text =
-    signed_as_shown(bits, Format { precision: :significant(layout.DigitCount(count)), percent })
+  spec text = signed_as_shown(bits, Format { precision: :significant(DigitCount(count)), percent })
   claim if result is some(number) {
     meaning.is_finite(bits) and number.holds(text) and number.has_its_tail()
   }
@@ -193,7 +192,7 @@ inline fn align_significant(tables: Tables, bits: u64, count: Size, percent: Boo
   (fraction, _) = try round(tables, bits, places)
   if fraction >= tables.layouts.edges[count] { return none }
   proof if is_clear(fraction) {
-    is_the_text_to_digits(bits, fraction, places, layout.DigitCount(count), percent)
+    is_the_text_to_digits(bits, fraction, places, DigitCount(count), percent)
   }
 
   align(tables, bits, fraction, places - shift_if(percent), count, max_size)

@@ -14,7 +14,7 @@ import ./proofs/scaling
 import ./proofs/writing
 import ./tables { tables }
 
-const max_digits = 18
+pub const max_digits = 18
 
 // The positions that a short number can end at.
 const min_last = min_leading + 1 - max_digits

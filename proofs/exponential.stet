@@ -22,7 +22,7 @@ spec fn has_shape(format: Format, leading: Int, whole: Int, count: Int) -> Bool 
 spec fn laid_out(bits: u64, fraction: u64, whole: Int, count: Int, shown: Int) -> [u8] {
   opaque
 
-  meaning.sign(bits)
+  writing.minus_of(bits)
     + meaning.numeral(fraction * pow10(count) / one(), count - whole, whole, count - whole)
     + meaning.suffix(:scientific, shown)
 }

@@ -87,6 +87,6 @@ proof fn has_its_size(bits: u64, format: Format, parts: Layout, leading: Int) {
   spec body = body_of(bits, format)
   spec text = bare_text(bits, format)
   claim body.size == parts.whole + Int(parts.fraction > 0) + parts.fraction + parts.suffix
-  claim text == meaning.padded(meaning.sign(bits), body, format)
+  claim text == meaning.padded(writing.minus_of(bits), body, format)
   claim text.size == max(Int(bits >= 1 << 63) + body.size, format.width)
 }

@@ -12,7 +12,7 @@ spec fn is_clear(fraction: u64) -> Bool { fraction * 1_000_000_000_000 % one() >
 spec fn laid_out(bits: u64, fraction: u64, places: Int, count: Int) -> [u8] {
   opaque
 
-  meaning.sign(bits)
+  writing.minus_of(bits)
     + meaning.numeral(digits_of(fraction), places, max(count - places, 1), max(places, 0))
 }
 
@@ -178,7 +178,7 @@ proof fn is_the_text_to_digits(
   bits: u64,
   fraction: u64,
   places: Int,
-  count: layout.DigitCount,
+  count: DigitCount,
   percent: Bool,
 ) {
   spec leading = meaning.leading(mantissa(bits), exponent(bits))

@@ -17,15 +17,17 @@ pub spec fn puts_or_declines(size: Int, text: [u8], before: [u8], now: [u8]) -> 
   if size == 0 { now == before } else { size == text.size and has_put(text, before, now) }
 }
 
+// A double's sign in the default style.
+pub spec fn minus_of(bits: u64) -> [u8] { meaning.opening(:minus, meaning.has_sign_bit(bits)) }
+
 // A finite double's text, without any padding.
 pub spec fn signed(bits: u64, format: Format) -> [u8] {
-  meaning.sign(bits) + meaning.unsigned(mantissa(bits), exponent(bits), format)
+  minus_of(bits) + meaning.unsigned(mantissa(bits), exponent(bits), format)
 }
 
 // The same, but of a hundred times the value for a percentage. It has no "%".
 pub spec fn signed_as_shown(bits: u64, format: Format) -> [u8] {
-  meaning.sign(bits)
-    + meaning.unsigned(meaning.shown_mantissa(bits, format), exponent(bits), format)
+  minus_of(bits) + meaning.unsigned(meaning.shown_mantissa(bits, format), exponent(bits), format)
 }
 
 // The text without a ledger's choices, which is what all the writers but ledger.stet's give.
@@ -33,7 +35,7 @@ pub spec fn bare_text(bits: u64, format: Format) -> [u8] {
   opaque
 
   if not meaning.is_finite(bits) { return bare_not_finite(bits, format) }
-  padded(meaning.sign(bits), meaning.unsigned(mantissa(bits), exponent(bits), format), format)
+  padded(minus_of(bits), meaning.unsigned(mantissa(bits), exponent(bits), format), format)
 }
 
 pub spec fn bare_not_finite(bits: u64, format: Format) -> [u8] {
@@ -42,7 +44,7 @@ pub spec fn bare_not_finite(bits: u64, format: Format) -> [u8] {
   if meaning.is_nan(bits) {
     padded([], "nan", spaced)
   } else {
-    padded(meaning.sign(bits), "inf", spaced)
+    padded(minus_of(bits), "inf", spaced)
   }
 }
 
