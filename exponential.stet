@@ -11,7 +11,7 @@ import ./layout { DigitCount, Format }
 import ./meaning { exponent, mantissa, rounded, scaled }
 import ./proofs/numerals { after, nth, one }
 import ./proofs/scaling
-import ./proofs/writing { has_put, puts_or_declines, signed }
+import ./proofs/writing { has_put, puts_or_declines, signed_text }
 import ./tables { Tables }
 
 pub const max_digits = 17
@@ -56,7 +56,7 @@ pub simd fn write_scientific(tables: Tables, bits: u64, count: Size, edit buffer
   require 1 <= count <= max_digits
   spec format = Format { notation: :scientific, precision: :significant(DigitCount(count)) }
   claim result == 0 or meaning.is_finite(bits)
-  claim puts_or_declines(result, signed(bits, format), old buffer, buffer)
+  claim puts_or_declines(result, signed_text(bits, format), old buffer, buffer)
   claim result <= max_size
 
   leading = leading_position(tables, bits) else return 0
@@ -67,7 +67,7 @@ pub simd fn write_engineering(tables: Tables, bits: u64, count: Size, edit buffe
   require 1 <= count <= max_digits
   spec format = Format { notation: :engineering, precision: :significant(DigitCount(count)) }
   claim result == 0 or meaning.is_finite(bits)
-  claim puts_or_declines(result, signed(bits, format), old buffer, buffer)
+  claim puts_or_declines(result, signed_text(bits, format), old buffer, buffer)
   claim result <= max_size
 
   leading = leading_position(tables, bits) else return 0
@@ -85,7 +85,7 @@ pub simd fn write_engineering_places(
   require places + 3 <= max_digits
   spec format = Format { notation: :engineering, precision: :places(places) }
   claim result == 0 or meaning.is_finite(bits)
-  claim puts_or_declines(result, signed(bits, format), old buffer, buffer)
+  claim puts_or_declines(result, signed_text(bits, format), old buffer, buffer)
   claim result <= max_size
 
   leading = leading_position(tables, bits) else return 0
@@ -122,7 +122,7 @@ inline fn write(
   require 1 <= whole <= 3, whole <= count <= max_digits
   spec is_as_asked = is_normal_at(bits, leading) and has_shape(format, leading, whole, count)
   claim if is_as_asked {
-    puts_or_declines(result, signed(bits, format), old buffer, buffer)
+    puts_or_declines(result, signed_text(bits, format), old buffer, buffer)
   }
 
   claim result <= max_size

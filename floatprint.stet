@@ -13,7 +13,7 @@ import ./meaning { exponent, mantissa }
 import ./proofs/numerals { first_position }
 import ./proofs/punctuation
 import ./proofs/scaling
-import ./proofs/writing { bare_text, has_put }
+import ./proofs/writing { bare_text, has_put, unsigned_text }
 import ./quick
 import ./rounding { Rounded }
 import ./short
@@ -78,6 +78,7 @@ pub inline fn write_bits(bits: u64, format: Format, edit buffer: [u8]) -> Size f
 // Writes any double in any format, but for the choices that ledger.stet is for.
 internal simd fn write_general(bits: u64, format: Format, edit buffer: [u8]) -> Size
     fails ShortBuffer {
+  require not format.percent
   spec text = bare_text(bits, format)
   claim if succeeds { result == text.size <= buffer.size }
   claim if fails ShortBuffer(refusal) { refusal.needed == text.size > buffer.size }
@@ -101,8 +102,8 @@ internal simd fn write_general(bits: u64, format: Format, edit buffer: [u8]) -> 
   edit out = buffer[start..start + parts.size()]
   short.write(digits, last, parts, edit out[..parts.digits_size()])
   write_exponent(parts, edit out[parts.digits_size()..])
-  prove out == body_of(bits, format)
-  proof fills_frame(writing.minus_of(bits), body_of(bits, format), format, old buffer, buffer)
+  prove out == unsigned_text(bits, format)
+  proof fills_frame(writing.minus_of(bits), unsigned_text(bits, format), format, old buffer, buffer)
   size
 }
 
@@ -137,9 +138,9 @@ fn write_blocks(bits: u64, rounded: Rounded, format: Format, edit buffer: [u8]) 
   }
 
   write_exponent(parts, edit out[parts.digits_size()..])
-  prove if is_valid { out == body_of(bits, format) }
+  prove if is_valid { out == unsigned_text(bits, format) }
   proof if is_valid {
-    fills_frame(writing.minus_of(bits), body_of(bits, format), format, old buffer, buffer)
+    fills_frame(writing.minus_of(bits), unsigned_text(bits, format), format, old buffer, buffer)
   }
 
   size

@@ -17,11 +17,11 @@ import ./meaning {
   exponent, mantissa, percent_sign, punctuated, shows_only_zeros, styled, whole_size,
 }
 import ./narrow { Aligned, Shuffle, Vector, max_size }
-import ./proofs/punctuation { bare_of, grouped_byte, has_whole_digits, marked, separator_count }
+import ./proofs/punctuation { grouped_byte, has_whole_digits, marked, separator_count }
 import ./proofs/punctuation { is_shown_negative }
 import ./proofs/reading
 import ./proofs/scaling
-import ./proofs/writing { bare_text, has_put, signed, signed_as_shown }
+import ./proofs/writing { bare_text, has_put, signed_text, unsigned_text }
 import ./quick
 import ./rounding
 import ./tables { tables }
@@ -109,34 +109,34 @@ inline fn align(bits: u64, format: Format, percent: Bool) -> (Aligned, Bool)? {
   claim if result is some((body, is_zero)) {
     meaning.is_finite(bits)
       and body.text[max_size - body.size..] == body_of(bits, format)
-      and is_zero == shows_only_zeros(bare_of(bits, format))
+      and is_zero == shows_only_zeros(unsigned_text(bits, format))
   }
 
   if format.notation is not :plain { return none }
-  bare = try narrow.align_plain(tables, bits, format.precision, percent)
-  proof reads_the_vector(bits, format, bare)
-  bare_size = bare.size - Int(bits >> 63)
-  size = bare_size + separators_among(bare_size - bare.tail, format)
+  signed = try narrow.align_plain(tables, bits, format.precision, percent)
+  proof reads_the_vector(bits, format, signed)
+  unsigned_size = signed.size - Int(bits >> 63)
+  size = unsigned_size + separators_among(unsigned_size - signed.tail, format)
   if size > max_size { return none }
   proof punctuation.has_its_shape(bits, format)
-  proof lanes_are_punctuated(bare_of(bits, format), format, bare)
+  proof lanes_are_punctuated(unsigned_text(bits, format), format, signed)
 
   // Spaces, signs and points all come before the digits in ASCII.
-  is_zero = masks.bitmask_x16(k => bare.text[k] > '0') == 0
-  (Aligned { ..bare, text: punctuate(bare, format), size }, is_zero)
+  is_zero = masks.bitmask_x16(k => signed.text[k] > '0') == 0
+  (Aligned { ..signed, text: punctuate(signed, format), size }, is_zero)
 }
 
 // Every fourth byte before the point becomes a separator, and the digits move left to make room.
-inline fn punctuate(bare: Aligned, format: Format) -> Vector {
-  claim every k in 0..max_size { result[k] == lane_byte(bare, format, k) }
+inline fn punctuate(signed: Aligned, format: Format) -> Vector {
+  claim every k in 0..max_size { result[k] == lane_byte(signed, format, k) }
 
-  end = if format.separator is :no_separator { 0 } else { u8(max_size - bare.tail) }
+  end = if format.separator is :no_separator { 0 } else { u8(max_size - signed.tail) }
   (separator, mark) = (format.separator.byte, format.mark.byte)
   var distances: Vector = [0; max_size], order: Shuffle = [0; max_size]
   for k in 0..max_size { distances[k] = end.saturating_sub(u8(k)) }
   for k in 0..max_size { order[k] = u8(k) + distances[k] / 4 }
 
-  var text = narrow.shuffle(bare.text, order)
+  var text = narrow.shuffle(signed.text, order)
   for k in 0..max_size {
     is_between = (distances[k] > 0) & (distances[k] % 4 == 0)
     text[k] = if is_between { separator } else if text[k] == '.' { mark } else { text[k] }
@@ -145,7 +145,7 @@ inline fn punctuate(bare: Aligned, format: Format) -> Vector {
   text
 }
 
-// Writes the bare number on the stack, if it's short enough, and copies it out.
+// Writes the signed text on the stack, if it's short enough, and copies it out.
 simd fn write_from_line(bits: u64, format: Format, edit buffer: [u8]) -> Size fails ShortBuffer {
   require not format.percent
   spec text = meaning.text(bits, format)
@@ -167,16 +167,16 @@ simd fn write_from_line(bits: u64, format: Format, edit buffer: [u8]) -> Size fa
     }
   }
 
-  prove line[..size] == signed(bits, format)
-  prove line[Int(bits >> 63)..size] == bare_of(bits, format)
+  prove line[..size] == signed_text(bits, format)
+  prove line[Int(bits >> 63)..size] == unsigned_text(bits, format)
   write_copy(bits, line[Int(bits >> 63)..size], format, edit buffer)
 }
 
-// `bare` is the number's text without its sign or any padding.
-inline fn write_copy(bits: u64, bare: [u8], format: Format, edit buffer: [u8]) -> Size
+// `unsigned` is the number's digits, point and exponent.
+inline fn write_copy(bits: u64, unsigned: [u8], format: Format, edit buffer: [u8]) -> Size
     fails ShortBuffer {
   require not format.percent
-  spec is_valid = meaning.is_finite(bits) and bare == bare_of(bits, format)
+  spec is_valid = meaning.is_finite(bits) and unsigned == unsigned_text(bits, format)
   spec text = meaning.text(bits, format)
   claim if is_valid and succeeds { result == text.size <= buffer.size }
   claim if is_valid and fails ShortBuffer(refusal) { refusal.needed == text.size > buffer.size }
@@ -185,25 +185,31 @@ inline fn write_copy(bits: u64, bare: [u8], format: Format, edit buffer: [u8]) -
   proof if is_valid {
     is_the_text(bits, format)
     punctuation.has_its_shape(bits, format)
-    punctuation.punctuated_by_index(bare, format)
+    punctuation.punctuated_by_index(unsigned, format)
   }
 
   // A search is slow, since where it ends is hard to predict.
   whole = if format.notation is :plain and format.precision is :places(places) {
-    bare.size - places - Int(places > 0)
+    unsigned.size - places - Int(places > 0)
   } else {
-    bare.find_where(byte => byte == '.' or byte == 'e') else bare.size
+    unsigned.find_where(byte => byte == '.' or byte == 'e') else unsigned.size
   }
 
-  is_zero = bare[0] == '0' and bare.all(byte => byte is not '1'..='9')
-  prove if is_valid { whole == whole_size(bare) }
-  prove if is_valid { is_zero == shows_only_zeros(bare) } by { unfold shows_only_zeros(bare) }
+  is_zero = unsigned[0] == '0' and unsigned.all(byte => byte is not '1'..='9')
+  prove if is_valid { whole == whole_size(unsigned) }
+  prove if is_valid { is_zero == shows_only_zeros(unsigned) } by {
+    unfold shows_only_zeros(unsigned)
+  }
+
   is_negative = shows_negative(bits, is_zero, format)
-  rest = bare[whole..]
-  (start, size) = write_around(is_negative, bare[..whole], rest.size, format, edit buffer)
+  rest = unsigned[whole..]
+  (start, size) = write_around(is_negative, unsigned[..whole], rest.size, format, edit buffer)
   buffer[start..start + rest.size].copy_from(rest)
   if rest.size > 0 and rest[0] == '.' { buffer[start] = format.mark.byte }
-  proof if is_valid { fills_around(is_negative, bare, format, old buffer, buffer) }
+  proof if is_valid {
+    fills_around(is_negative, unsigned, format, old buffer, buffer)
+  }
+
   size
 }
 
@@ -228,21 +234,21 @@ fn write_blocks(bits: u64, value: Magnitude, format: Format, edit buffer: [u8]) 
   parts = layout.arrange(format, first)
   units = parts.exponent - shift
   spec number = meaning.rounded(m, e, last - shift)
-  spec bare = bare_of(bits, format)
+  spec unsigned = unsigned_text(bits, format)
   proof if is_valid {
     is_shifted(bits, format, shift, last)
     if number > 0 { reading.starts_with_nonzero(number) }
     prove is_zero == (number == 0)
     writing.is_laid_out(meaning.shown_mantissa(bits, format), e, format, last, first)
-    is_laid_out(bare, number, last, format, parts)
+    is_laid_out(unsigned, number, last, format, parts)
     is_the_text(bits, format)
     punctuation.zeros_mean_zero(bits, format)
-    punctuation.punctuated_by_index(bare, format)
+    punctuation.punctuated_by_index(unsigned, format)
   }
 
   var whole = [u8(0); block_digits * (highest_block + 1) + percent_shift]
   rounded.write_digits(units + parts.whole - 1, edit whole[..parts.whole])
-  prove if is_valid { whole[..parts.whole] == bare[..parts.whole] }
+  prove if is_valid { whole[..parts.whole] == unsigned[..parts.whole] }
 
   is_negative = shows_negative(bits, is_zero, format)
   prove if is_valid { is_negative == is_shown_negative(bits, format) }
@@ -258,10 +264,13 @@ fn write_blocks(bits: u64, value: Magnitude, format: Format, edit buffer: [u8]) 
 
   write_exponent(parts, edit out[gap - parts.suffix..])
   prove if is_valid {
-    every i in 0..gap { out[i] == marked(bare[parts.whole + i], format) }
+    every i in 0..gap { out[i] == marked(unsigned[parts.whole + i], format) }
   }
 
-  proof if is_valid { fills_around(is_negative, bare, format, old buffer, buffer) }
+  proof if is_valid {
+    fills_around(is_negative, unsigned, format, old buffer, buffer)
+  }
+
   size
 }
 

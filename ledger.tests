@@ -302,7 +302,7 @@ test "every style matches the model, in every notation and padding" {
   }
 }
 
-// A bare number that's too long for the stack is written another way.
+// A number that's too long for the stack is written another way.
 test "long numbers match the model in every style" {
   set_time_limit(120s)
   notation = each(Notation.all)

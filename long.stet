@@ -13,7 +13,7 @@ import ./layout { Format }
 import ./meaning { digit, exponent, mantissa, rounded, scaled }
 import ./proofs/numerals { after, nth, one }
 import ./proofs/scaling
-import ./proofs/writing { puts_or_declines, signed }
+import ./proofs/writing { puts_or_declines, signed_text }
 import ./tables { Tables }
 
 // A 64-bit fraction has only zeros after 64 places.
@@ -54,7 +54,7 @@ type Fixed { whole: u64, fraction: u64, leading: Int }
 // Returns a size, or 0 to decline the number, as quick.stet describes.
 pub simd fn write(tables: Tables, bits: u64, places: Size, edit buffer: [u8]) -> Size {
   require min_places <= places <= max_places
-  spec text = signed(bits, Format { precision: :places(places) })
+  spec text = signed_text(bits, Format { precision: :places(places) })
   claim result == 0 or meaning.is_finite(bits)
   claim puts_or_declines(result, text, old buffer, buffer)
   claim result <= "-.".size + max_whole_digits + max_places

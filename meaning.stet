@@ -10,9 +10,10 @@ pub spec fn text(bits: u64, format: Format) -> [u8] {
   opaque
 
   if not is_finite(bits) { return not_finite(bits, format) }
-  bare = unsigned(shown_mantissa(bits, format), exponent(bits), format)
-  is_negative = has_sign_bit(bits) and not (format.unsigned_zero and shows_only_zeros(bare))
-  styled(is_negative, punctuated(bare, format) + percent_sign(format), format)
+  unsigned_text = unsigned(shown_mantissa(bits, format), exponent(bits), format)
+  is_negative =
+    has_sign_bit(bits) and not (format.unsigned_zero and shows_only_zeros(unsigned_text))
+  styled(is_negative, punctuated(unsigned_text, format) + percent_sign(format), format)
 }
 
 // A percentage is exactly a hundred times the value, which may well not be a double.
@@ -24,10 +25,10 @@ pub spec fn percent_sign(format: Format) -> [u8] {
   if format.percent { "%" } else { "" }
 }
 
-pub spec fn shows_only_zeros(bare: [u8]) -> Bool {
+pub spec fn shows_only_zeros(unsigned_text: [u8]) -> Bool {
   opaque
 
-  every i in 0..bare.size { not ('1' <= bare[i] <= '9') }
+  every i in 0..unsigned_text.size { not ('1' <= unsigned_text[i] <= '9') }
 }
 
 // An infinity or a NaN is never padded with zeros, and a NaN has no sign.
@@ -81,16 +82,16 @@ pub spec fn padded(sign: [u8], body: [u8], format: Format) -> [u8] {
 }
 
 // Puts separators among a number's whole digits, and the mark in place of its point.
-pub spec fn punctuated(bare: [u8], format: Format) -> [u8] {
+pub spec fn punctuated(unsigned_text: [u8], format: Format) -> [u8] {
   opaque
 
-  whole = whole_size(bare)
-  grouped(bare[..whole], separator(format.separator))
-    + bare[whole..].map(byte => if byte == '.' { mark(format.mark) } else { byte })
+  whole = whole_size(unsigned_text)
+  grouped(unsigned_text[..whole], separator(format.separator))
+    + unsigned_text[whole..].map(byte => if byte == '.' { mark(format.mark) } else { byte })
 }
 
-pub spec fn whole_size(bare: [u8]) -> Int {
-  bare.find_where(byte => byte == '.' or byte == 'e') else bare.size
+pub spec fn whole_size(unsigned_text: [u8]) -> Int {
+  unsigned_text.find_where(byte => byte == '.' or byte == 'e') else unsigned_text.size
 }
 
 pub spec fn grouped(digits: [u8], between: [u8]) -> [u8] {

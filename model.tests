@@ -36,7 +36,7 @@ pub fn print(bits: u64, format: Format) -> Text {
   }
 }
 
-fn punctuate(bare: Str, format: Format) -> Text {
+fn punctuate(unsigned: Str, format: Format) -> Text {
   separator = match format.separator {
     :no_separator => ""
     :comma => ","
@@ -45,14 +45,14 @@ fn punctuate(bare: Str, format: Format) -> Text {
     :apostrophe => "'"
   }
 
-  whole = bare.cut('e').0.cut('.').0
+  whole = unsigned.cut('e').0.cut('.').0
   var text = ""
   for index, digit in whole.bytes {
     if index > 0 and (whole.size - index) % 3 == 0 { text.add(separator) }
     text.push_char(Char(digit))
   }
 
-  text + bare[whole.size..].replace(".", if format.mark is :comma { "," } else { "." })
+  text + unsigned[whole.size..].replace(".", if format.mark is :comma { "," } else { "." })
 }
 
 fn print_magnitude(bits: u64, format: Format) -> Text {

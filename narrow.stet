@@ -12,7 +12,7 @@ import ./layout { DigitCount, Format, Precision, shift_if }
 import ./meaning { digit, exponent, mantissa, rounded, scaled }
 import ./proofs/numerals { after, nth, one, packed }
 import ./proofs/scaling
-import ./proofs/writing { has_put, puts_or_declines, signed, signed_as_shown }
+import ./proofs/writing { has_put, puts_or_declines, signed_text }
 import ./tables { Tables }
 
 const digits = 12
@@ -90,7 +90,7 @@ pub data Aligned { text: Vector, size: Int, tail: Int where 0 <= it < max_size }
 // These return a size, or 0 to decline the number, as quick.stet describes.
 pub simd fn write_places(tables: Tables, bits: u64, places: Size, edit buffer: [u8]) -> Size {
   require places <= max_places
-  spec text = signed(bits, Format { precision: :places(places) })
+  spec text = signed_text(bits, Format { precision: :places(places) })
   claim result == 0 or meaning.is_finite(bits)
   claim puts_or_declines(result, text, old buffer, buffer)
   claim result <= max_size
@@ -101,7 +101,7 @@ pub simd fn write_places(tables: Tables, bits: u64, places: Size, edit buffer: [
 
 pub simd fn write_significant(tables: Tables, bits: u64, count: Size, edit buffer: [u8]) -> Size {
   require 1 <= count <= max_significant
-  spec text = signed(bits, Format { precision: :significant(DigitCount(count)) })
+  spec text = signed_text(bits, Format { precision: :significant(DigitCount(count)) })
   claim result == 0 or meaning.is_finite(bits)
   claim puts_or_declines(result, text, old buffer, buffer)
   claim result <= max_size
@@ -119,7 +119,7 @@ pub simd fn write_column(
   edit buffer: [u8],
 ) -> Size {
   require places <= max_places, min_column <= width <= max_size
-  spec text = signed(bits, Format { precision: :places(places) })
+  spec text = signed_text(bits, Format { precision: :places(places) })
   claim result == 0 or meaning.is_finite(bits)
   claim puts_or_declines(result, repeated_byte(' ', width - text.size) + text, old buffer, buffer)
 
@@ -138,7 +138,7 @@ pub inline fn align_plain(
 ) -> Aligned? {
   claim if result is some(number) {
     meaning.is_finite(bits)
-      and number.holds(signed_as_shown(bits, Format { precision, percent }))
+      and number.holds(signed_text(bits, Format { precision, percent }))
       and number.has_its_tail()
   }
 
@@ -161,7 +161,7 @@ inline fn align_places(
   room: Size,
 ) -> Aligned? {
   require places + shift_if(percent) <= max_places, room <= max_size
-  spec text = signed_as_shown(bits, Format { precision: :places(places), percent })
+  spec text = signed_text(bits, Format { precision: :places(places), percent })
   claim if result is some(number) {
     meaning.is_finite(bits) and number.size <= room and number.holds(text) and number.has_its_tail()
   }
@@ -179,7 +179,7 @@ inline fn align_places(
 
 inline fn align_significant(tables: Tables, bits: u64, count: Size, percent: Bool) -> Aligned? {
   require 1 <= count <= max_significant
-  spec text = signed_as_shown(bits, Format { precision: :significant(DigitCount(count)), percent })
+  spec text = signed_text(bits, Format { precision: :significant(DigitCount(count)), percent })
   claim if result is some(number) {
     meaning.is_finite(bits) and number.holds(text) and number.has_its_tail()
   }

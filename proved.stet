@@ -3,11 +3,11 @@
 import ./floatprint { DigitCount, Format, write_bits }
 import ./meaning { factor, rounded, text }
 import ./proofs/numerals
-import ./proofs/punctuation { bare_of }
+import ./proofs/punctuation
 import ./proofs/reading
 import ./proofs/reading_ledger { exponent_sign, figures, is_digit }
 import ./proofs/scaling
-import ./proofs/writing
+import ./proofs/writing { unsigned_text }
 
 // A number has one size, whether it's written or refused, and any buffer of that size will do. So a
 // caller who tries again with `needed` bytes succeeds, and fills them.
@@ -50,7 +50,7 @@ pub proof fn reads_back_as_asked(bits: u64, format: Format) {
   spec twos = meaning.exponent(bits)
   spec last = meaning.last_position(format, meaning.leading(m, twos))
   spec number = rounded(m, twos, last)
-  spec printed = bare_of(bits, format)
+  spec printed = unsigned_text(bits, format)
   claim every position: i32 {
     reading.digit_at(printed, position) == meaning.digit(number, position - last)
   }
@@ -102,7 +102,7 @@ pub proof fn shows_its_significant_digits(bits: u64, format: Format, count: Digi
   spec last = meaning.last_position(format, meaning.leading(m, twos))
   spec number = rounded(m, twos, last)
   spec first = numerals.first_position(number, last)
-  spec printed = bare_of(bits, format)
+  spec printed = unsigned_text(bits, format)
   claim if m == 0 { first == 0 } else { reading.starts_at(printed, first) }
   claim reading.places(printed) == max(reading.exponent(printed) - (first + 1 - count), 0)
   claim last <= first + 1 - count
@@ -148,9 +148,9 @@ pub proof fn choices_keep_the_digits(bits: u64, format: Format) {
   }
 
   spec printed = figures(text(bits, format), if format.mark is :comma { ',' } else { '.' })
-  spec bare = figures(text(bits, without), '.')
-  spec zeros = if format.padding is :zeros { printed.size - bare.size } else { 0 }
-  claim printed == repeated_byte('0', zeros) + bare
+  spec expected = figures(text(bits, without), '.')
+  spec zeros = if format.padding is :zeros { printed.size - expected.size } else { 0 }
+  claim printed == repeated_byte('0', zeros) + expected
   claim exponent_sign(text(bits, format)) == exponent_sign(text(bits, without))
 
   reading_ledger.keeps_figures(bits, format)
@@ -168,8 +168,8 @@ pub proof fn column_lines_up(bits: u64, format: Format) {
   claim printed.size == format.width and at >= 0 and is_digit(printed[at])
   claim every i in at + 1..printed.size { not is_digit(printed[i]) }
 
-  bare = bare_of(bits, format)
-  body = meaning.punctuated(bare, format)
+  unsigned = unsigned_text(bits, format)
+  body = meaning.punctuated(unsigned, format)
   prove is_digit(body[body.size - 1])
 }
 
@@ -203,7 +203,7 @@ pub proof fn only_percentages_have_a_percent_sign(bits: u64, format: Format) {
   }
 
   if meaning.is_finite(bits) {
-    body = reading_ledger.body_for(bare_of(bits, format), format)
+    body = reading_ledger.body_for(unsigned_text(bits, format), format)
     is_negative = punctuation.is_shown_negative(bits, format)
     end = reading_ledger.body_start(is_negative, body.size, format) + body.size
     reading_ledger.ends_with_a_digit(bits, format)

@@ -13,7 +13,7 @@ import ./layout { DigitCount, Format }
 import ./long
 import ./meaning
 import ./narrow
-import ./proofs/writing { asks_the_same, bare_text, puts_or_declines, signed }
+import ./proofs/writing { asks_the_same, bare_text, puts_or_declines, signed_text }
 import ./tables { tables }
 
 // A number with more padding than this goes the general way.
@@ -25,6 +25,7 @@ pub const max_unpadded = "-.".size + long.max_whole_digits + long.max_places
 // Returns the number's size, and writes it if the buffer is that long. Returns 0, and writes
 // nothing, to decline it. What's returned never depends on the buffer.
 pub inline fn write(bits: u64, format: Format, edit buffer: [u8]) -> Size {
+  require not format.percent
   claim puts_or_declines(result, bare_text(bits, format), old buffer, buffer)
 
   if format.width == 0 { return write_unpadded(bits, format, edit buffer) }
@@ -43,7 +44,7 @@ pub inline fn write(bits: u64, format: Format, edit buffer: [u8]) -> Size {
 // Writes the number in the middle of a line of padding, and copies out the part that's wanted. The
 // size of that copy is nearly always the width, so it's easy to predict.
 pub simd fn write_padded(bits: u64, format: Format, edit buffer: [u8]) -> Size {
-  require format.width <= max_width
+  require not format.percent, format.width <= max_width
   spec text = bare_text(bits, format)
   claim puts_or_declines(result, text, old buffer, buffer)
 
@@ -64,8 +65,9 @@ pub simd fn write_padded(bits: u64, format: Format, edit buffer: [u8]) -> Size {
 }
 
 pub inline fn write_unpadded(bits: u64, format: Format, edit buffer: [u8]) -> Size {
+  require not format.percent
   claim result == 0 or meaning.is_finite(bits)
-  claim puts_or_declines(result, signed(bits, format), old buffer, buffer)
+  claim puts_or_declines(result, signed_text(bits, format), old buffer, buffer)
   claim result <= max_unpadded
 
   // From nine places, too many everyday numbers have more digits than narrow.stet takes.

@@ -14,6 +14,7 @@ spec fn is_normal_at(bits: u64, leading: Int) -> Bool {
 // before the point.
 spec fn has_shape(format: Format, leading: Int, whole: Int, count: Int) -> Bool {
   format.notation is not :plain
+    and not format.percent
     and meaning.shown_exponent(format.notation, leading) == leading + 1 - whole
     and meaning.last_position(format, leading) == leading + 1 - count
 }
@@ -82,7 +83,7 @@ proof fn is_the_text(
   require is_normal_at(bits, leading), has_shape(format, leading, whole, count), 1 <= whole <= count
   require rounded(mantissa(bits), exponent(bits), last) == fraction * pow10(count) / one()
 
-  claim signed(bits, format) == laid_out(bits, fraction, whole, count, leading + 1 - whole)
+  claim signed_text(bits, format) == laid_out(bits, fraction, whole, count, leading + 1 - whole)
 
   writing.keeps_its_leading(mantissa(bits), exponent(bits), last)
 }

@@ -40,13 +40,10 @@ spec fn number_of(bits: u64, format: Format) -> Int {
   meaning.rounded(mantissa(bits), exponent(bits), last_of(bits, format))
 }
 
-spec fn body_of(bits: u64, format: Format) -> [u8] {
-  meaning.unsigned(mantissa(bits), exponent(bits), format)
-}
-
 spec fn is_rounded_from(bits: u64, format: Format, rounded: Rounded) -> Bool {
   (number, last) = (number_of(bits, format), last_of(bits, format))
   meaning.is_finite(bits)
+    and not format.percent
     and rounded.is_sound()
     and rounded.leading == first_position(number, last)
     and every position: Int {
@@ -57,7 +54,7 @@ spec fn is_rounded_from(bits: u64, format: Format, rounded: Rounded) -> Bool {
 // The text that follows the sign is the digits and then the exponent.
 spec fn is_laid_out_by(bits: u64, format: Format, parts: Layout) -> Bool {
   units = parts.exponent - last_of(bits, format)
-  body_of(bits, format)
+  unsigned_text(bits, format)
     == meaning.numeral(number_of(bits, format), units, parts.whole, parts.fraction)
       + meaning.suffix(format.notation, parts.exponent)
 }
@@ -69,6 +66,7 @@ proof fn keeps_its_layout(bits: u64, format: Format, parts: Layout) {
   spec leading = meaning.leading(m, e)
   spec last = last_of(bits, format)
 
+  require not format.percent
   require parts.is_for(format, leading), 0 <= number_of(bits, format) < pow10(leading + 1 - last)
 
   claim is_laid_out_by(bits, format, parts)
@@ -84,7 +82,7 @@ proof fn has_its_size(bits: u64, format: Format, parts: Layout, leading: Int) {
     parts.is_for(format, leading),
     is_laid_out_by(bits, format, parts)
 
-  spec body = body_of(bits, format)
+  spec body = unsigned_text(bits, format)
   spec text = bare_text(bits, format)
   claim body.size == parts.whole + Int(parts.fraction > 0) + parts.fraction + parts.suffix
   claim text == meaning.padded(writing.minus_of(bits), body, format)

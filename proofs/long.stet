@@ -138,7 +138,7 @@ proof fn is_the_text(bits: u64, number: Fixed, places: Size, last_three: Int) {
   require number.is_value_of(bits), places >= 3
   require last_three == rounded_tail(number.fraction, places), last_three < 1000
 
-  spec text = signed(bits, Format { precision: :places(places) })
+  spec text = signed_text(bits, Format { precision: :places(places) })
   spec sign_size = Int(bits >> 63)
   claim text.size == sign_size + number.leading + 2 + places
   claim every i in 0..text.size { text[i] == number.byte_at(places, last_three, i - sign_size) }

@@ -164,7 +164,7 @@ proof fn is_the_text_to_places(bits: u64, fraction: u64, places: Size, count: In
   require count >= 0, digits_of(fraction) < pow10(count)
   require count == 0 or digits_of(fraction) >= pow10(count - 1)
 
-  claim signed_as_shown(bits, format) == laid_out(bits, fraction, places, count)
+  claim signed_text(bits, format) == laid_out(bits, fraction, places, count)
 
   whole = max(count - places, 1)
   if percent {
@@ -187,7 +187,7 @@ proof fn is_the_text_to_digits(
   require mantissa(bits) > 0, places == count - 1 - leading
   require rounded(mantissa(bits), exponent(bits), -places) == digits_of(fraction) < pow10(count)
 
-  claim signed_as_shown(bits, format) == laid_out(bits, fraction, places - shift_if(percent), count)
+  claim signed_text(bits, format) == laid_out(bits, fraction, places - shift_if(percent), count)
 
   if percent {
     scaling.times_a_hundred(mantissa(bits), exponent(bits), -places)

@@ -5,15 +5,10 @@ import ../meaning { exponent, grouped, punctuated, shown_mantissa, shows_only_ze
 import ./numerals { first_position }
 import ./reading
 import ./scaling
-import ./writing { bare_text }
-
-// A finite double's digits, point and exponent, or its percentage's.
-pub spec fn bare_of(bits: u64, format: Format) -> [u8] {
-  meaning.unsigned(shown_mantissa(bits, format), exponent(bits), format)
-}
+import ./writing { bare_text, unsigned_text }
 
 pub spec fn is_shown_negative(bits: u64, format: Format) -> Bool {
-  bits >= 1 << 63 and not (format.unsigned_zero and shows_only_zeros(bare_of(bits, format)))
+  bits >= 1 << 63 and not (format.unsigned_zero and shows_only_zeros(unsigned_text(bits, format)))
 }
 
 pub spec fn separator_count(whole: Int, format: Format) -> Int {
@@ -42,27 +37,27 @@ pub proof fn grouped_by_index(digits: [u8], format: Format) {
   if digits.size > 3 { grouped_by_index(digits[..digits.size - 3], format) }
 }
 
-pub proof fn punctuated_by_index(bare: [u8], format: Format) {
-  spec whole = whole_size(bare)
+pub proof fn punctuated_by_index(unsigned: [u8], format: Format) {
+  spec whole = whole_size(unsigned)
 
   require whole >= 1
 
   spec count = separator_count(whole, format)
-  spec text = punctuated(bare, format)
-  claim text.size == bare.size + count
+  spec text = punctuated(unsigned, format)
+  claim text.size == unsigned.size + count
   claim every i in 0..whole + count {
-    text[i] == grouped_byte(bare[..whole], whole + count - i, format)
+    text[i] == grouped_byte(unsigned[..whole], whole + count - i, format)
   }
 
-  claim every i in whole + count..text.size { text[i] == marked(bare[i - count], format) }
+  claim every i in whole + count..text.size { text[i] == marked(unsigned[i - count], format) }
 }
 
-// A bare number starts with `whole` digits, and can have a point only just after them.
-pub spec fn has_whole_digits(bare: [u8], whole: Int) -> Bool {
-  1 <= whole <= bare.size
-    and whole == whole_size(bare)
-    and (every i in 0..whole { '0' <= bare[i] <= '9' })
-    and every i in whole + 1..bare.size { bare[i] != '.' }
+// An unsigned text starts with `whole` digits, and can have a point only just after them.
+pub spec fn has_whole_digits(unsigned: [u8], whole: Int) -> Bool {
+  1 <= whole <= unsigned.size
+    and whole == whole_size(unsigned)
+    and (every i in 0..whole { '0' <= unsigned[i] <= '9' })
+    and every i in whole + 1..unsigned.size { unsigned[i] != '.' }
 }
 
 pub proof fn parts_are_found(
@@ -75,29 +70,30 @@ pub proof fn parts_are_found(
 ) {
   require whole >= 1, places >= 0
 
-  spec bare = meaning.numeral(number, units, whole, places) + meaning.suffix(format.notation, shown)
-  claim has_whole_digits(bare, whole)
+  spec unsigned =
+    meaning.numeral(number, units, whole, places) + meaning.suffix(format.notation, shown)
+  claim has_whole_digits(unsigned, whole)
   claim if format.notation is :plain {
-    bare.size == whole + Int(places > 0) + places and every i in whole..bare.size {
-      if i == whole { bare[i] == '.' } else { '0' <= bare[i] <= '9' }
+    unsigned.size == whole + Int(places > 0) + places and every i in whole..unsigned.size {
+      if i == whole { unsigned[i] == '.' } else { '0' <= unsigned[i] <= '9' }
     }
   }
 
-  prove whole == bare.size or bare[whole] == '.' or bare[whole] == 'e'
+  prove whole == unsigned.size or unsigned[whole] == '.' or unsigned[whole] == 'e'
 }
 
 pub proof fn has_its_shape(bits: u64, format: Format) {
-  spec bare = bare_of(bits, format)
-  spec whole = whole_size(bare)
-  claim has_whole_digits(bare, whole)
+  spec unsigned = unsigned_text(bits, format)
+  spec whole = whole_size(unsigned)
+  claim has_whole_digits(unsigned, whole)
   claim if format.notation is :plain {
-    every i in whole..bare.size {
-      if i == whole { bare[i] == '.' } else { '0' <= bare[i] <= '9' }
+    every i in whole..unsigned.size {
+      if i == whole { unsigned[i] == '.' } else { '0' <= unsigned[i] <= '9' }
     }
   }
 
   claim if format.notation is :plain and format.precision is :places(count) {
-    bare.size == whole + Int(count > 0) + count
+    unsigned.size == whole + Int(count > 0) + count
   }
 
   (m, twos) = (shown_mantissa(bits, format), exponent(bits))
@@ -114,7 +110,7 @@ pub proof fn zeros_mean_zero(bits: u64, format: Format) {
   spec (m, twos) = (shown_mantissa(bits, format), exponent(bits))
   spec last = meaning.last_position(format, meaning.leading(m, twos))
   spec number = meaning.rounded(m, twos, last)
-  claim shows_only_zeros(bare_of(bits, format)) == (number == 0)
+  claim shows_only_zeros(unsigned_text(bits, format)) == (number == 0)
   claim (number == 0) == (first_position(number, last) == 0 and meaning.digit(number, -last) == '0')
 
   first = first_position(number, last)
@@ -127,6 +123,6 @@ pub proof fn changes_nothing(bits: u64, format: Format) {
   require format.is_bare()
   claim meaning.text(bits, format) == bare_text(bits, format)
 
-  punctuated_by_index(bare_of(bits, format), format)
-  prove punctuated(bare_of(bits, format), format) == bare_of(bits, format)
+  punctuated_by_index(unsigned_text(bits, format), format)
+  prove punctuated(unsigned_text(bits, format), format) == unsigned_text(bits, format)
 }

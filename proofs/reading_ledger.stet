@@ -3,8 +3,8 @@
 
 import ../layout { Format }
 import ../meaning { closing, grouped, opening, punctuated, shows_only_zeros, styled, whole_size }
-import ./punctuation { bare_of, has_whole_digits, marked, separator_count }
-import ./writing
+import ./punctuation { has_whole_digits, marked, separator_count }
+import ./writing { unsigned_text }
 
 pub spec fn is_digit(byte: u8) -> Bool { '0' <= byte <= '9' }
 
@@ -39,8 +39,8 @@ pub spec fn has_nonzero_digit(text: [u8]) -> Bool {
 }
 
 // All that's inside the sign and the padding.
-pub spec fn body_for(bare: [u8], format: Format) -> [u8] {
-  punctuated(bare, format) + meaning.percent_sign(format)
+pub spec fn body_for(unsigned: [u8], format: Format) -> [u8] {
+  punctuated(unsigned, format) + meaning.percent_sign(format)
 }
 
 // Where a number is, in its text.
@@ -72,14 +72,17 @@ pub spec fn is_unsigned(text: [u8]) -> Bool {
   }
 }
 
-pub spec fn is_well_formed(bare: [u8]) -> Bool {
-  has_whole_digits(bare, whole_size(bare)) and is_unsigned(bare) and every i in 0..bare.size {
-    bare[i] != ',' and (bare[i] != 'e' or (i + 1 < bare.size and bare[i + 1] != '.'))
-  }
+pub spec fn is_well_formed(unsigned: [u8]) -> Bool {
+  has_whole_digits(unsigned, whole_size(unsigned))
+    and is_unsigned(unsigned)
+    and every i in 0..unsigned.size {
+      unsigned[i] != ','
+        and (unsigned[i] != 'e' or (i + 1 < unsigned.size and unsigned[i + 1] != '.'))
+    }
 }
 
 pub proof fn is_always_well_formed(bits: u64, format: Format) {
-  claim is_well_formed(bare_of(bits, format))
+  claim is_well_formed(unsigned_text(bits, format))
 
   (m, twos) = (meaning.shown_mantissa(bits, format), meaning.exponent(bits))
   last = meaning.last_position(format, meaning.leading(m, twos))
@@ -89,19 +92,19 @@ pub proof fn is_always_well_formed(bits: u64, format: Format) {
   writing.is_laid_out(m, twos, format, last, first)
 }
 
-pub proof fn reads_the_body(bare: [u8], format: Format) {
-  require is_well_formed(bare)
+pub proof fn reads_the_body(unsigned: [u8], format: Format) {
+  require is_well_formed(unsigned)
 
-  spec body = body_for(bare, format)
+  spec body = body_for(unsigned, format)
   claim is_unsigned(body)
-  claim has_nonzero_digit(body) == not shows_only_zeros(bare)
+  claim has_nonzero_digit(body) == not shows_only_zeros(unsigned)
 
-  punctuation.punctuated_by_index(bare, format)
-  whole = whole_size(bare)
+  punctuation.punctuated_by_index(unsigned, format)
+  whole = whole_size(unsigned)
   count = separator_count(whole, format)
-  prove every i in 0..bare.size {
+  prove every i in 0..unsigned.size {
     at = if i >= whole or count == 0 { i + count } else { i + count - (whole - 1 - i) / 3 }
-    0 <= at < body.size and body[at] == marked(bare[i], format)
+    0 <= at < body.size and body[at] == marked(unsigned[i], format)
   }
 }
 
@@ -138,14 +141,14 @@ proof fn figures_of_marked(text: [u8], mark: u8) {
   if text.size > 0 { figures_of_marked(text[..text.size - 1], mark) }
 }
 
-pub proof fn punctuation_keeps_figures(bare: [u8], format: Format) {
-  require is_well_formed(bare)
+pub proof fn punctuation_keeps_figures(unsigned: [u8], format: Format) {
+  require is_well_formed(unsigned)
 
   spec mark = meaning.mark(format.mark)
-  claim figures(body_for(bare, format), mark) == figures(bare, '.')
+  claim figures(body_for(unsigned, format), mark) == figures(unsigned, '.')
 
-  figures_of_joined(punctuated(bare, format), meaning.percent_sign(format), mark)
-  (whole, rest) = (bare[..whole_size(bare)], bare[whole_size(bare)..])
+  figures_of_joined(punctuated(unsigned, format), meaning.percent_sign(format), mark)
+  (whole, rest) = (unsigned[..whole_size(unsigned)], unsigned[whole_size(unsigned)..])
   figures_of_groups(whole, format)
   figures_of_digits(whole, '.')
   figures_of_marked(rest, mark)
@@ -178,41 +181,47 @@ pub proof fn frame_keeps_figures(is_negative: Bool, body: [u8], format: Format) 
   }
 }
 
-pub proof fn keeps_exponent_sign(is_negative: Bool, bare: [u8], format: Format) {
-  require is_well_formed(bare)
-  claim exponent_sign(styled(is_negative, body_for(bare, format), format)) == exponent_sign(bare)
+pub proof fn keeps_exponent_sign(is_negative: Bool, unsigned: [u8], format: Format) {
+  require is_well_formed(unsigned)
+  claim exponent_sign(styled(is_negative, body_for(unsigned, format), format))
+    == exponent_sign(unsigned)
 
-  body = body_for(bare, format)
+  body = body_for(unsigned, format)
   text = styled(is_negative, body, format)
-  punctuation.punctuated_by_index(bare, format)
+  punctuation.punctuated_by_index(unsigned, format)
   reads_the_frame(is_negative, body, format)
-  offset = body_start(is_negative, body.size, format) + separator_count(whole_size(bare), format)
-  prove every i in whole_size(bare)..bare.size { text[offset + i] == marked(bare[i], format) }
+  offset =
+    body_start(is_negative, body.size, format) + separator_count(whole_size(unsigned), format)
+  prove every i in whole_size(unsigned)..unsigned.size {
+    text[offset + i] == marked(unsigned[i], format)
+  }
+
   prove every i in 0..text.size {
-    text[i] != 'e' or (whole_size(bare) <= i - offset < bare.size and bare[i - offset] == 'e')
+    text[i] != 'e'
+      or (whole_size(unsigned) <= i - offset < unsigned.size and unsigned[i - offset] == 'e')
   }
 }
 
 pub proof fn keeps_figures(bits: u64, format: Format) {
   require meaning.is_finite(bits)
 
-  spec bare = figures(bare_of(bits, format), '.')
+  spec expected = figures(unsigned_text(bits, format), '.')
   spec printed = figures(meaning.text(bits, format), meaning.mark(format.mark))
   claim printed
-    == repeated_byte('0', if format.padding is :zeros { printed.size - bare.size } else { 0 })
-      + bare
-  claim exponent_sign(meaning.text(bits, format)) == exponent_sign(bare_of(bits, format))
+    == repeated_byte('0', if format.padding is :zeros { printed.size - expected.size } else { 0 })
+      + expected
+  claim exponent_sign(meaning.text(bits, format)) == exponent_sign(unsigned_text(bits, format))
 
   is_negative = punctuation.is_shown_negative(bits, format)
   is_always_well_formed(bits, format)
-  punctuation_keeps_figures(bare_of(bits, format), format)
-  frame_keeps_figures(is_negative, body_for(bare_of(bits, format), format), format)
-  keeps_exponent_sign(is_negative, bare_of(bits, format), format)
+  punctuation_keeps_figures(unsigned_text(bits, format), format)
+  frame_keeps_figures(is_negative, body_for(unsigned_text(bits, format), format), format)
+  keeps_exponent_sign(is_negative, unsigned_text(bits, format), format)
 }
 
 // A number has no percent sign but the one that's put after it, and it ends with a digit.
 pub proof fn ends_with_a_digit(bits: u64, format: Format) {
-  spec number = punctuated(bare_of(bits, format), format)
+  spec number = punctuated(unsigned_text(bits, format), format)
   claim number.size >= 1 and is_digit(number[number.size - 1])
   claim every i in 0..number.size { number[i] != '%' }
 
@@ -220,11 +229,11 @@ pub proof fn ends_with_a_digit(bits: u64, format: Format) {
   last = meaning.last_position(format, meaning.leading(m, twos))
   rounded = meaning.rounded(m, twos, last)
   first = if rounded == 0 { 0 } else { last + meaning.digit_count(rounded) - 1 }
-  bare = bare_of(bits, format)
+  unsigned = unsigned_text(bits, format)
   writing.is_laid_out(m, twos, format, last, first)
-  prove is_digit(bare[bare.size - 1])
-  prove every i in 0..bare.size { bare[i] != '%' }
-  punctuation.punctuated_by_index(bare, format)
+  prove is_digit(unsigned[unsigned.size - 1])
+  prove every i in 0..unsigned.size { unsigned[i] != '%' }
+  punctuation.punctuated_by_index(unsigned, format)
 }
 
 pub proof fn counts_percent_signs(text: [u8], at: Int) {
@@ -253,13 +262,13 @@ pub proof fn reads_the_sign(bits: u64, format: Format) {
     not looks_negative(text)
   }
 
-  claim has_nonzero_digit(text) == not shows_only_zeros(bare_of(bits, format))
+  claim has_nonzero_digit(text) == not shows_only_zeros(unsigned_text(bits, format))
 
   is_always_well_formed(bits, format)
-  reads_the_body(bare_of(bits, format), format)
+  reads_the_body(unsigned_text(bits, format), format)
   reads_what_is_styled(
     punctuation.is_shown_negative(bits, format),
-    body_for(bare_of(bits, format), format),
+    body_for(unsigned_text(bits, format), format),
     format,
   )
 }

@@ -1,7 +1,7 @@
 // What the writers claim of a buffer, and the lemmas that they share.
 
 import ../layout { Format, Padding }
-import ../meaning { digit, digit_count, exponent, mantissa, numeral, padded, rounded, scaled }
+import ../meaning { digit, digit_count, exponent, numeral, padded, rounded, scaled }
 import ./numerals { one }
 import ./scaling
 
@@ -20,22 +20,23 @@ pub spec fn puts_or_declines(size: Int, text: [u8], before: [u8], now: [u8]) -> 
 // A double's sign in the default style.
 pub spec fn minus_of(bits: u64) -> [u8] { meaning.opening(:minus, meaning.has_sign_bit(bits)) }
 
-// A finite double's text, without any padding.
-pub spec fn signed(bits: u64, format: Format) -> [u8] {
-  minus_of(bits) + meaning.unsigned(mantissa(bits), exponent(bits), format)
+// A finite number's *unsigned* text is its digits, point and exponent. A percentage's are those of
+// a hundred times the value, with no "%".
+pub spec fn unsigned_text(bits: u64, format: Format) -> [u8] {
+  meaning.unsigned(meaning.shown_mantissa(bits, format), exponent(bits), format)
 }
 
-// The same, but of a hundred times the value for a percentage. It has no "%".
-pub spec fn signed_as_shown(bits: u64, format: Format) -> [u8] {
-  minus_of(bits) + meaning.unsigned(meaning.shown_mantissa(bits, format), exponent(bits), format)
+// Its *signed* text also has any minus, but still no padding.
+pub spec fn signed_text(bits: u64, format: Format) -> [u8] {
+  minus_of(bits) + unsigned_text(bits, format)
 }
 
-// The text without a ledger's choices, which is what all the writers but ledger.stet's give.
+// The whole text in a *bare* format, as `Format.is_bare` defines it, with its sign and padding.
 pub spec fn bare_text(bits: u64, format: Format) -> [u8] {
   opaque
 
   if not meaning.is_finite(bits) { return bare_not_finite(bits, format) }
-  padded(minus_of(bits), meaning.unsigned(mantissa(bits), exponent(bits), format), format)
+  padded(minus_of(bits), unsigned_text(bits, format), format)
 }
 
 pub spec fn bare_not_finite(bits: u64, format: Format) -> [u8] {
@@ -138,11 +139,11 @@ pub proof fn is_plain(m: Int, twos: Int, places: Size, whole: Int) {
 
 // Two formats that round at the same positions give the same text before it's padded.
 pub proof fn asks_the_same(bits: u64, format: Format, other: Format) {
-  require format.notation == other.notation
+  require format.notation == other.notation, format.percent == other.percent
   require format.precision == other.precision
     or format.notation is :scientific
       and format.precision is :places(places)
       and other.precision is :significant(count)
       and count == places + 1
-  claim signed(bits, format) == signed(bits, other)
+  claim signed_text(bits, format) == signed_text(bits, other)
 }
