@@ -227,7 +227,7 @@ test "every width and padding matches the model" (notation: Notation, few: Few) 
 fn check_against_general(bits: u64, format: Format) {
   var actual = [u8('?'); 160], expected = [u8('?'); 160]
   size = write_bits(bits, format, edit actual) catch e { -e.needed }
-  expect size == (write_general(bits, format, edit expected) catch e { -e.needed })
+  expect size == (general.write(bits, format, edit expected) catch e { -e.needed })
   expect actual == expected
 }
 

@@ -11,7 +11,7 @@ part proofs/ledger
 import masks
 import ./blocks { block_digits, highest_block }
 import ./double { Magnitude }
-import ./floatprint { ShortBuffer, write_exponent, write_general }
+import ./general { write_exponent }
 import ./layout { Format, Padding, SignStyle, percent_shift, shift_if }
 import ./meaning {
   exponent, mantissa, percent_sign, punctuated, shows_only_zeros, styled, whole_size,
@@ -24,6 +24,7 @@ import ./proofs/scaling
 import ./proofs/writing { bare_text, has_put, signed_text, unsigned_text }
 import ./quick
 import ./rounding
+import ./short_buffer { ShortBuffer }
 import ./tables { tables }
 
 // For each style in turn, what opens a positive number and a negative one, if anything does.
@@ -162,7 +163,7 @@ simd fn write_from_line(bits: u64, format: Format, edit buffer: [u8]) -> Size fa
   if size == 0 {
     value = double.magnitude_of(bits) else return write_not_finite(bits, format, edit buffer)
     proof is_unpadded(bits, format)
-    size = write_general(bits, Format { ..format, width: 0 }, edit line) catch _ {
+    size = general.write(bits, Format { ..format, width: 0 }, edit line) catch _ {
       return write_blocks(bits, value, format, edit buffer)
     }
   }

@@ -1,6 +1,6 @@
 // How the general way's pieces make up the whole text.
 
-part of floatprint
+part of general
 
 spec fn gap_start(sign_size: Int, gap: Int, format: Format) -> Int {
   spare = max(format.width - sign_size - gap, 0)
