@@ -11,12 +11,14 @@ part proofs/ledger
 import masks
 import ./blocks { block_digits, highest_block }
 import ./double { Magnitude }
+import ./frame { fills_frame, framed_size, gap_start, is_framed }
 import ./general { write_exponent }
-import ./layout { Format, Padding, SignStyle, percent_shift, shift_if }
+import ./layout { Format, percent_shift, shift_if }
 import ./meaning {
   exponent, mantissa, percent_sign, punctuated, shows_only_zeros, styled, whole_size,
 }
 import ./narrow { Aligned, Shuffle, Vector, max_size }
+import ./not_finite
 import ./proofs/punctuation { grouped_byte, has_whole_digits, marked, separator_count }
 import ./proofs/punctuation { is_shown_negative }
 import ./proofs/reading
@@ -26,10 +28,6 @@ import ./quick
 import ./rounding
 import ./short_buffer { ShortBuffer }
 import ./tables { tables }
-
-// For each style in turn, what opens a positive number and a negative one, if anything does.
-const openings: [[u8; 2]; 4] = [[0, '-'], ['+', '-'], [' ', '-'], [0, '(']]
-const closings: [u8; 2] = [' ', ')']
 
 // Percentages have a function of their own, so that other numbers don't pay for them. Each function
 // claims that it returns, since showing that for both at once is slow.
@@ -57,7 +55,7 @@ simd fn write_amount(bits: u64, format: Format, edit buffer: [u8]) -> Size fails
     align(bits, format, false) else return write_from_line(bits, format, edit buffer)
   is_negative = shows_negative(bits, is_zero, format)
   proof is_the_text(bits, format)
-  (start, size) = write_frame(is_negative, body.size, format, edit buffer)
+  (start, size) = frame.write_styled(is_negative, body.size, format, edit buffer)
   _ = narrow.store(tables, body, edit buffer[start..])
   proof fills_frame(
     is_negative,
@@ -84,13 +82,13 @@ simd fn write_percentage(bits: u64, format: Format, edit buffer: [u8]) -> Size f
   }
 
   (body, is_zero) = align(bits, format, true) else {
-    value = double.magnitude_of(bits) else return write_not_finite(bits, format, edit buffer)
+    value = double.magnitude_of(bits) else return not_finite.write_styled(bits, format, edit buffer)
     return write_blocks(bits, value, format, edit buffer)
   }
 
   is_negative = shows_negative(bits, is_zero, format)
   proof is_the_text(bits, format)
-  (start, size) = write_frame(is_negative, body.size + 1, format, edit buffer)
+  (start, size) = frame.write_styled(is_negative, body.size + 1, format, edit buffer)
   _ = narrow.store(tables, body, edit buffer[start..])
   buffer[start + body.size] = '%'
   proof fills_frame(
@@ -161,7 +159,7 @@ simd fn write_from_line(bits: u64, format: Format, edit buffer: [u8]) -> Size fa
   var line = [u8(0); quick.max_unpadded]
   var size = quick.write_unpadded(bits, format, edit line)
   if size == 0 {
-    value = double.magnitude_of(bits) else return write_not_finite(bits, format, edit buffer)
+    value = double.magnitude_of(bits) else return not_finite.write_styled(bits, format, edit buffer)
     proof is_unpadded(bits, format)
     size = general.write(bits, Format { ..format, width: 0 }, edit line) catch _ {
       return write_blocks(bits, value, format, edit buffer)
@@ -275,23 +273,6 @@ fn write_blocks(bits: u64, value: Magnitude, format: Format, edit buffer: [u8]) 
   size
 }
 
-fn write_not_finite(bits: u64, format: Format, edit buffer: [u8]) -> Size fails ShortBuffer {
-  spec text = meaning.not_finite(bits, format)
-  claim if succeeds { result == text.size <= buffer.size }
-  claim if fails ShortBuffer(refusal) { refusal.needed == text.size > buffer.size }
-  claim has_put(text, old buffer, buffer)
-
-  is_nan = double.is_nan(bits)
-  word = if is_nan { "nan" } else { "inf" }
-  is_negative = double.is_negative(bits) and not is_nan
-  sign: SignStyle = if is_nan and format.sign is :plus { :space } else { format.sign }
-  padding: Padding = if format.padding is :zeros { :spaces_before } else { format.padding }
-  spaced = Format { ..format, sign, padding }
-  (start, size) = write_frame(is_negative, word.size, spaced, edit buffer)
-  buffer[start..start + word.size].copy_from(word)
-  size
-}
-
 // `is_zero` is whether a finite number's digits are all zeros, once it's rounded.
 inline fn shows_negative(bits: u64, is_zero: Bool, format: Format) -> Bool {
   double.is_negative(bits) & (not (format.unsigned_zero & is_zero))
@@ -328,7 +309,7 @@ inline fn write_around(
 
   separators = separators_among(whole.size, format)
   grouped_size = whole.size + separators
-  (start, size) = write_frame(is_negative, grouped_size + gap, format, edit buffer)
+  (start, size) = frame.write_styled(is_negative, grouped_size + gap, format, edit buffer)
   write_groups(whole, separators, format.separator.byte, edit buffer[start..start + grouped_size])
   (start + grouped_size, size)
 }
@@ -346,46 +327,4 @@ inline fn write_groups(digits: [u8], count: Int, separator: u8, edit out: [u8]) 
       out[first + 4 * group + 1 + k] = digits[first + 3 * group + k]
     }
   }
-}
-
-// Checks that there's room, and writes the sign and the padding around a gap of `gap` bytes.
-// Returns where the gap starts, and the size of the whole.
-inline fn write_frame(
-  is_negative: Bool,
-  gap: Int,
-  format: Format,
-  edit buffer: [u8],
-) -> (Size, Size) fails ShortBuffer {
-  require gap >= 1
-  spec needed = framed_size(is_negative, gap, format)
-  claim if fails ShortBuffer(refusal) {
-    refusal.needed == needed > buffer.size and buffer == old buffer
-  }
-
-  claim if succeeds {
-    result.0 == gap_start(is_negative, gap, format)
-      and result.1 == needed
-      and is_framed(is_negative, gap, format, old buffer, buffer)
-  }
-
-  opening = openings[Int(format.sign)][Int(is_negative)]
-  opening_size = Int(opening != 0)
-  is_enclosed = format.sign is :parentheses
-  unpadded = opening_size + gap + Int(is_enclosed)
-  size = max(unpadded, format.width)
-  if size > buffer.size { fail ShortBuffer { needed: size } }
-
-  // Filling the whole width is quicker than filling what's spare, whose size is hard to predict.
-  spare = size - unpadded
-  if spare > 0 {
-    buffer[..size].fill(if format.padding is :zeros { '0' } else { ' ' })
-  }
-
-  start = opening_size + if format.padding is :spaces_after { 0 } else { spare }
-
-  // So are signs, so a number with no opening gets one too, in the gap, and writes over it.
-  opening_at = if (format.padding is :zeros) & (opening != 0) { 0 } else { start - opening_size }
-  buffer[opening_at] = opening
-  if is_enclosed { buffer[start + gap] = closings[Int(is_negative)] }
-  (start, size)
 }

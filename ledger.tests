@@ -1,6 +1,6 @@
 import ./exact { Sample }
 import ./floatprint { check, printed_bits }
-import ./layout { Mark, Notation, Precision, Separator }
+import ./layout { Mark, Notation, Precision, Separator, Padding, SignStyle }
 
 const cents = Format { precision: :places(2) }
 

@@ -2,36 +2,6 @@
 
 part of general
 
-spec fn gap_start(sign_size: Int, gap: Int, format: Format) -> Int {
-  spare = max(format.width - sign_size - gap, 0)
-  if format.padding is :spaces_after { sign_size } else { sign_size + spare }
-}
-
-// The sign and the padding are around a gap, and what follows them hasn't changed.
-spec fn is_framed(sign_size: Int, gap: Int, format: Format, before: [u8], now: [u8]) -> Bool {
-  size = max(sign_size + gap, format.width)
-  start = gap_start(sign_size, gap, format)
-  sign_at = if format.padding is :zeros { 0 } else { start - 1 }
-  filler: u8 = if format.padding is :zeros { '0' } else { ' ' }
-  size <= now.size == before.size and every i in 0..now.size {
-    start <= i < start + gap
-      or now[i]
-        == if i >= size {
-          before[i]
-        } else if sign_size == 1 and i == sign_at {
-          '-'
-        } else {
-          filler
-        }
-  }
-}
-
-proof fn fills_frame(sign: [u8], body: [u8], format: Format, before: [u8], now: [u8]) {
-  require sign == "" or sign == "-", is_framed(sign.size, body.size, format, before, now)
-  require appears_at(now, body, gap_start(sign.size, body.size, format))
-  claim has_put(meaning.padded(sign, body, format), before, now)
-}
-
 spec fn last_of(bits: u64, format: Format) -> Int {
   meaning.last_position(format, meaning.leading(mantissa(bits), exponent(bits)))
 }
@@ -87,4 +57,16 @@ proof fn has_its_size(bits: u64, format: Format, parts: Layout, leading: Int) {
   claim body.size == parts.whole + Int(parts.fraction > 0) + parts.fraction + parts.suffix
   claim text == meaning.padded(writing.minus_of(bits), body, format)
   claim text.size == max(Int(bits >= 1 << 63) + body.size, format.width)
+}
+
+proof fn is_all_written(bits: u64, format: Format, before: [u8], now: [u8]) {
+  spec (is_negative, style) = (meaning.has_sign_bit(bits), frame.with_minus(format))
+  spec unsigned = unsigned_text(bits, format)
+
+  require frame.is_framed(is_negative, unsigned.size, style, before, now)
+  require appears_at(now, unsigned, frame.gap_start(is_negative, unsigned.size, style))
+
+  claim has_put(meaning.padded(writing.minus_of(bits), unsigned, format), before, now)
+
+  frame.fills_frame(is_negative, unsigned, style, before, now)
 }
