@@ -1,8 +1,7 @@
 import big { Nat }
-import ./double { Exponent, magnitude_of }
-import ./exact { Sample, bits_of, expand }
-
-fn finite(bits: u64) -> Magnitude { magnitude_of(bits) else panic("not finite") }
+import ./double { Exponent }
+import ./exact { expand }
+import ./helpers { Sample, bits_of, finite }
 
 // Returns a block, and checks that `write_block` writes the same one.
 fn checked_block(value: Magnitude, index: Int) -> Block {

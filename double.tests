@@ -1,6 +1,5 @@
-import ./exact { Sample, bits_of, expand }
-
-fn finite(bits: u64) -> Magnitude { magnitude_of(bits) else panic("not finite") }
+import ./exact { expand }
+import ./helpers { Sample, bits_of, finite }
 
 test "bits are split into a mantissa and an exponent" {
   expect finite(0x3ff0_0000_0000_0000) == Magnitude { mantissa: 1 << 52, exponent: -52 }

@@ -55,18 +55,3 @@ pub fn Expansion.round(self, last: Int) -> Expansion {
 
   Expansion { digits: kept.decimal(), last: if kept.is_zero() { 0 } else { last } }
 }
-
-// A finite double. Generated u64s lean toward small numbers, which would all be subnormal, so this
-// draws the fields apart, and scrambles the fraction. `zeros` clears its low bits, to make ties.
-pub data Sample { is_negative: Bool, biased: Biased, seed: u64, zeros: Zeros }
-
-pub type Biased = u64 where it < 2047
-pub type Zeros = Int where 0 <= it <= 52
-
-pub fn Sample.bits(self) -> u64 {
-  fraction = ((@seed *% 0x9e37_79b9_7f4a_7c15) >> 12 >> @zeros) << @zeros
-  (u64(@is_negative) << 63) | (@biased << 52) | fraction
-}
-
-// The bits of the double that's nearest to a number in text.
-pub fn bits_of(text: Str) -> u64 { (text.to_float() else panic("not a number")).bits() }

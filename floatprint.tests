@@ -1,23 +1,14 @@
-import random
-import ./exact { Sample, bits_of }
-import ./model
+import ./exact
+import ./helpers { Few, Many, Sample, bits_of, check, printed, printed_bits }
 
-pub fn printed_bits(bits: u64, format: Format) -> Text {
-  var buffer = [u8(0); 2048]
-  size = write_bits(bits, format, edit buffer) catch e { panic("{e}") }
-  buffer[..size].utf8_lossy()
-}
-
-fn plain(value: F64, precision: Precision) -> Text {
-  printed_bits(value.bits(), Format { precision })
-}
+fn plain(value: F64, precision: Precision) -> Text { printed(value, Format { precision }) }
 
 fn scientific(value: F64, precision: Precision) -> Text {
-  printed_bits(value.bits(), Format { notation: :scientific, precision })
+  printed(value, Format { notation: :scientific, precision })
 }
 
 fn engineering(value: F64, precision: Precision) -> Text {
-  printed_bits(value.bits(), Format { notation: :engineering, precision })
+  printed(value, Format { notation: :engineering, precision })
 }
 
 test "plain notation, to a number of places" {
@@ -97,7 +88,7 @@ test "zeros, infinities and NaNs" {
 }
 
 fn padded(value: F64, padding: Padding) -> Text {
-  printed_bits(value.bits(), Format { precision: :places(1), width: 6, padding })
+  printed(value, Format { precision: :places(1), width: 6, padding })
 }
 
 test "padding fills out the width" {
@@ -149,32 +140,13 @@ test "a finite number is at least as long as its count and its width" (
   expect needed >= max(count, format.width)
 }
 
-// Compares the text with the model's, in a buffer that's too short, one that just fits, and one
-// with room to spare.
-pub fn check(bits: u64, format: Format) {
-  expected = model.print(bits, format)
-  for room in [0, expected.size - 1, expected.size, expected.size + 32] {
-    var buffer = List.filled(room, u8('?'))
-    if room < expected.size {
-      needed = write_bits(bits, format, edit buffer) catch e { -e.needed }
-      expect needed == -expected.size and buffer.utf8_lossy() == "?".repeat(room)
-    } else {
-      expect write_bits(bits, format, edit buffer) == expected.size
-      expect buffer.utf8_lossy() == expected.pad_end(room, '?')
-    }
-  }
-}
-
 fn check_formats(bits: u64, count: Size) {
   for precision in [Precision.places(count), :significant(count + 1)] {
     for notation in Notation.all { check(bits, Format { notation, precision }) }
   }
 }
 
-type Few = Int where 0 <= it <= 24
-type Many = Int where 0 <= it <= 1100
-
-test "any double matches the model" (sample: Sample, few: Few, many: Many) {
+test "any double matches the model in a bare format" (sample: Sample, few: Few, many: Many) {
   check_formats(sample.bits(), few)
   check_formats(sample.bits(), many)
 }
@@ -219,100 +191,6 @@ test "every width and padding matches the model" (notation: Notation, few: Few) 
   for value in [0.0, -0.0, 1.5, -99.9999, 9.9999e99, -1e-7, -F64.infinity(), 0.0 / 0.0] {
     for width in 0..=32 {
       check(value.bits(), Format { notation, precision: :places(few), width, padding })
-    }
-  }
-}
-
-// The general way is far faster than the model, so these can try many more numbers against it.
-fn check_against_general(bits: u64, format: Format) {
-  var actual = [u8('?'); 160], expected = [u8('?'); 160]
-  size = write_bits(bits, format, edit actual) catch e { -e.needed }
-  expect size == (general.write(bits, format, edit expected) catch e { -e.needed })
-  expect actual == expected
-}
-
-test "the quick writers match the general way at every exponent" (sample: Sample) {
-  set_time_limit(120s)
-  for biased in sample.biased % 16..2047 by 16 {
-    for notation in Notation.all {
-      count = Int(biased / 16 + sample.seed % 19) % 19
-      bits = Sample { ..sample, biased }.bits()
-      check_against_general(bits, Format { notation, precision: :places(count) })
-      check_against_general(bits, Format { notation, precision: :significant(count + 1) })
-    }
-  }
-}
-
-// A decimal tie is seldom a double, but the nearest is so close that a small error would cross it.
-test "the quick writers match the general way beside decimal ties" (seed: u64) {
-  set_time_limit(120s)
-  var rng = random.new(seed)
-  for count in 1..=18 {
-    least = Int(10).pow(count - 1)
-    digits = [least, 10 * least - 1, rng.between(least, 10 * least - 1)][rng.below(3)]
-    last = if rng.chance(0.8) { rng.between(-20, 4) } else { rng.between(-300, 285) }
-    nearest = bits_of("{digits}5e{last - 1}") | (u64(rng.below(2)) << 63)
-    for bits in nearest - 1..=nearest + 1 {
-      check_against_general(bits, Format { precision: :places(max(-last, 0)) })
-      for notation in Notation.all {
-        check_against_general(bits, Format { notation, precision: :significant(count) })
-      }
-    }
-  }
-}
-
-// A fraction's error is largest just below a power of ten, where an error bound that's one unit too
-// small would lose a true tie.
-test "true ties just below a power of ten go to even" {
-  expect engineering(997_679_500_000.0, :places(3)) == "997.680e+09"
-
-  zeros = each(0..9)
-  for kept in 997_000..998_000 {
-    tie = bits_of("{kept}5e{zeros}")
-    for notation in Notation.all {
-      check_against_general(tie, Format { notation, precision: :significant(6) })
-    }
-  }
-}
-
-// A count of digits comes from an estimate for each power of two, and steps up near a power of ten.
-test "the quick writers match the general way wherever a number gets longer" {
-  set_time_limit(120s)
-  places = each(0..16)
-  var edges = List.filled_by(120, n => u64(1023 - 60 + n) << 52)
-  for position in -places..=16 {
-    edges.push(bits_of("1e{position}"))
-    edges.push((F64.from_decimal(1, position) - F64.from_decimal(5, -places - 1)).bits())
-  }
-
-  for edge in edges {
-    for bits in [edge - 1, edge, edge + 1, edge + (1 << 20), (edge + (1 << 20)) | (1 << 63)] {
-      check_against_general(bits, Format { precision: :places(places) })
-      check_against_general(bits, Format { precision: :places(places), width: 8 + Int(bits % 9) })
-      check_against_general(bits, Format { precision: :significant(places + 1) })
-    }
-  }
-}
-
-test "the quick writers match the general way to many places" (sample: Sample) {
-  everyday = Sample { ..sample, biased: 1023 - 15 + sample.seed % 70 }.bits()
-  power = F64.from_decimal(1, Int(sample.biased % 17))
-  for places in 8..=66 {
-    for bits in [everyday, power.bits(), power.bits() - 1, (power - 1.0).bits()] {
-      check_against_general(bits, Format { precision: :places(places) })
-    }
-  }
-}
-
-test "the quick writers match the general way at every width" (
-  sample: Sample,
-  notation: Notation,
-  padding: Padding,
-) {
-  bits = Sample { ..sample, biased: 1023 - 15 + sample.seed % 70 }.bits()
-  for precision in [Precision.places(Int(sample.biased % 66)), :places(2), :significant(4)] {
-    for width in 0..=66 {
-      check_against_general(bits, Format { notation, precision, width, padding })
     }
   }
 }

@@ -1,14 +1,11 @@
-import ./exact { Sample }
-import ./floatprint { check, printed_bits }
-import ./layout { Mark, Notation, Precision, Separator, Padding, SignStyle }
+import ./helpers { Few, Many, Sample, check, printed, printed_bits, told }
+import ./layout { Mark, Notation, Padding, Precision, Separator, SignStyle }
 
 const cents = Format { precision: :places(2) }
 
 const commas = Format { ..cents, separator: :comma }
 const continental = Format { ..cents, separator: :point, mark: :comma }
 const enclosed = Format { ..commas, sign: :parentheses }
-
-fn printed(value: F64, format: Format) -> Text { printed_bits(value.bits(), format) }
 
 fn in_each_style(bits: u64) -> List<Text> {
   SignStyle.all.map(sign => printed_bits(bits, Format { precision: :places(1), sign }))
@@ -84,16 +81,6 @@ test "separators go only among the whole digits" {
   expect printed(1e22, Format { ..commas, precision: :places(0) })
     == "10,000,000,000,000,000,000,000"
   expect printed(12_345.678, Format { ..continental, notation: :engineering }) == "12,35e+03"
-}
-
-// The size that a buffer of this size is told, or none if the number fits or the buffer changes.
-fn told(value: F64, format: Format, room: Size) -> Int? {
-  var buffer = List.filled(room, u8('?'))
-  _ = floatprint.write(value, format, edit buffer) catch short {
-    return if buffer.all(byte => byte == '?') { short.needed } else { none }
-  }
-
-  none
 }
 
 test "a carry can add a separator" {
@@ -275,10 +262,12 @@ fn in_every_style(format: Format) -> List<Format> {
   formats
 }
 
-type Few = Int where 0 <= it <= 24
-type Many = Int where 0 <= it <= 1100
-
-test "any double matches the model" (sample: Sample, format: Format, few: Few, many: Many) {
+test "any double matches the model with any choices" (
+  sample: Sample,
+  format: Format,
+  few: Few,
+  many: Many,
+) {
   everyday = Sample { ..sample, biased: 1023 - 20 + sample.biased % 90 }
   for bits in [sample.bits(), everyday.bits()] {
     for precision in [Precision.places(few), :significant(few + 1), :places(many)] {

@@ -1,7 +1,12 @@
-// floatprint.tests compares what's written with the model. These check that the writers take the
-// numbers that they're for, since one that declined them all would pass there.
+// floatprint.tests compares what's written with the model. These first check that the writers take
+// the numbers that they're for, since one that declined them all would pass there. Then they
+// compare the writers with the general way.
 
-import ./layout { Notation, Precision }
+import random
+import ./floatprint { write_bits }
+import ./general
+import ./helpers { Sample, bits_of, printed }
+import ./layout { Notation, Padding, Precision }
 
 // What's written, which is nothing for a number that's declined.
 fn written(value: F64, format: Format) -> Text {
@@ -69,4 +74,99 @@ test "any of them can be padded" {
   expect written(-1.5, Format { ..format, padding: :zeros }) == "-001.5e+00"
   expect written(1.5, Format { ..format, padding: :zeros }) == "0001.5e+00"
   expect written(-4e15, Format { precision: :places(64), width: 1 }).size == max_unpadded
+}
+
+// The general way is far faster than the model, so these can try many more numbers against it.
+fn check_against_general(bits: u64, format: Format) {
+  var actual = [u8('?'); 160], expected = [u8('?'); 160]
+  size = write_bits(bits, format, edit actual) catch e { -e.needed }
+  expect size == (general.write(bits, format, edit expected) catch e { -e.needed })
+  expect actual == expected
+}
+
+test "the quick writers match the general way at every exponent" (sample: Sample) {
+  set_time_limit(120s)
+  for biased in sample.biased % 16..2047 by 16 {
+    for notation in Notation.all {
+      count = Int(biased / 16 + sample.seed % 19) % 19
+      bits = Sample { ..sample, biased }.bits()
+      check_against_general(bits, Format { notation, precision: :places(count) })
+      check_against_general(bits, Format { notation, precision: :significant(count + 1) })
+    }
+  }
+}
+
+// A decimal tie is seldom a double, but the nearest is so close that a small error would cross it.
+test "the quick writers match the general way beside decimal ties" (seed: u64) {
+  set_time_limit(120s)
+  var rng = random.new(seed)
+  for count in 1..=18 {
+    least = Int(10).pow(count - 1)
+    digits = [least, 10 * least - 1, rng.between(least, 10 * least - 1)][rng.below(3)]
+    last = if rng.chance(0.8) { rng.between(-20, 4) } else { rng.between(-300, 285) }
+    nearest = bits_of("{digits}5e{last - 1}") | (u64(rng.below(2)) << 63)
+    for bits in nearest - 1..=nearest + 1 {
+      check_against_general(bits, Format { precision: :places(max(-last, 0)) })
+      for notation in Notation.all {
+        check_against_general(bits, Format { notation, precision: :significant(count) })
+      }
+    }
+  }
+}
+
+// A fraction's error is largest just below a power of ten, where an error bound that's one unit too
+// small would lose a true tie.
+test "true ties just below a power of ten go to even" {
+  expect printed(997_679_500_000.0, Format { notation: :engineering, precision: :places(3) })
+    == "997.680e+09"
+
+  zeros = each(0..9)
+  for kept in 997_000..998_000 {
+    tie = bits_of("{kept}5e{zeros}")
+    for notation in Notation.all {
+      check_against_general(tie, Format { notation, precision: :significant(6) })
+    }
+  }
+}
+
+// A count of digits comes from an estimate for each power of two, and steps up near a power of ten.
+test "the quick writers match the general way wherever a number gets longer" {
+  set_time_limit(120s)
+  places = each(0..16)
+  var edges = List.filled_by(120, n => u64(1023 - 60 + n) << 52)
+  for position in -places..=16 {
+    edges.push(bits_of("1e{position}"))
+    edges.push((F64.from_decimal(1, position) - F64.from_decimal(5, -places - 1)).bits())
+  }
+
+  for edge in edges {
+    for bits in [edge - 1, edge, edge + 1, edge + (1 << 20), (edge + (1 << 20)) | (1 << 63)] {
+      check_against_general(bits, Format { precision: :places(places) })
+      check_against_general(bits, Format { precision: :places(places), width: 8 + Int(bits % 9) })
+      check_against_general(bits, Format { precision: :significant(places + 1) })
+    }
+  }
+}
+
+test "the quick writers match the general way to many places" (sample: Sample) {
+  everyday = Sample { ..sample, biased: 1023 - 15 + sample.seed % 70 }.bits()
+  power = F64.from_decimal(1, Int(sample.biased % 17))
+  for places in 8..=66 {
+    for bits in [everyday, power.bits(), power.bits() - 1, (power - 1.0).bits()] {
+      check_against_general(bits, Format { precision: :places(places) })
+    }
+  }
+}
+
+test "the quick writers match the general way at every width" (
+  sample: Sample,
+  notation: Notation,
+  padding: Padding,
+) {
+  bits = Sample { ..sample, biased: 1023 - 15 + sample.seed % 70 }.bits()
+  for precision in [Precision.places(Int(sample.biased % 66)), :places(2), :significant(4)] {
+    for width in 0..=66 {
+      check_against_general(bits, Format { notation, precision, width, padding })
+    }
+  }
 }

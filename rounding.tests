@@ -1,8 +1,8 @@
-import ./double { magnitude_of }
-import ./exact { Sample, bits_of, expand }
+import ./exact { expand }
+import ./helpers { Sample, bits_of, finite }
 
 fn round_bits(bits: u64, last: Int) -> Rounded {
-  value = magnitude_of(bits) else panic("not finite")
+  value = finite(bits)
   round(value, value.leading_position(), last)
 }
 

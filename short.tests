@@ -1,9 +1,9 @@
 import big { Nat }
-import ./double { magnitude_of }
-import ./exact { Sample, bits_of, expand }
+import ./exact { expand }
+import ./helpers { Sample, bits_of, finite }
 
 fn shortcut(bits: u64, last: Int) -> u64? {
-  value = magnitude_of(bits) else panic("not finite")
+  value = finite(bits)
   round(value, value.leading_position(), last)
 }
 
