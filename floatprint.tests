@@ -1,5 +1,5 @@
 import ./exact
-import ./helpers { Few, Many, Sample, bits_of, check, printed, printed_bits }
+import ./helpers { Band, Few, Many, Sample, bits_of, check, printed, printed_bits }
 
 fn plain(value: F64, precision: Precision) -> Text { printed(value, Format { precision }) }
 
@@ -151,9 +151,14 @@ test "any double matches the model in a bare format" (sample: Sample, few: Few, 
   check_formats(sample.bits(), many)
 }
 
+// These are about 10^-21 to 10^21. To a few places, they run from numbers that round to zero up to
+// those with more digits than fit in a word.
+const everyday = Band { low: -70, high: 70 }
+
 test "doubles of everyday sizes match the model" (sample: Sample) {
-  everyday = Sample { ..sample, biased: 1023 - 70 + sample.biased % 140 }
-  for count in 0..=24 { check_formats(everyday.bits(), count) }
+  for count in 0..=24 {
+    check_formats(sample.bits_in(everyday, sample.biased), count)
+  }
 }
 
 test "the extremes match the model" {

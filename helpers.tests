@@ -16,6 +16,18 @@ pub fn Sample.bits(self) -> u64 {
   (u64(@is_negative) << 63) | (@biased << 52) | fraction
 }
 
+// The doubles from 2^low up to 2^high. Few samples are in any one band, so a test moves them there.
+pub data Band { low: Int, high: Int }
+
+// The sample's bits, with the one of the band's exponents that `pick` chooses.
+pub fn Sample.bits_in(self, band: Band, pick: u64) -> u64 {
+  power = band.low + Int(pick % u64(band.high - band.low))
+  Sample { ..self, biased: biased_for(power) }.bits()
+}
+
+// The exponent that's stored for 2^power.
+pub fn biased_for(power: Int) -> Biased { Biased(1023 + power) }
+
 // The bits of the double that's nearest to a number in text.
 pub fn bits_of(text: Str) -> u64 { (text.to_float() else panic("not a number")).bits() }
 

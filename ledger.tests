@@ -1,4 +1,4 @@
-import ./helpers { Few, Many, Sample, check, printed, printed_bits, told }
+import ./helpers { Band, Few, Many, Sample, check, printed, printed_bits, told }
 import ./layout { Mark, Notation, Padding, Precision, Separator, SignStyle }
 
 const cents = Format { precision: :places(2) }
@@ -262,16 +262,20 @@ fn in_every_style(format: Format) -> List<Format> {
   formats
 }
 
+// These are about 10^-6 to 10^21, from amounts that round to zero up to those too long for a
+// vector.
+const amounts = Band { low: -20, high: 70 }
+
 test "any double matches the model with any choices" (
   sample: Sample,
   format: Format,
   few: Few,
   many: Many,
 ) {
-  everyday = Sample { ..sample, biased: 1023 - 20 + sample.biased % 90 }
-  for bits in [sample.bits(), everyday.bits()] {
+  width = many % 40  // Some numbers are then padded, and others are too long to be.
+  for bits in [sample.bits(), sample.bits_in(amounts, sample.biased)] {
     for precision in [Precision.places(few), :significant(few + 1), :places(many)] {
-      check(bits, Format { ..format, precision, width: many % 40 })
+      check(bits, Format { ..format, precision, width })
     }
   }
 }
@@ -340,11 +344,12 @@ test "so do percentages, to 11 places" {
 
 test "numbers of every length in and around a vector match the model" (format: Format) {
   set_time_limit(120s)
+  width = format.width % 24  // These are on both sides of a vector's 16 bytes.
   for position in -3..16 {
     for count in [0, 1, 2, 5, 10, 13] {
       bits = (F64.from_decimal(1_234_567_891_234, position - 12)).bits() | (u64(count % 2) << 63)
       for precision in [Precision.places(count), :significant(count + 1)] {
-        check(bits, Format { ..format, notation: :plain, precision, width: format.width % 24 })
+        check(bits, Format { ..format, notation: :plain, precision, width })
       }
     }
   }

@@ -5,7 +5,7 @@
 import random
 import ./floatprint { write_bits }
 import ./general
-import ./helpers { Sample, bits_of, printed }
+import ./helpers { Band, Sample, biased_for, bits_of, printed }
 import ./layout { Notation, Padding, Precision }
 
 // What's written, which is nothing for a number that's declined.
@@ -84,6 +84,8 @@ fn check_against_general(bits: u64, format: Format) {
   expect actual == expected
 }
 
+// Each run takes every 16th exponent, from one that's drawn. The count steps through 0 to 18, which
+// is past the 17 digits that exponential.stet takes.
 test "the quick writers match the general way at every exponent" (sample: Sample) {
   set_time_limit(120s)
   for biased in sample.biased % 16..2047 by 16 {
@@ -133,7 +135,10 @@ test "true ties just below a power of ten go to even" {
 test "the quick writers match the general way wherever a number gets longer" {
   set_time_limit(120s)
   places = each(0..16)
-  var edges = List.filled_by(120, n => u64(1023 - 60 + n) << 52)
+
+  // To these places, 2^-60 rounds to zero, and 2^59 is too large for any quick writer.
+  var edges = List<u64>()
+  for power in -60..60 { edges.push(biased_for(power) << 52) }
   for position in -places..=16 {
     edges.push(bits_of("1e{position}"))
     edges.push((F64.from_decimal(1, position) - F64.from_decimal(5, -places - 1)).bits())
@@ -141,29 +146,35 @@ test "the quick writers match the general way wherever a number gets longer" {
 
   for edge in edges {
     for bits in [edge - 1, edge, edge + 1, edge + (1 << 20), (edge + (1 << 20)) | (1 << 63)] {
+      width = 8 + Int(bits % 9)  // narrow.stet writes columns of 8 to 16 bytes.
       check_against_general(bits, Format { precision: :places(places) })
-      check_against_general(bits, Format { precision: :places(places), width: 8 + Int(bits % 9) })
+      check_against_general(bits, Format { precision: :places(places), width })
       check_against_general(bits, Format { precision: :significant(places + 1) })
     }
   }
 }
 
+// long.stet takes numbers from 2^-12 up to 2^52, and these go three powers of two past each end.
+const around_long = Band { low: -15, high: 55 }
+
+// It takes 9 to 64 places and up to 16 whole digits, so those go just past its limits too.
 test "the quick writers match the general way to many places" (sample: Sample) {
-  everyday = Sample { ..sample, biased: 1023 - 15 + sample.seed % 70 }.bits()
+  drawn = sample.bits_in(around_long, sample.seed)
   power = F64.from_decimal(1, Int(sample.biased % 17))
   for places in 8..=66 {
-    for bits in [everyday, power.bits(), power.bits() - 1, (power - 1.0).bits()] {
+    for bits in [drawn, power.bits(), power.bits() - 1, (power - 1.0).bits()] {
       check_against_general(bits, Format { precision: :places(places) })
     }
   }
 }
 
+// The drawn places and the widths go just past 64, which is the most of either that's taken.
 test "the quick writers match the general way at every width" (
   sample: Sample,
   notation: Notation,
   padding: Padding,
 ) {
-  bits = Sample { ..sample, biased: 1023 - 15 + sample.seed % 70 }.bits()
+  bits = sample.bits_in(around_long, sample.seed)
   for precision in [Precision.places(Int(sample.biased % 66)), :places(2), :significant(4)] {
     for width in 0..=66 {
       check_against_general(bits, Format { notation, precision, width, padding })

@@ -31,6 +31,8 @@ test "every scale is its power of ten, rounded down to 128 bits" {
   }
 }
 
+// Each run takes every 8th exponent, from one that's drawn. The count of digits steps through -1,
+// which rounds to zero, to 19, which is one too many for the shortcut.
 test "an answer is always the full expansion's, at every exponent" (sample: Sample) {
   set_time_limit(120s)
   for biased in sample.biased % 8..2047 by 8 {
