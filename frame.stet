@@ -4,14 +4,21 @@
 
 part proofs/frame
 
+import ./double
 import ./layout { Format }
-import ./meaning { styled }
+import ./meaning { percent_sign, styled }
+import ./proofs/punctuation { is_shown_negative, punctuated_text }
 import ./proofs/writing { has_put }
 import ./short_buffer { ShortBuffer }
 
 // For each style in turn, what opens a positive number and a negative one, if anything does.
 const openings: [[u8; 2]; 4] = [[0, '-'], ['+', '-'], [' ', '-'], [0, '(']]
 const closings: [u8; 2] = [' ', ')']
+
+// `is_zero` is whether a finite number's digits are all zeros, once it's rounded.
+pub inline fn shows_negative(bits: u64, is_zero: Bool, format: Format) -> Bool {
+  double.is_negative(bits) & (not (format.unsigned_zero & is_zero))
+}
 
 // Writes the frame in any sign style.
 pub inline fn write_styled(

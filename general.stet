@@ -31,7 +31,7 @@ pub simd fn write(bits: u64, format: Format, edit buffer: [u8]) -> Size fails Sh
   leading = value.leading_position()
   last = layout.last_position(format, leading)
   digits = short.round(value, leading, last)
-    else return write_blocks(bits, rounding.round(value, leading, last), format, edit buffer)
+    else return write_bare_blocks(bits, rounding.round(value, leading, last), format, edit buffer)
 
   parts = layout.arrange(format, leading)
   proof keeps_its_layout(bits, format, parts)
@@ -46,7 +46,9 @@ pub simd fn write(bits: u64, format: Format, edit buffer: [u8]) -> Size fails Sh
   size
 }
 
-fn write_blocks(bits: u64, rounded: Rounded, format: Format, edit buffer: [u8]) -> Size
+// from_blocks.stet does this job for other formats. This copy is kept for speed, since a bare
+// number's whole digits need no separators, and so can go straight into the buffer.
+fn write_bare_blocks(bits: u64, rounded: Rounded, format: Format, edit buffer: [u8]) -> Size
     fails ShortBuffer {
   spec number = number_of(bits, format)
   spec last = last_of(bits, format)
@@ -83,6 +85,7 @@ fn write_blocks(bits: u64, rounded: Rounded, format: Format, edit buffer: [u8]) 
   size
 }
 
+// Fills `out` with the exponent, if the layout has one.
 pub inline fn write_exponent(parts: Layout, edit out: [u8]) {
   spec suffix = meaning.suffix(:scientific, parts.exponent)
   claim if out.size == parts.suffix == suffix.size { out == suffix }

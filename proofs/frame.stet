@@ -66,3 +66,12 @@ pub proof fn fills_frame(is_negative: Bool, body: [u8], format: Format, before: 
   require appears_at(now, body, gap_start(is_negative, body.size, format))
   claim has_put(styled(is_negative, body, format), before, now)
 }
+
+pub proof fn is_the_text(bits: u64, format: Format) {
+  require meaning.is_finite(bits)
+
+  spec is_negative = is_shown_negative(bits, format)
+  spec body = punctuated_text(bits, format) + percent_sign(format)
+  claim meaning.text(bits, format) == styled(is_negative, body, format)
+  claim meaning.text(bits, format).size == framed_size(is_negative, body.size, format)
+}

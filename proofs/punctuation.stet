@@ -7,6 +7,11 @@ import ./reading
 import ./scaling
 import ./writing { bare_text, unsigned_text }
 
+// A finite number's unsigned text, with its separators and its mark.
+pub spec fn punctuated_text(bits: u64, format: Format) -> [u8] {
+  punctuated(unsigned_text(bits, format), format)
+}
+
 pub spec fn is_shown_negative(bits: u64, format: Format) -> Bool {
   bits >= 1 << 63 and not (format.unsigned_zero and shows_only_zeros(unsigned_text(bits, format)))
 }
