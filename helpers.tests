@@ -38,6 +38,13 @@ pub fn finite(bits: u64) -> Magnitude { magnitude_of(bits) else panic("not finit
 pub type Few = Int where 0 <= it <= 24
 pub type Many = Int where 0 <= it <= 1100
 
+pub const cents = Format { precision: :places(2) }
+pub const commas = Format { ..cents, separator: :comma }
+pub const continental = Format { ..cents, separator: :point, mark: :comma }
+pub const enclosed = Format { ..commas, sign: :parentheses }
+pub const unsigned = Format { ..cents, unsigned_zero: true }
+pub const percent = Format { ..cents, percent: true }
+
 pub fn printed_bits(bits: u64, format: Format) -> Text {
   var buffer = [u8(0); 2048]
   size = write_bits(bits, format, edit buffer) catch e { panic("{e}") }

@@ -1,11 +1,6 @@
 import ./helpers { Band, Few, Many, Sample, check, printed, printed_bits, told }
+import ./helpers { cents, commas, continental, enclosed, percent, unsigned }
 import ./layout { Mark, Notation, Padding, Precision, Separator, SignStyle }
-
-const cents = Format { precision: :places(2) }
-
-const commas = Format { ..cents, separator: :comma }
-const continental = Format { ..cents, separator: :point, mark: :comma }
-const enclosed = Format { ..commas, sign: :parentheses }
 
 fn in_each_style(bits: u64) -> List<Text> {
   SignStyle.all.map(sign => printed_bits(bits, Format { precision: :places(1), sign }))
@@ -114,8 +109,6 @@ test "a ledger's column" {
   }
 }
 
-const unsigned = Format { ..cents, unsigned_zero: true }
-
 test "unsigned zero takes the sign only from a number that shows nothing but zeros" {
   expect printed(-0.004, unsigned) == "0.00" and printed(-0.0, unsigned) == "0.00"
   expect printed(-0.5, Format { ..unsigned, precision: :places(0) }) == "0"
@@ -152,8 +145,6 @@ test "the longest amounts" {
   check((-F64.max_value()).bits(), Format { ..enclosed, percent: true })
   expect told(-1234.5, Format { ..enclosed, precision: :places(1 << 56) }, 99) == (1 << 56) + 8
 }
-
-const percent = Format { ..cents, percent: true }
 
 test "a percentage is a hundred times the value" {
   expect printed(0.1234, percent) == "12.34%"
@@ -317,40 +308,6 @@ test "every count of whole digits matches the model" {
   for bits in [power.bits() - 1, power.bits(), (power * -1.234_567_891).bits()] {
     for precision in [Precision.places(0), :places(2), :significant(5)] {
       check(bits, Format { ..continental, precision, sign: :parentheses })
-    }
-  }
-}
-
-// What's laid out in a vector, which is nothing for a number that's declined.
-fn aligned(value: F64, format: Format) -> Text {
-  (body, _) = align(value.bits(), format, format.percent) else return ""
-  body.text[max_size - body.size..].utf8_lossy()
-}
-
-test "amounts of up to 16 bytes stay in a vector" {
-  expect aligned(-1_234_567_890.12, enclosed) == "1,234,567,890.12"
-  expect aligned(1234.5, continental) == "1.234,50" and aligned(-0.0, unsigned) == "0.00"
-  expect aligned(1.2e11, Format { ..commas, precision: :significant(2) }) == "120,000,000,000"
-  expect aligned(1.2e12, Format { ..commas, precision: :significant(2) }) == ""
-}
-
-test "so do percentages, to 11 places" {
-  expect aligned(0.1234, percent) == "12.34" and aligned(-0.0, percent) == "0.00"
-  expect aligned(-12_345_678.9012, Format { ..enclosed, percent: true }) == "1,234,567,890.12"
-  expect aligned(12.3456, Format { ..percent, precision: :significant(2) }) == "1200"
-  expect aligned(0.05, Format { ..percent, precision: :places(11) }) == "5.00000000000"
-  expect aligned(0.0005, Format { ..percent, precision: :places(12) }) == ""
-}
-
-test "numbers of every length in and around a vector match the model" (format: Format) {
-  set_time_limit(120s)
-  width = format.width % 24  // These are on both sides of a vector's 16 bytes.
-  for position in -3..16 {
-    for count in [0, 1, 2, 5, 10, 13] {
-      bits = (F64.from_decimal(1_234_567_891_234, position - 12)).bits() | (u64(count % 2) << 63)
-      for precision in [Precision.places(count), :significant(count + 1)] {
-        check(bits, Format { ..format, notation: :plain, precision, width })
-      }
     }
   }
 }

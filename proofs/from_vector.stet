@@ -1,6 +1,6 @@
-// How a ledger's pieces make up the whole text.
+// Why the vector's lanes hold the punctuated text.
 
-part of ledger
+part of from_vector
 
 // What a vector that holds a plain number says about its text.
 proof fn reads_the_vector(bits: u64, format: Format, number: Aligned) {
@@ -38,9 +38,4 @@ proof fn lanes_are_punctuated(unsigned: [u8], format: Format, number: Aligned) {
   }
 
   punctuation.punctuated_by_index(unsigned, format)
-}
-
-proof fn is_unpadded(bits: u64, format: Format) {
-  require meaning.is_finite(bits)
-  claim bare_text(bits, Format { ..format, width: 0 }) == signed_text(bits, format)
 }
