@@ -8,6 +8,7 @@ import ./general
 import ./layout
 import ./ledger
 import ./meaning
+import ./percentage
 import ./proofs/punctuation
 import ./quick
 import ./short_buffer
@@ -57,7 +58,11 @@ pub inline fn write_bits(bits: u64, format: Format, edit buffer: [u8]) -> Size f
   claim if succeeds { format.width <= result <= buffer.size }
   claim if succeeds { buffer[result..] == (old buffer)[result..] }
 
-  if not format.is_bare() { return ledger.write(bits, format, edit buffer) }
+  if not format.is_bare() {
+    if format.percent { return percentage.write(bits, format, edit buffer) }
+    return ledger.write(bits, format, edit buffer)
+  }
+
   proof punctuation.changes_nothing(bits, format)
   size = quick.write(bits, format, edit buffer)
   if size == 0 { return general.write(bits, format, edit buffer) }

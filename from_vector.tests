@@ -14,7 +14,7 @@ test "amounts of up to 16 bytes stay in a vector" {
   expect aligned(1.2e12, Format { ..commas, precision: :significant(2) }) == ""
 }
 
-test "so do percentages, to 11 places" {
+test "percentages stay in a vector, to 11 places" {
   expect aligned(0.1234, percent) == "12.34" and aligned(-0.0, percent) == "0.00"
   expect aligned(-12_345_678.9012, Format { ..enclosed, percent: true }) == "1,234,567,890.12"
   expect aligned(12.3456, Format { ..percent, precision: :significant(2) }) == "1200"

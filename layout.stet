@@ -63,8 +63,8 @@ pub fn Format.with_punctuation(self, separator: Separator, mark: Mark) -> Format
   Format { ..self, separator, mark }
 }
 
-// Whether it makes none of the choices that ledger.stet is for. Every number pays for this test,
-// so it takes one branch, and relies on each default being its type's first case.
+// A *bare* format makes none of a ledger's choices, and isn't a percentage. Every number pays for
+// this test, so it takes one branch, and relies on each default being its type's first case.
 internal inline fn Format.is_bare(self) -> Bool {
   claim result
     == (@mark is :point
