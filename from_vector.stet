@@ -59,8 +59,10 @@ pub inline fn write(bits: u64, body: Body, format: Format, percent: Bool, edit b
   proof if is_valid { frame.is_the_text(bits, format) }
   gap = body.aligned.size + Int(percent)
   (start, size) = frame.write_styled(is_negative, gap, format, edit buffer)
-  _ = narrow.store(tables, body.aligned, edit buffer[start..])
+
+  // The "%" goes in first, which saves a jump after the store.
   if percent { buffer[start + body.aligned.size] = '%' }
+  _ = narrow.store(tables, body.aligned, edit buffer[start..])
   spec inside = punctuated_text(bits, format) + percent_sign(format)
   proof if is_valid {
     frame.fills_frame(is_negative, inside, format, old buffer, buffer)
