@@ -2,12 +2,10 @@
 
 import floatprint { Format }
 import random
-import system { Env }
+import ../support/arguments
 
 const count = 5_000_000
 const rounds = 3
-
-data BadArgument { argument: Text }
 
 // Writes the values one after another, as a report would, and prints the best round's time.
 fn time(name: Str, values: [F64], format: Format) {
@@ -33,7 +31,7 @@ fn time(name: Str, values: [F64], format: Format) {
 }
 
 fn main() {
-  if Env.args().first() is some(argument) { fail BadArgument { argument: "{argument}" } }
+  arguments.refuse_any()
 
   var rng = random.new(1)
   amounts = List.filled_by(count, _ => (rng.float() - 0.5) * F64(10).powi(1 + rng.below(8)))

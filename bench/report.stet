@@ -5,9 +5,11 @@
 // A format is NOTATION:places|significant:COUNT:WIDTH. With --print, the report goes to standard
 // output, once, so that two builds can be compared. Any other argument is refused.
 
-import floatprint { DigitCount, Format, Notation }
+import floatprint { Format }
 import random { Rng }
 import system { Env, Stdout }
+import ../support/arguments { BadArgument }
+import ../support/format_words
 
 const rows = 1_000_000
 const columns = 10
@@ -33,21 +35,12 @@ const usual_formats: List<Text> = [
 
 data Options { formats: List<Format>, should_print: Bool }
 
-data BadArgument { argument: Text }
 data BadFormats {}
 data RowTooLong { needed: Int }
 
 fn parse_format(text: Str) -> Format? {
   [notation, kind, count, width] = text.split(':').list() else return none
-  Format {
-    notation: try Notation.from_name(notation),
-    precision: match kind {
-      "places" => :places(try Size.of(try count.to_int()))
-      "significant" => :significant(try DigitCount.of(try count.to_int()))
-      else => return none
-    },
-    width: try Size.of(try width.to_int()),
-  }
+  format_words.parse(notation, kind, count, width)
 }
 
 fn parse_arguments(args: [Text]) -> Options {

@@ -1,3 +1,4 @@
+import floatprint { Notation }
 import system { FakeStdout }
 
 // What a report prints through a page of this size, and whether it finished.

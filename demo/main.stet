@@ -1,7 +1,7 @@
 // Prints a small report, with each line built in one buffer on the stack.
 
 import floatprint { Format }
-import system { Env }
+import ../support/arguments
 
 const columns = [
   Format { precision: :places(2), width: 16 },
@@ -24,8 +24,6 @@ const percentage_columns = [
   Format { precision: :significant(2), width: 16, percent: true, sign: :plus },
 ]
 
-data BadArgument { argument: Text }
-
 fn print_row(value: F64, formats: [Format]) {
   var line = [u8(0); 80], size = 0
   for format in formats { size += floatprint.write(value, format, edit line[size..]) }
@@ -46,7 +44,7 @@ fn print_in_full(value: F64, places: Size) {
 }
 
 fn main() {
-  if Env.args().first() is some(argument) { fail BadArgument { argument: "{argument}" } }
+  arguments.refuse_any()
 
   Console.print("        2 places        3 digits  scientific engineering")
   for value in [0.125, 0.375, 2.675, 9.996, -999.9, 0.000_047, 299_792_458.0] {

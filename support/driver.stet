@@ -5,27 +5,21 @@
 //
 // It has no limit of its own on a count or a width, since only tests use it.
 
-import floatprint { DigitCount, Format, Mark, Notation, Padding, Separator, SignStyle }
+import floatprint { Format, Mark, Padding, Separator, SignStyle }
 import io
-import system { Env }
+import ./arguments
+import ./format_words
 
 type Zero = signed | unsigned
 type Unit = value | percent
 
-data BadArgument { argument: Text }
 data BadLine { number: Int }
 
 fn parse(line: Str) -> (u64, Format)? {
   [bits, notation, kind, count, width, padding, separator, mark, sign, zero, unit] =
     line.words().list() else return none
   format = Format {
-    notation: try Notation.from_name(notation),
-    precision: match kind {
-      "places" => :places(try Size.of(try count.to_int()))
-      "significant" => :significant(try DigitCount.of(try count.to_int()))
-      else => return none
-    },
-    width: try Size.of(try width.to_int()),
+    ..try format_words.parse(notation, kind, count, width),
     padding: try Padding.from_name(padding),
     sign: try SignStyle.from_name(sign),
     unsigned_zero: (try Zero.from_name(zero)) is :unsigned,
@@ -37,7 +31,7 @@ fn parse(line: Str) -> (u64, Format)? {
 }
 
 fn main() {
-  if Env.args().first() is some(argument) { fail BadArgument { argument: "{argument}" } }
+  arguments.refuse_any()
 
   var buffer = List<u8>()
   for index, line in io.read_stdin().utf8_lossy().lines() {
