@@ -9,8 +9,11 @@ import local/floatprint { Format }
 fn main() {
   var buffer = [u8(0); 32]
   size = floatprint.write(9.996, Format { precision: :places(2), width: 8 }, edit buffer)
-  Console.print(buffer[..size].utf8_lossy())  // "   10.00"
+  Console.print(buffer[..size].utf8_lossy())
 }
+```
+```text
+   10.00
 ```
 
 `write` puts the number at the start of the buffer, in ASCII, and returns its size. `write_bits` does the same for a double's 64 bits. If the buffer is too short, they write nothing and fail with `ShortBuffer { needed }`, so an empty buffer measures a number. demo/main.stet builds the lines of a report, a ledger and a table of percentages, and grows a buffer when it has to.

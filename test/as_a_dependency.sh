@@ -1,5 +1,5 @@
 #!/bin/sh
-# Adds the package to a new program, and releases README.md's examples.
+# Adds the package to a new program, and releases and runs each of README.md's examples.
 set -eu
 
 if [ $# -gt 0 ]; then
@@ -23,20 +23,19 @@ cd report
 stet add "$package" local/floatprint
 rm -f src/main.tests
 
-# Prints README.md's Nth block in a language.
-block() {
-  awk -v fence="\`\`\`$1" -v wanted="$2" '
-    /^```/ { is_inside = $0 == fence && ++seen == wanted; next }
-    is_inside
-  ' "$package/README.md"
-}
+# Each `stet` block is an example, and a `text` block straight after it is what it prints.
+awk -v folder="$scratch" '
+  $0 == "```stet" { example = folder "/line-" NR; file = example ".stet"; next }
+  $0 == "```text" && ended == NR - 1 { file = example ".txt"; next }
+  /^```/ { if (file ~ /\.stet$/) ended = NR; file = ""; next }
+  file { print > file }
+' "$package/README.md"
 
-block stet 1 > src/main.stet
-stet release
-test "$(out/main)" = "   10.00"
-
-for example in 2 3; do
-  block stet "$example" > src/main.stet
+# This fails if there are no examples, or if one doesn't show what it prints.
+for example in "$scratch"/line-*.stet; do
+  echo "README.md's example at $(basename "$example" .stet)"
+  cp "$example" src/main.stet
   stet release
-  test "$(out/main)" = "$(block text $((example - 1)))"
+  out/main > "$scratch/printed"
+  diff "${example%.stet}.txt" "$scratch/printed"
 done
