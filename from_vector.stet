@@ -55,8 +55,9 @@ pub inline fn write(bits: u64, body: Body, format: Format, percent: Bool, edit b
   claim if is_valid and fails ShortBuffer(refusal) { refusal.needed == text.size > buffer.size }
   claim if is_valid { has_put(text, old buffer, buffer) }
 
-  is_negative = frame.shows_negative(bits, body.is_zero, format)
+  // The text is this body and any "%", in a frame.
   proof if is_valid { frame.is_the_text(bits, format) }
+  is_negative = frame.shows_negative(bits, body.is_zero, format)
   gap = body.aligned.size + Int(percent)
   (start, size) = frame.write_styled(is_negative, gap, format, edit buffer)
 

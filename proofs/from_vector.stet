@@ -11,8 +11,6 @@ proof fn reads_the_vector(bits: u64, format: Format, number: Aligned) {
   claim whole_size(unsigned) == unsigned.size - number.tail >= 1
   claim every i in 0..unsigned.size { unsigned[i] == number.text[max_size - unsigned.size + i] }
   claim shows_only_zeros(unsigned) == every k in 0..max_size { number.text[k] <= '0' }
-
-  punctuation.has_its_shape(bits, format)
 }
 
 // What `punctuate` puts in a lane.

@@ -68,5 +68,6 @@ proof fn is_all_written(bits: u64, format: Format, before: [u8], now: [u8]) {
 
   claim has_put(meaning.padded(writing.minus_of(bits), unsigned, format), before, now)
 
+  // A bare frame is a styled one whose style is a minus.
   frame.fills_frame(is_negative, unsigned, style, before, now)
 }

@@ -225,12 +225,7 @@ pub proof fn ends_with_a_digit(bits: u64, format: Format) {
   claim number.size >= 1 and is_digit(number[number.size - 1])
   claim every i in 0..number.size { number[i] != '%' }
 
-  (m, twos) = (meaning.shown_mantissa(bits, format), meaning.exponent(bits))
-  last = meaning.last_position(format, meaning.leading(m, twos))
-  rounded = meaning.rounded(m, twos, last)
-  first = if rounded == 0 { 0 } else { last + meaning.digit_count(rounded) - 1 }
   unsigned = unsigned_text(bits, format)
-  writing.is_laid_out(m, twos, format, last, first)
   prove is_digit(unsigned[unsigned.size - 1])
   prove every i in 0..unsigned.size { unsigned[i] != '%' }
   punctuation.punctuated_by_index(unsigned, format)
