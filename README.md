@@ -1,7 +1,10 @@
 # floatprint
-Prints doubles to any number of decimal places or significant digits, in plain, scientific or engineering notation, into a buffer of yours. The digits are those of the exact binary value, rounded once, and only true ties go to even. It can punctuate amounts as a ledger does, and show ratios as percentages.
+This is a Stet package for programs that print many floating-point numbers, such as report writers. It prints a double to any number of decimal places or significant digits, in plain, scientific or engineering notation. It can also punctuate amounts as a ledger does, and show ratios as percentages.
 
-Add it to a project with `stet add DIR local/floatprint`, where DIR is this folder.
+The digits are those of the double's exact binary value, rounded once, and only true ties go to even. They're written into a buffer of yours, without allocating. The text is proved right for every double and format, and the last two sections say just what's proved and what's only tested.
+
+## Printing a number
+Add the package to your project with `stet add DIR local/floatprint`, where DIR is this folder. This program then prints a number to two places, in a column that's eight characters wide.
 
 ```stet
 import local/floatprint { Format }
@@ -19,7 +22,7 @@ fn main() {
 `write` puts the number at the start of the buffer, in ASCII, and returns its size. `write_bits` does the same for a double's 64 bits. If the buffer is too short, they write nothing and fail with `ShortBuffer { needed }`, so an empty buffer measures a number. demo/main.stet builds the lines of a report, a ledger and a table of percentages, and grows a buffer when it has to.
 
 ## Formats
-A `Format` has a `precision`, and a `notation` that's `:plain` by default. For 12345.678:
+A `Format` has a `precision`, and a `notation` that's `:plain` by default. This table shows how they print 12345.678.
 
 | | `:plain` | `:scientific` | `:engineering` |
 |-|-|-|-|
@@ -39,6 +42,8 @@ The default spelling is `printf`'s, except that a NaN never has a sign. So infin
 A `Format` may gain fields in later versions, with defaults that leave your text as it is. So if you take one apart with a pattern, end the pattern with `..`. One that lists exactly today's fields would stop compiling.
 
 ## Ledgers
+This program prints a column of amounts, with commas between the thousands and parentheses around a negative one.
+
 ```stet
 import local/floatprint { Format }
 
@@ -64,7 +69,7 @@ fn main() {
 |           0.00 |
 ```
 
-These four choices combine with each other, and with every notation, precision, width and padding.
+A ledger's four choices combine with each other, and with every notation, precision, width and padding.
 - `mark` is `:point` (the default) or `:comma`.
 - `separator` is `:no_separator` (the default), `:comma`, `:point`, `:space` or `:apostrophe`. It goes between each three of the whole digits, but not among the zeros that pad to a width, as in `0001,234.50`.
 - `unsigned_zero: true` writes a negative number whose digits are all zeros just as it writes positive zero.
@@ -82,6 +87,8 @@ Separators, signs, parentheses and the spaces in that table all count toward the
 The separator and the mark can't be the same character, even with no places, and building a `Format` in which they are panics in your own code. If they come from input, call `format.with_punctuation(separator, mark)`, which returns the new format, or none if they clash.
 
 ## Percentages
+This program prints a column of ratios as percentages.
+
 ```stet
 import local/floatprint { Format }
 
@@ -107,49 +114,49 @@ fn main() {
 - Infinities and NaNs get no `%`.
 
 ## How it works
+floatprint.stet is the whole interface, and only picks a writer. A format that makes none of a ledger's choices, and isn't a percentage, is *bare*.
+
 Any block of nine digits takes one wide multiplication against a table of scaled powers of ten, without the digits before it (blocks.stet). The last digit is settled first, by testing the mantissa's factors for anything nonzero that follows (rounding.stet), so the size is known before a byte is written. Up to 18 digits come from a single multiplication (short.stet).
 
-That's the general way, which can write anything. The usual formats first try a quick writer (quick.stet), which needs only one word of a scaled power:
+That's the general way, which can write any double in a bare format (general.stet). The usual bare formats first try a quick writer (quick.stet), which needs only one word of a scaled power:
 - narrow.stet writes plain numbers of up to 12 digits, laid out in a vector.
 - exponential.stet writes scientific and engineering notation, to 17 digits.
 - long.stet writes 9 to 64 places of a number between 2^-12 and 2^52.
 
 A quick writer declines what it can't settle, such as a near tie, and that number goes the general way. The tables take about 45 KB in all, and are built when the program is compiled.
 
-A format that makes none of a ledger's choices, and isn't a percentage, is *bare*. Any other goes to ledger.stet, which gets its digits from the same code. It punctuates a plain number of up to 16 bytes in narrow.stet's vector, copies a longer one from the stack, and writes the longest straight from the blocks. A percentage has its value's own digits, rounded two positions further right. It comes from the vector if it can, and otherwise from the blocks.
+A ledger's amount or a percentage gets its digits from the same code, and then has them punctuated. A percentage has its value's own digits, rounded two positions further right. ledger.stet and percentage.stet each try these writers in turn:
+- from_vector.stet punctuates a plain number of up to 16 bytes in narrow.stet's vector.
+- from_line.stet has a longer amount written on the stack, and copies it out. Percentages skip this one.
+- from_blocks.stet writes any other finite number straight from the blocks.
+
+frame.stet puts the sign and the padding around a number, groups.stet puts in its separators, and not_finite.stet writes infinities and NaNs.
 
 ## Speed
-bench/report.stet writes a million rows of ten doubles into a 64 KB page, with each column's format chosen at run time. That takes about 11 ns a number.
-
-bench/main.stet times each kind of number alone. These are the best of many short runs on one core of a shared Xeon, where a busy spell can double them. glibc's `snprintf` was timed separately, on similar numbers.
+These times are for one number, and were all measured together on one core of a shared Xeon. Each is the best of six rounds, and a busy spell can double it. Each round ran bench/main.stet, bench/report.stet, and a C loop that gave similar numbers to glibc's `snprintf`.
 
 | Numbers | Format | floatprint | `snprintf` |
 |-|-|-:|-:|
-| Amounts of up to 8 whole digits | 2 places | 9 ns | 280 ns |
-| The same | 30 places | 15 ns | 680 ns |
-| Any double | scientific, 17 digits | 13 ns | 630 ns |
-| Any double | scientific, 100 digits | 126 ns | 2,000 ns |
-| Any double | 1,074 places | 212 ns | 9,200 ns |
+| Amounts of up to 8 whole digits, in a bare format | 2 places | 9 ns | 300 ns |
+| | 2 places, in a column | 9 ns | |
+| | 6 significant digits | 11 ns | |
+| | 10 places | 13 ns | |
+| | 30 places | 14 ns | 700 ns |
+| The same, with comma separators, parentheses and unsigned zero | 2 places | 20 ns | |
+| | 2 places, in a column | 24 ns | |
+| | 6 significant digits | 24 ns | |
+| | 10 places | 33 ns | |
+| Ratios between -5 and 5, as percentages with those choices | 2 places | 20 ns | |
+| | 2 places, in a column | 22 ns | |
+| | 6 significant digits | 24 ns | |
+| | 10 places | 46 ns | |
+| | scientific, 2 places | 91 ns | |
+| Any double, in a bare format | scientific, 17 digits | 14 ns | 660 ns |
+| | scientific, 100 digits | 128 ns | 2,100 ns |
+| | 1,074 places | 215 ns | 10,000 ns |
+| A report of a million rows of ten doubles | a mix, chosen at run time | 12 ns | |
 
-Ledger amounts take two to three times as long as bare ones. These are the same amounts, in one later run, with comma separators, parentheses and unsigned zero.
-
-| Format | Bare | Ledger |
-|-|-:|-:|
-| 2 places | 8 ns | 17 ns |
-| 2 places, in a column | 7 ns | 19 ns |
-| 6 significant digits | 10 ns | 20 ns |
-| 10 places | 11 ns | 28 ns |
-
-An everyday percentage takes about as long as a ledger amount. These are ratios between -5 and 5, with the same choices, next to the ledger amounts of a third run.
-
-| Format | Ledger | Percentage |
-|-|-:|-:|
-| 2 places | 18 ns | 20 ns |
-| 2 places, in a column | 21 ns | 22 ns |
-| 6 significant digits | 23 ns | 23 ns |
-| 10 places | 30 ns | 43 ns |
-
-A percentage that the vector declines takes about 85 ns. That includes a tie, one with more than 12 digits or 11 places, and any in scientific or engineering notation.
+So a ledger's choices take two to three times as long as a bare format, and an everyday percentage costs about the same as they do. A percentage that the vector declines takes about as long as the scientific one. That includes a tie, and one with more than 12 digits or 11 places.
 
 ## What's proved
 meaning.stet defines the text for a double and a format, in exact arithmetic and without the code's help. These hold for `write` and `write_bits`, for every double, format and buffer.
@@ -180,6 +187,7 @@ The lemmas are in proofs/. `stet prove` takes a minute or two on a new machine.
 
 ## What's only tested
 - **That the rest of meaning.stet says what this page does:** how it reads a double's bits, which character is each separator and where it goes, and the rest of how it spells a sign, padding, an exponent or an infinity. The package is compared with a slow model that writes out the whole value, on generated doubles, ties and their neighbors, the doubles at every power of ten, and the extremes.
-- **That optimized and vector code does what the source says.** An optimized build is compared with Python on a million bare numbers, 400,000 in a ledger's formats, 300,000 percentages, and four with 100 million places. That compares just the text, on the processor that runs the test.
-- **That the quick writers, the shortcut and the ledger's vector take the numbers that they're for.** One that declined them all would be right, and only slow.
+- **That optimized and vector code does what the source says.** An optimized build is compared with Python on a million numbers in bare formats, 400,000 in a ledger's formats, 300,000 percentages, and four with 100 million places. That compares just the text, on the processor that runs the test.
+- **That the quick writers, the shortcut and from_vector.stet take the numbers that they're for.** One that declined them all would be right, and only slow.
+- **That this page's examples print what it shows.** Each is released and run in a new project that adds the package.
 - **That the benchmarks, the demo and the tests' own programs refuse what they can't read,** and say which argument or line it was.
