@@ -1,6 +1,6 @@
-// A number's *frame* is its sign and its padding. Both functions here check that there's room, and
-// write the frame around a gap of `gap` bytes, which the caller then fills. They return where the
-// gap starts, and the size of the whole.
+// A number's *frame* is its sign and its padding. `write_styled` and `write_bare` each check that
+// there's room, and write the frame around a gap of `gap` bytes, which the caller then fills. They
+// return where the gap starts, and the size of the whole.
 
 part proofs/frame
 

@@ -18,18 +18,18 @@ import ./short_buffer { ShortBuffer }
 import ./tables { tables }
 
 // A number's punctuated text, and whether its digits are all zeros.
-pub data Body { aligned: Aligned, is_zero: Bool }
+pub data Punctuated { aligned: Aligned, is_zero: Bool }
 
-pub spec fn Body.is_for(self, bits: u64, format: Format) -> Bool {
+pub spec fn Punctuated.is_for(self, bits: u64, format: Format) -> Bool {
   meaning.is_finite(bits)
     and @aligned.text[max_size - @aligned.size..] == punctuated_text(bits, format)
     and @is_zero == shows_only_zeros(unsigned_text(bits, format))
 }
 
 // Returns none if narrow.stet declines the number, or its separators don't fit.
-pub inline fn align(bits: u64, format: Format, percent: Bool) -> Body? {
+pub inline fn align(bits: u64, format: Format, percent: Bool) -> Punctuated? {
   require percent == format.percent
-  claim if result is some(body) { body.is_for(bits, format) }
+  claim if result is some(number) { number.is_for(bits, format) }
 
   if format.notation is not :plain { return none }
   signed = try narrow.align_plain(tables, bits, format.precision, percent)
@@ -42,31 +42,36 @@ pub inline fn align(bits: u64, format: Format, percent: Bool) -> Body? {
 
   // Spaces, signs and points all come before the digits in ASCII.
   is_zero = masks.bitmask_x16(k => signed.text[k] > '0') == 0
-  Body { aligned: Aligned { ..signed, text: punctuate(signed, format), size }, is_zero }
+  Punctuated { aligned: Aligned { ..signed, text: punctuate(signed, format), size }, is_zero }
 }
 
 // Writes what `align` returned, with any "%", in its frame.
-pub inline fn write(bits: u64, body: Body, format: Format, percent: Bool, edit buffer: [u8]) -> Size
-    fails ShortBuffer {
+pub inline fn write(
+  bits: u64,
+  number: Punctuated,
+  format: Format,
+  percent: Bool,
+  edit buffer: [u8],
+) -> Size fails ShortBuffer {
   require percent == format.percent
-  spec is_valid = body.is_for(bits, format)
+  spec is_valid = number.is_for(bits, format)
   spec text = meaning.text(bits, format)
   claim if is_valid and succeeds { result == text.size <= buffer.size }
   claim if is_valid and fails ShortBuffer(refusal) { refusal.needed == text.size > buffer.size }
   claim if is_valid { has_put(text, old buffer, buffer) }
 
-  // The text is this body and any "%", in a frame.
+  // The text is the punctuated number and any "%", in a frame.
   proof if is_valid { frame.is_the_text(bits, format) }
-  is_negative = frame.shows_negative(bits, body.is_zero, format)
-  gap = body.aligned.size + Int(percent)
+  is_negative = frame.shows_negative(bits, number.is_zero, format)
+  gap = number.aligned.size + Int(percent)
   (start, size) = frame.write_styled(is_negative, gap, format, edit buffer)
 
   // The "%" goes in first, which saves a jump after the store.
-  if percent { buffer[start + body.aligned.size] = '%' }
-  _ = narrow.store(tables, body.aligned, edit buffer[start..])
-  spec inside = punctuated_text(bits, format) + percent_sign(format)
+  if percent { buffer[start + number.aligned.size] = '%' }
+  _ = narrow.store(tables, number.aligned, edit buffer[start..])
+  spec body = punctuated_text(bits, format) + percent_sign(format)
   proof if is_valid {
-    frame.fills_frame(is_negative, inside, format, old buffer, buffer)
+    frame.fills_frame(is_negative, body, format, old buffer, buffer)
   }
 
   size

@@ -3,8 +3,8 @@ import ./layout { Precision }
 
 // What's laid out in a vector, which is nothing for a number that's declined.
 fn aligned(value: F64, format: Format) -> Text {
-  body = align(value.bits(), format, format.percent) else return ""
-  body.aligned.text[max_size - body.aligned.size..].utf8_lossy()
+  number = align(value.bits(), format, format.percent) else return ""
+  number.aligned.text[max_size - number.aligned.size..].utf8_lossy()
 }
 
 test "amounts of up to 16 bytes stay in a vector" {

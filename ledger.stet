@@ -21,7 +21,7 @@ pub simd fn write(bits: u64, format: Format, edit buffer: [u8]) -> Size fails Sh
   claim never panics
   claim terminates
 
-  body =
+  number =
     from_vector.align(bits, format, false) else return from_line.write(bits, format, edit buffer)
-  from_vector.write(bits, body, format, false, edit buffer)
+  from_vector.write(bits, number, format, false, edit buffer)
 }

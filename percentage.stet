@@ -26,8 +26,8 @@ pub simd fn write(bits: u64, format: Format, edit buffer: [u8]) -> Size fails Sh
     unfold meaning.text(bits, format)
   }
 
-  if from_vector.align(bits, format, true) is some(body) {
-    return from_vector.write(bits, body, format, true, edit buffer)
+  if from_vector.align(bits, format, true) is some(number) {
+    return from_vector.write(bits, number, format, true, edit buffer)
   }
 
   // The bare writers can't move the point, so from_line.stet is no use here.
